@@ -1,0 +1,86 @@
+// A letter, and the two things that can be read from it.
+import json { Json }
+import ./sentences { Sentence }
+
+// How many sentences fit on a sheet.
+pub const max_lines = 4
+
+// A sentence in a letter. `marks` has the positions of its marked words, in no particular order.
+pub data Line is Json { key sentence: Sentence, marks: List<Int> = [] }
+
+// A word as it stands on the page.
+pub data Word { text: Text, sentence: Sentence, is_marked: Bool }
+
+pub fn Line.words(self) -> List<Word> {
+  claim result.size == @sentence.words().size
+  claim every at, word in result {
+    word.text == @sentence.words()[at] and word.is_marked == @marks.has(at)
+  }
+
+  texts = @sentence.words()
+  List.filled_by(texts.size, at => Word {
+    text: texts[at],
+    sentence: @sentence,
+    is_marked: @marks.has(at),
+  })
+}
+
+pub type Letter { pub readonly lines: List<Line> = [] }
+  claim @lines.size <= max_lines
+
+pub Letter is Json
+
+pub fn Letter.new() -> Letter { Letter {} }
+
+// What is read aloud at breakfast.
+pub fn Letter.visible(self) -> List<Sentence> { @lines.map(line => line.sentence) }
+
+// What glows under the lamp.
+pub fn Letter.hidden(self) -> List<Word> {
+  claim result == @lines.flat_map(line => line.words()).filter(word => word.is_marked)
+
+  var glowing = List<Word>()
+  for line in @lines { glowing += line.words().filter(word => word.is_marked) }
+
+  glowing
+}
+
+pub fn Letter.is_full(self) -> Bool { @lines.size == max_lines }
+
+// Writes a sentence at the end, unless it is already there or the sheet is full.
+pub fn Letter.add(edit self, sentence: Sentence) {
+  if not @is_full() and not @visible().has(sentence) { @lines.push(Line { sentence }) }
+}
+
+pub fn Letter.remove(edit self, sentence: Sentence) {
+  @lines.retain(line => line.sentence != sentence)
+}
+
+// Moves a sentence so that it ends up at position `to`.
+pub fn Letter.move(edit self, sentence: Sentence, to: Size) {
+  // No sentence is lost, and each keeps its own marks.
+  claim is_permutation(@lines, old @lines)
+
+  from = @lines.find_where(line => line.sentence == sentence) else return
+  if to >= @lines.size { return }
+  moved = @lines.remove(from)
+  @lines.insert(to, moved)
+}
+
+// Marks the word at `position` in a sentence, or rubs its mark out.
+pub fn Letter.toggle(edit self, sentence: Sentence, position: Int) {
+  // The ink is invisible.
+  claim @visible() == old @visible()
+
+  at = @lines.find_where(line => line.sentence == sentence) else return
+  @lines[at].toggle(position)
+}
+
+fn Line.toggle(edit self, position: Int) {
+  claim @marks.has(position) != old @marks.has(position)
+  claim every other: Int {
+    other == position or @marks.has(other) == (old @marks).has(other)
+  }
+
+  if @marks.has(position) { @marks.retain(mark => mark != position) } else { @marks.push(position) }
+}
