@@ -1,0 +1,54 @@
+// What the family makes of the letters. This file is only ever given sentences, and knows nothing
+// of marks.
+import ./sentences { Relative, Sentence }
+import ./valley { Coordinate, Hour, Point }
+
+pub const last_stage = 5
+
+// How far out of hand a scheme has got. At 0 it hasn't been thought of.
+pub type Stage = Int where 0 <= it <= last_stage
+
+// `heard` has every sentence that has been read aloud, in order.
+pub data Family { heard: List<Sentence> }
+
+pub fn Family.taken_to_heart(self, relative: Relative) -> List<Sentence> {
+  @heard.filter(sentence => sentence.listener == relative)
+}
+
+// Each sentence grows its listener's scheme by one stage.
+pub fn Family.stage(self, relative: Relative) -> Stage {
+  claim (result > 0) == any sentence in @heard { sentence.listener == relative }
+
+  min(@heard.count(sentence => sentence.listener == relative), last_stage)
+}
+
+// A scheme spreads in a circle from here.
+pub table headquarters(relative: Relative) -> Point {
+  :aunt    => Point { x: 170, y: 170 }
+  :colonel => Point { x: 430, y: 170 }
+  :granny  => Point { x: 430, y: 430 }
+  :cedric  => Point { x: 170, y: 430 }
+}
+
+// The hour at which a scheme stops, because its owner is asleep or eating.
+pub table rest_hour(relative: Relative) -> Hour {
+  :aunt    => :dawn
+  :colonel => :lunch
+  :cedric  => :tea
+  :granny  => :dark
+}
+
+// The radius of a scheme on the map.
+pub fn Family.reach(self, relative: Relative) -> Coordinate {
+  stage = @stage(relative)
+  if stage == 0 { 0 } else { 50 * stage + 2 }
+}
+
+pub fn Family.covers(self, relative: Relative, place: Point) -> Bool {
+  @stage(relative) > 0 and place.is_within(@reach(relative), headquarters(relative))
+}
+
+// Whose schemes will be at a place on Saturday, at that hour.
+pub fn Family.found_at(self, place: Point, hour: Hour) -> List<Relative> {
+  Relative.all.filter(relative => @covers(relative, place) and rest_hour(relative) != hour)
+}

@@ -1,0 +1,33 @@
+import ./valley { Landmark, Site }
+
+// The places that a scheme covers once its owner has heard `count` sentences.
+fn covered(relative: Relative, count: Int) -> Text {
+  family = Family { heard: Sentence.all.filter(it => it.listener == relative)[..count] }
+  landmarks = Landmark.all.filter(it => family.covers(relative, it.at)).map(it => Text(it.name))
+  sites = Site.all.filter(it => family.covers(relative, it.at)).map(it => Text(it.name))
+  (landmarks + sites).join(" ")
+}
+
+fn spread(relative: Relative) -> Text {
+  [2, 3, 4, 5].map(count => covered(relative, count)).join(", ")
+}
+
+test "from its second sentence on, a scheme swallows one more place with each" {
+  expect spread(:aunt) == "bridge, bridge cave, bridge station cave, bridge station cave quarry"
+  expect spread(:colonel) == "lock, lock quarry, bridge lock quarry, bridge lock quarry mine"
+  expect spread(:granny) == "mill, mill mine, lock mill mine, lock mill mine falls"
+  expect spread(:cedric) == "station, station falls, mill station falls, mill station cave falls"
+}
+
+test "a scheme is harmless after one sentence, and stops growing after five" {
+  relative = each(Relative.aunt, Relative.colonel, Relative.granny, Relative.cedric)
+  expect covered(relative, 0) == "" and covered(relative, 1) == ""
+  expect covered(relative, 8) == covered(relative, 5)
+}
+
+test "two schemes can share a place, and each is away at its own hour" {
+  family = Family { heard: [:bridge, :cave, :lock, :quarry, :pack, :rope] }
+  expect family.found_at(Landmark.bridge.at, :tea) == [:aunt, :colonel]
+  expect family.found_at(Landmark.bridge.at, :dawn) == [:colonel]
+  expect family.found_at(Landmark.bridge.at, :lunch) == [:aunt]
+}
