@@ -2,6 +2,7 @@
 import ./codebook { bare }
 import ./letter { Letter }
 import ./sentences { Sentence }
+import ./valley { Site }
 
 pub fn position_of(word: Str, sentence: Sentence) -> Int {
   sentence.words().find_where(it => bare(it) == word) else panic("{sentence.name} has no {word}")
@@ -16,4 +17,38 @@ pub fn written(lines: [(Sentence, Str)]) -> Letter {
   }
 
   draft
+}
+
+// A week of letters that earns every star at a site.
+pub fn perfect_week(site: Site) -> List<Letter> {
+  match site {
+    :cave => [
+      written([(:meet_beast, "meet"), (:mill, "mill")]),
+      written([(:dig_helmet, "dig"), (:cave, "cave")]),
+      written([(:take_tricks, "take"), (:rope, "rope")]),
+      written([(:start, "start"), (:dark, "dark")]),
+      written([(:join_chorus, "join"), (:avoid, "aunt")]),
+    ]
+    :quarry => [
+      written([(:wait, "wait"), (:station, "station")]),
+      written([(:dig_tables, "dig"), (:quarry, "quarry")]),
+      written([(:pack, "pack"), (:hammer, "hammer")]),
+      written([(:leave, "leave"), (:tea, "tea")]),
+      written([(:help_hunt, "help him")]),
+    ]
+    :mine => [
+      written([(:meet_beast, "meet"), (:bridge, "bridge")]),
+      written([(:dig_helmet, "dig"), (:mine, "mine")]),
+      written([(:pack, "pack"), (:pick, "pick")]),
+      written([(:start, "start"), (:lunch, "lunch")]),
+      written([(:join_chorus, "join"), (:dodge, "granny")]),
+    ]
+    :falls => [
+      written([(:wait, "wait"), (:lock, "lock")]),
+      written([(:dig_helmet, "dig"), (:falls, "falls")]),
+      written([(:bring, "bring"), (:spade, "spade")]),
+      written([(:come, "come"), (:dawn, "dawn")]),
+      written([(:help_stir, "help"), (:hide, "cedric")]),
+    ]
+  }
 }
