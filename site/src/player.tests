@@ -1,0 +1,19 @@
+// What a player does, for the page tests.
+import test_tabs { BrowserTab, css, open_tab }
+import ./rules/drafts { written }
+import ./rules/letter { Letter }
+import ./rules/sentences { Sentence }
+
+pub fn open_desk() -> BrowserTab { open_tab("/") }
+
+pub fn copy_out(tab: BrowserTab, letter: Letter) {
+  for line in letter.lines {
+    tab.click(css("#offer-{line.sentence.name}"))
+    for at in line.marks {
+      tab.click(css("#line-{line.sentence.name} .word:nth-child({at + 1})"))
+    }
+  }
+}
+
+// Each line is a sentence to choose, and the words to mark in it.
+pub fn write(tab: BrowserTab, lines: [(Sentence, Str)]) { copy_out(tab, written(lines)) }

@@ -1,0 +1,23 @@
+// What goes through Winnie's head when she holds a letter under the lamp.
+import ../rules/reading { Muddle, Reading }
+
+pub fn thought(reading: Reading) -> Text {
+  match reading {
+    :understood(orders) => "Right! We {orders.map(order => order.phrase()).join(", and ")}."
+    :muddled(muddle) => puzzlement(muddle)
+  }
+}
+
+fn puzzlement(muddle: Muddle) -> Text {
+  match muddle {
+    :blank => "Nothing glows. Is this just a letter?"
+    :only_fillers => "All little words, and nothing to do."
+    :unknown_word(word) => "‘{word}’? That isn't in our codebook."
+    :no_verb(thing) => "‘{thing}’, yes, but what am I to do about it? I need a verb first."
+    :backwards(thing, verb) =>
+      "‘{thing}’ and then ‘{verb}’? That's back to front. The verb goes first."
+    :unfinished(verb) => "‘{verb}’… and then it stops. Where? What? Who?"
+    :mismatch(verb, thing) => "‘{verb}’ and ‘{thing}’? Those don't go together."
+    :torn(first, second) => "Do we {first.phrase()} or {second.phrase()}? We can't do both."
+  }
+}

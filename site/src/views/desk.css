@@ -1,0 +1,7 @@
+.desk { display: grid; grid-template-columns: minmax(0, 5fr) minmax(0, 7fr); align-items: start; gap: 0.8rem 1.5rem }
+.writing { position: sticky; top: 0.5rem }
+.stack { --gap: 0.7rem }
+
+@media (max-width: 720px) {
+  .desk { grid-template-columns: minmax(0, 1fr) }
+}

@@ -1,0 +1,24 @@
+// What a letter says under the lamp, and what Winnie makes of it.
+import ../rules/letter { Letter }
+import ../rules/reading { understand }
+import ../story/thoughts { thought }
+
+pub view Preview(letter: Letter) {
+  live hidden = letter.hidden()
+  live reading = understand(@hidden)
+  live is_understood = @reading is :understood(_)
+
+  <div class="preview" class.understood={@is_understood} role="status">
+    <h3>"Under her lamp"</h3>
+    <p class="verdict">
+      if @is_understood { "She will understand" } else { "She won't understand" }
+    </p>
+    <p class="message">{@hidden.map(word => without_stop(word.text)).join(" ")}</p>
+    <p class="thought">"“{thought(@reading)}”"</p>
+  </div>
+}
+
+// The ink goes on a word, and not on the punctuation after it.
+fn without_stop(word: Str) -> Text {
+  word.strip_suffix(".") else word.strip_suffix(",") else word.strip_suffix("?") else word
+}

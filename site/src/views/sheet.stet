@@ -1,0 +1,55 @@
+// The letter that is being written, whose words can be marked.
+import icons { Icon }
+import extra/sortable { Sortable }
+import ../rules/letter { Line, max_lines }
+import ../week
+
+pub view Sheet() {
+  live lines = week.game.draft.lines
+
+  <div class="paper sheet" tabindex="-1">
+    <p class="greeting">"Dear Winnie,"</p>
+    <div class="lines">
+      if @lines.is_empty() {
+        <p class="prompt">
+          "Choose a sentence or two with the words you need hiding in them. Then touch those words to paint them with invisible ink."
+        </p>
+      }
+      <Sortable
+        items={@lines}
+        id={line => line.sentence}
+        name={line => Text(line.sentence.text)}
+        label="Your letter"
+        by_handle_only
+        on.move={week.move(value.id, value.to.index)}
+      >
+        view row(line) { <WrittenLine line={line}/> }
+      </Sortable>
+    </div>
+    <footer>
+      <small>"{@lines.size} of {max_lines} sentences"</small>
+      <span class="greeting">"Yours innocently, Kit"</span>
+    </footer>
+  </div>
+}
+
+view WrittenLine(line: Line) {
+  <p id="line-{line.sentence.name}" class="line">
+    for at, word in line.words() key at {
+      <button
+        class="plain word"
+        aria-pressed={word.is_marked}
+        on.click={week.toggle(line.sentence, at)}
+      >
+        {word.text}
+      </button>
+    }
+  </p>
+  <button
+    class="plain strike"
+    aria-label="Strike out: {line.sentence.text}"
+    on.click={week.remove(line.sentence)}
+  >
+    <Icon name={icons.x}/>
+  </button>
+}
