@@ -20,6 +20,7 @@
   --faint-ink: #6f6757;
   --rule: #2c2a3a22;
   --wax: #b23a34;
+  --alarm: #a32c26;
   --lamplight: #2b1466;
   --glow: #b6ff7d;
   --halo: 0 0 6px #8dff45aa, 0 0 18px #8dff4588;
@@ -29,6 +30,8 @@
   background: radial-gradient(ellipse 80rem 50rem at 45% 8rem, var(--desk-light), transparent) var(--desk);
   color: var(--desk-text);
 }
+
+#screen { outline: 0 }
 
 /* Each relative has one color, wherever they appear. */
 .aunt { --who: #a92f5c }
@@ -55,6 +58,16 @@
   font-weight: 700;
 }
 .seal:hover:enabled { filter: brightness(1.12) }
+
+.quiet { border: 1px solid var(--desk-line); border-radius: 2rem; background: none; box-shadow: none; color: var(--desk-text) }
+.quiet:hover { background: #fff2 }
+
+.actions { display: flex; flex-wrap: wrap; align-items: center; gap: 0.6rem; margin-top: 0.8rem }
+.actions .seal { margin-inline-start: auto }
+
+@keyframes arrive {
+  from { opacity: 0; translate: 0 1.2rem; rotate: -1deg }
+}
 
 @media (prefers-reduced-motion: reduce) {
   .room * { animation: none !important; transition: none !important }

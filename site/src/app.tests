@@ -49,3 +49,44 @@ test "a half-written letter outlasts a reload" {
   tab.reload()
   expect tab.texts(css(".message")) == ["wait lock"]
 }
+
+test "her reply tells what the family did about the letter, and what she did about the message" {
+  tab = open_desk()
+  write(tab, [(:wait, "wait"), (:bridge, "bridge")])
+  tab.click("Post the letter")
+  reports = tab.texts(css(".report p"))
+  expect reports.size == 2 and reports[0].ends_with("a pan or two of jam on Saturday.")
+  expect reports[1].ends_with("There is to be a small card party on Saturday.")
+  expect tab.has_text(css(".lamp-news"), "We meet at the bridge.")
+  expect tab.is_visible("Where shall we dig?") and tab.count(css(".reply .worry")) == 0
+}
+
+test "marking the same letter differently changes her answer, but not the family's" {
+  tab = open_desk()
+  write(tab, [(:meet_beast, "meet"), (:lock, "lock")])
+  tab.click("Post the letter")
+  reports = tab.texts(css(".report"))
+  expect tab.has_text(
+    css(".reply .worry"),
+    "At the lock we shall run into the Colonel's Beast hunt.",
+  )
+  tab.click("Take my letter back")
+  tab.click("meet")
+  tab.click("Post it anyway")
+  expect tab.texts(css(".report")) == reports
+  expect tab.has_text(css(".lamp-news"), "So I have done nothing.")
+}
+
+test "taking a letter back asks before it throws a new draft away" {
+  tab = open_desk()
+  write(tab, [(:wait, "wait"), (:bridge, "bridge")])
+  for step in ["Post the letter", "Write back"] { tab.click(step) }
+  write(tab, [(:search, "search")])
+  for step in ["Read her letter again", "Take my letter back", "Cancel", "Write back"] {
+    tab.click(step)
+  }
+
+  expect tab.texts(css(".message")) == ["search"]
+  for step in ["Read her letter again", "Take my letter back", "Take it back"] { tab.click(step) }
+  expect tab.texts(css(".message")) == ["wait bridge"]
+}

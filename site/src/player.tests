@@ -4,7 +4,11 @@ import ./rules/drafts { written }
 import ./rules/letter { Letter }
 import ./rules/sentences { Sentence }
 
-pub fn open_desk() -> BrowserTab { open_tab("/") }
+pub fn open_desk() -> BrowserTab {
+  tab = open_tab("/")
+  tab.click("Write back")
+  tab
+}
 
 pub fn copy_out(tab: BrowserTab, letter: Letter) {
   for line in letter.lines {

@@ -1,14 +1,18 @@
 // The state of the page, which is saved in the browser.
 import json { Json }
 import storage
+import widgets/dialog
 import ./rules/game { Game }
 import ./rules/sentences { Sentence }
 
-data Saved is Json { game: Game = Game() }
+data Saved is Json { game: Game = Game(), is_reading: Bool = true }
 
 live saved = storage.slot("letters-under-the-lamp", Saved {})
 
 pub live game = @saved.value.game
+
+// Whether Winnie's letter is open.
+pub live is_reading = @saved.value.is_reading
 
 pub fn add(sentence: Sentence) {
   // Another tab may have used the sentence since it was drawn here.
@@ -23,4 +27,37 @@ pub fn toggle(sentence: Sentence, position: Int) {
   @saved.change(it => it.game.draft.toggle(sentence, position))
 }
 
-pub fn send() { _ = @saved.change(it => it.game.send()) }
+pub fn send() {
+  @saved.change(it => if it.game.send() { it.is_reading = true })
+  turn_page()
+}
+
+pub fn finish_reading() {
+  @saved.change(it => it.is_reading = false)
+  turn_page()
+}
+
+pub fn read_again() {
+  @saved.change(it => it.is_reading = true)
+  turn_page()
+}
+
+pub action take_back() {
+  skip if running
+
+  if not @game.draft.lines.is_empty() {
+    detail = "The new letter that you have begun will be thrown away."
+    if not await dialog.confirm("Take your last letter back?", detail, accept: "Take it back") {
+      return
+    }
+  }
+
+  @saved.change(it => it.game.take_back())
+  finish_reading()
+}
+
+// A new screen is read from its top, by eye and by keyboard.
+fn turn_page() {
+  Window.focus("screen")
+  Window.scroll_to("room")
+}

@@ -1,0 +1,25 @@
+// The parts of Winnie's letters that are the same in every game.
+import ../rules/sentences { Day }
+
+pub const introduction: [Str] = [
+  "The expedition is on for Saturday! But there is a horrid new rule that all post is read aloud at breakfast, and I am forbidden rocks since the business with the piano.",
+  "So write me something innocent, and paint the words that matter with your invisible ink. I shall read those under my ultraviolet lamp. Only do be careful what you say with the rest. My family believes every word.",
+]
+
+pub table question(day: Day?) -> Str {
+  some(:monday)    => "Where shall we meet?"
+  some(:tuesday)   => "Where shall we dig?"
+  some(:wednesday) => "What shall I bring?"
+  some(:thursday)  => "When shall we start?"
+  some(:friday)    => "Whom shall we join, or avoid?"
+  none             => "It's today!"
+}
+
+pub table advice(day: Day?) -> Str {
+  some(:monday)    => "It could be the bridge, the lock, the mill or the station. Give me a verb and then the place, like MEET BRIDGE."
+  some(:tuesday)   => "There is calcite in the cave, fluorite in the quarry, willemite down the mine and sodalite below the falls. All of them glow."
+  some(:wednesday) => "I can smuggle out one tool. The cave needs a rope, the quarry a hammer, the mine a pick and the falls a spade."
+  some(:thursday)  => "Aunt Honoria is asleep at dawn, the Colonel stops for lunch, Cedric rests his voice at tea, and Granny is in bed by dark."
+  some(:friday)    => "I can make one set of disguises. We could AVOID somebody altogether, or JOIN a scheme that has reached our dig, and have its whole crowd digging for us."
+  none             => "There is no time for another letter. I have the lamp in my satchel. Wear boots, and look innocent."
+}

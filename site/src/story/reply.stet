@@ -1,0 +1,86 @@
+// Winnie's answer to the latest letter.
+import ../rules/family { Family, last_stage }
+import ../rules/letter { Letter }
+import ../rules/outing { Outing }
+import ../rules/plan { Order }
+import ../rules/reading { understand }
+import ../rules/sentences { Relative, Sentence }
+import ./reactions { progress, reaction }
+import ./thoughts { thought }
+import ./wording { listed }
+
+pub data Report { key sentence: Sentence, text: Text }
+
+// What a family does on hearing some more sentences.
+pub fn breakfast_news(before: Family, sentences: [Sentence]) -> List<Report> {
+  var family = copy before
+  var reports = List<Report>()
+  for sentence in sentences {
+    listener = sentence.listener
+    can_grow = family.stage(listener) < last_stage
+    family.heard.push(sentence)
+    growth = if can_grow { " {progress(listener, family.stage(listener))}" } else { "" }
+    reports.push(Report { sentence, text: reaction(sentence) + growth })
+  }
+
+  reports
+}
+
+// What she does about the glowing message.
+pub fn lamp_news(letter: Letter) -> Text {
+  reading = understand(letter.hidden())
+  match reading {
+    :understood(orders) =>
+      orders.map(order => "We {order.phrase()}. {preparation(order)}").join(" ")
+    :muddled(_) => "I sat in the boot cupboard for an hour, thinking, “{thought(reading)}” So I have done nothing."
+  }
+}
+
+table preparation(order: Order) -> Str {
+  :meet(:bridge)   => "I have hidden two buns under the second arch."
+  :meet(:lock)     => "I have bought the lock-keeper's silence with a fossil."
+  :meet(:mill)     => "I have found a loose board behind the wheel, and left our map there."
+  :meet(:station)  => "I have put my boots in Left Luggage under a false name."
+  :dig(:cave)      => "I dropped a pebble in, and counted to three before it landed."
+  :dig(:quarry)    => "I have been over it with the opera glasses, and there is a purple seam."
+  :dig(:mine)      => "I shone the lamp in at the gate, and something green shone back."
+  :dig(:falls)     => "I fell in on purpose, to get a look at the gravel."
+  :bring(:rope)    => "I am wearing it under my pinafore, and have been told that I am filling out."
+  :bring(:hammer)  => "It is in my violin case. My practice is said to have improved."
+  :bring(:pick)    => "It is in the umbrella stand, wearing an umbrella."
+  :bring(:spade)   => "I have put it to bed in my doll's pram, in a bonnet."
+  :start(:dawn)    => "I have moved the cockerel to just under my window."
+  :start(:lunch)   => "I have begun leaving my greens, so as to be sent from the table."
+  :start(:tea)     => "I have announced that I am giving up cake, for my soul."
+  :start(:dark)    => "I have made a bolster that looks more like me than I do."
+  :ruse(:join(_))  => "I have sewn us two armbands that say HELPER."
+  :ruse(:avoid(_)) => "I have made us a hedge, with eyeholes."
+}
+
+// Only Winnie knows both plots, so only she can see where they will cross.
+pub fn worries(outing: Outing) -> List<Text> {
+  var found = List<Text>()
+  if outing.plan.meeting is some(meeting) and not outing.in_the_way().is_empty() {
+    found.push("At the {meeting.name} we shall run into {schemes(outing.in_the_way())}.")
+  }
+
+  if outing.plan.site is some(site) {
+    if not outing.interrupters().is_empty() {
+      found.push("At the {site.name} we shall be interrupted by {schemes(outing.interrupters())}.")
+    }
+
+    if outing.plan.tool is some(tool) and not outing.earns(:tool) {
+      found.push("A {tool.name} is no use at the {site.name}, where we need a {site.tool.name}.")
+    }
+  }
+
+  if outing.plan.ruse is some(:join(relative)) and outing.helper() is none {
+    found.push("{relative.subject} won't be at the dig when we are, so there is no crowd to join.")
+  }
+
+  found
+}
+
+fn schemes(relatives: [Relative]) -> Text {
+  listed(relatives.map(relative => "{relative.title}'s {relative.scheme}"))
+}

@@ -1,0 +1,53 @@
+// The screen on which Winnie's latest letter is read.
+import icons { Icon }
+import ../rules/game { outing_after }
+import ../rules/letter { Letter }
+import ../story/questions { advice, introduction, question }
+import ../story/reply { breakfast_news, lamp_news, worries }
+import ../week
+
+pub view Mail() {
+  live sent = week.game.sent
+  live today = week.game.today()
+
+  <div class="mail">
+    <article class="paper reply" aria-label="Winnie's letter">
+      <p class="greeting">"Dear Kit,"</p>
+      if @sent.last() is some(latest) {
+        <News earlier={@sent[..@sent.size - 1]} latest={latest}/>
+      } else {
+        for paragraph in introduction { <p>{paragraph}</p> }
+      }
+      troubles = worries(outing_after(@sent))
+      if not troubles.is_empty() {
+        <p class="worry">"I don't like how things stand. {troubles.join(" ")}"</p>
+      }
+      <p><strong>{question(@today)}</strong>" {advice(@today)}"</p>
+      <p class="greeting signature">"Yours till the rocks melt, Winnie"</p>
+    </article>
+    <div class="actions">
+      if not @sent.is_empty() {
+        <button class="quiet" on.click={week.take_back()}>
+          <Icon name={icons.undo_2}/>"Take my letter back"
+        </button>
+      }
+      <button class="seal" on.click={week.finish_reading()}>
+        if @today is none {
+          <Icon name={icons.footprints}/>"Set out"
+        } else {
+          <Icon name={icons.feather}/>"Write back"
+        }
+      </button>
+    </div>
+  </div>
+}
+
+view News(earlier: [Letter], latest: Letter) {
+  for report in breakfast_news(outing_after(earlier).family, latest.visible()) {
+    <div class="report {report.sentence.listener.name}">
+      <q>{report.sentence.text}</q>
+      <p>{report.text}</p>
+    </div>
+  }
+  <p class="lamp-news">"Then I got out the lamp. {lamp_news(latest)}"</p>
+}
