@@ -39,10 +39,15 @@
 .granny { --who: #2f7343 }
 .cedric { --who: #235fa6 }
 
+.coat { fill: var(--who) }
+.cameo { flex: none; width: 2.5rem; height: 2.5rem; border-radius: 50%; background: color-mix(in srgb, var(--who) 35%, var(--paper)) }
+
 .room h2, .room h3 { margin: 0; font-size: 0.78rem; font-weight: 700; letter-spacing: 0.11em; text-transform: uppercase }
 .room h2 { margin-bottom: 0.5rem }
 
 .paper { border-radius: 3px; background: var(--paper); box-shadow: 0 1px 2px #0006, 0 10px 28px #0005; color: var(--ink) }
+.picture { overflow: hidden; border-radius: 10px 10px 0 0 }
+.picture svg { display: block; width: 100% }
 .greeting { margin: 0; font-size: 1.25rem; font-style: italic }
 
 /* The one main button on each screen. */

@@ -90,3 +90,11 @@ test "taking a letter back asks before it throws a new draft away" {
   for step in ["Read her letter again", "Take my letter back", "Take it back"] { tab.click(step) }
   expect tab.texts(css(".message")) == ["wait bridge"]
 }
+
+test "the breakfast table fills up with the things of whoever was written about" {
+  tab = open_desk()
+  write(tab, [(:wait, ""), (:mill, ""), (:bridge, "")])
+  tab.click("Post it anyway")
+  expect ["aunt", "colonel", "granny", "cedric"].map(name => tab.count(css(".pile.{name} > g")))
+    == [1, 0, 3, 0]
+}

@@ -1,5 +1,7 @@
 // The screen on which Winnie's latest letter is read.
 import icons { Icon }
+import ../art/breakfast { Breakfast }
+import ../art/people { Cameo }
 import ../rules/game { outing_after }
 import ../rules/letter { Letter }
 import ../story/questions { advice, introduction, question }
@@ -11,6 +13,7 @@ pub view Mail() {
   live today = week.game.today()
 
   <div class="mail">
+    <div class="picture"><Breakfast family={outing_after(@sent).family}/></div>
     <article class="paper reply" aria-label="Winnie's letter">
       <p class="greeting">"Dear Kit,"</p>
       if @sent.last() is some(latest) {
@@ -45,6 +48,7 @@ pub view Mail() {
 view News(earlier: [Letter], latest: Letter) {
   for report in breakfast_news(outing_after(earlier).family, latest.visible()) {
     <div class="report {report.sentence.listener.name}">
+      <Cameo relative={report.sentence.listener}/>
       <q>{report.sentence.text}</q>
       <p>{report.text}</p>
     </div>

@@ -2,8 +2,8 @@ ul { display: grid; gap: 0.45rem; margin: 0; padding: 0; list-style: none }
 
 .slip {
   display: grid;
-  justify-content: start;
-  gap: 0.1rem;
+  grid-template-columns: auto 1fr;
+  gap: 0.1rem 0.6rem;
   width: 100%;
   padding: 0.45rem 0.7rem;
   border-radius: 3px;
@@ -16,6 +16,7 @@ ul { display: grid; gap: 0.45rem; margin: 0; padding: 0; list-style: none }
   white-space: normal;
   transition: translate 0.15s, opacity 0.2s;
 }
+.slip :global(.cameo) { grid-row: span 2 }
 .slip:hover:enabled { translate: 4px 0 }
 .slip:disabled { opacity: 0.45 }
 .slip small { color: var(--who); font-size: 0.82rem; font-style: italic }

@@ -1,4 +1,5 @@
 // The tray of sentences that a letter is built from.
+import ../art/people { Cameo }
 import ../rules/sentences { Day, Sentence }
 import ../story/promises { promise }
 import ../week
@@ -35,6 +36,7 @@ view Slip(sentence: Sentence) {
     disabled={week.game.draft.is_full() and not @is_written}
     on.click={if @is_written { week.remove(sentence) } else { week.add(sentence) }}
   >
+    <Cameo relative={sentence.listener}/>
     <span class="wording">{sentence.text}</span>
     <small>"Commits you to {promise(sentence)}"</small>
   </button>
