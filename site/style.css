@@ -21,6 +21,7 @@
   --rule: #2c2a3a22;
   --wax: #b23a34;
   --alarm: #a32c26;
+  --secret: #5c2fd0;
   --lamplight: #2b1466;
   --glow: #b6ff7d;
   --halo: 0 0 6px #8dff45aa, 0 0 18px #8dff4588;
@@ -31,7 +32,11 @@
   color: var(--desk-text);
 }
 
-#screen { outline: 0 }
+#screen { display: grid; grid-template-columns: minmax(0, 1fr) clamp(19rem, 27vw, 24rem); align-items: start; gap: 1.5rem; outline: 0 }
+
+@media (max-width: 1050px) {
+  #screen { grid-template-columns: minmax(0, 1fr) }
+}
 
 /* Each relative has one color, wherever they appear. */
 .aunt { --who: #a92f5c }

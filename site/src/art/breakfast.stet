@@ -22,7 +22,7 @@ pub view Breakfast(family: Family) {
       <Wall/>
       for relative in Relative.all key relative {
         <g transform="translate({setting(relative).0} 92)">
-          <Person relative={relative} is_carried_away={family.stage(relative) >= 2}/>
+          <Person relative={relative} is_carried_away={family.is_carried_away(relative)}/>
         </g>
       }
       <g transform="translate(480 106) scale(0.88)"><Winnie/></g>

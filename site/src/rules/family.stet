@@ -22,6 +22,9 @@ pub fn Family.stage(self, relative: Relative) -> Stage {
   min(@heard.count(sentence => sentence.listener == relative), last_stage)
 }
 
+// Whether a scheme has spread far enough to be in anybody's way.
+pub fn Family.is_carried_away(self, relative: Relative) -> Bool { @stage(relative) >= 2 }
+
 // A scheme spreads in a circle from here.
 pub table headquarters(relative: Relative) -> Point {
   :aunt    => Point { x: 170, y: 170 }

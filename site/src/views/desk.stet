@@ -19,7 +19,7 @@ pub view Desk(today: Day) {
       <h2 id="writing-title">"2. Touch the words that should glow"</h2>
       <div class="stack">
         <Sheet/>
-        <Preview letter={@draft}/>
+        <Preview letter={@draft} forecast={week.game.forecast()}/>
       </div>
       <div class="actions">
         <button class="quiet" on.click={week.read_again()}>"Read her letter again"</button>

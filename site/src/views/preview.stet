@@ -1,9 +1,11 @@
 // What a letter says under the lamp, and what Winnie makes of it.
 import ../rules/letter { Letter }
+import ../rules/outing { Outing }
 import ../rules/reading { understand }
+import ../story/reply { worries }
 import ../story/thoughts { thought }
 
-pub view Preview(letter: Letter) {
+pub view Preview(letter: Letter, forecast: Outing) {
   live hidden = letter.hidden()
   live reading = understand(@hidden)
   live is_understood = @reading is :understood(_)
@@ -15,6 +17,7 @@ pub view Preview(letter: Letter) {
     </p>
     <p class="message">{@hidden.map(word => without_stop(word.text)).join(" ")}</p>
     <p class="thought">"“{thought(@reading)}”"</p>
+    for worry in worries(forecast) { <p class="worry">"“{worry}”"</p> }
   </div>
 }
 

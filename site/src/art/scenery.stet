@@ -1,0 +1,82 @@
+// The fixed parts of the map. Each building is about 56 units wide, and centered on the origin.
+import ../rules/valley { Landmark, Site }
+
+const trees = [
+  (40, 60), (72, 84), (110, 48), (520, 56), (556, 96), (562, 210), (44, 500), (84, 548), (470, 556),
+  (520, 530), (556, 566), (290, 44),
+]
+
+pub view Countryside() {
+  <rect width="600" height="600" fill="#eee6c6"/>
+  <path
+    d="M0 0H190Q170 110 90 140T0 310ZM600 0H300Q330 110 470 110T600 290ZM600 600H380Q400 500 500 470T600 320ZM0 600V430Q110 470 160 600Z"
+    fill="#dadfb2"
+  />
+  <path
+    d="M215 0C200 70 235 110 250 165S340 215 390 215S450 260 430 310S400 390 350 446S250 480 233 538S215 580 205 600"
+    fill="none"
+    stroke="#9cc7d8"
+    stroke-width="13"
+  />
+  <g fill="none" stroke="#8c8068">
+    <path d="M0 392Q80 364 190 370" stroke-width="2.5"/>
+    <path d="M0 392Q80 364 190 370" stroke-width="11" stroke-dasharray="2 9"/>
+  </g>
+  for at, (x, y) in trees key at {
+    <path d="M{x} {y}m0-18l12 26h-10v7h-4v-7h-10Z" fill="#93ad78"/>
+  }
+}
+
+pub view House() {
+  <g class="building">
+    <path d="M-26-4H26V22H-26Z" fill="#fff6df"/>
+    <path d="M-31-4L-20-22H10V-29H17V-22H20L31-4Z" fill="#b8574b"/>
+    <path d="M-4 22V7H4V22M-19 3h8v8h-8ZM11 3h8v8h-8Z" fill="#6a45c4"/>
+  </g>
+}
+
+pub view LandmarkPicture(landmark: Landmark) {
+  <g class="building">
+    match landmark {
+      :bridge => <path d="M-32 14V-4Q0-24 32-4V14H17C17-8-17-8-17 14Z" fill="#cdbfa3"/>
+      :lock => {
+        <path d="M-20-10L0-4L20-10V12L0 18L-20 12ZM0-4V18" fill="#a9794c"/>
+        <path d="M-32-20L0-10L32-20V-14L0-4L-32-14Z" fill="#fff6df"/>
+      }
+      :mill => {
+        <path d="M-28 18V-8L-12-24L4-8V18Z" fill="#fff6df"/>
+        <circle cx="11" cy="4" r="15" fill="#c99a62"/>
+        <path d="M-4 4H26M11-11V19M0-7L22 15M22-7L0 15"/>
+      }
+      :station => {
+        <path d="M-26 10V-20H-8V-8H12V-20H21V-8H26V10Z" fill="#5d8f6d"/>
+        <g fill="#b8574b"><circle cx="-14" cy="10" r="9"/><circle cx="14" cy="12" r="7"/></g>
+      }
+    }
+  </g>
+}
+
+pub view SitePicture(site: Site) {
+  <g class="building">
+    match site {
+      :cave => {
+        <path d="M-32 18L-24-10L-6-24L18-16L32 18Z" fill="#b3ab9b"/>
+        <path d="M-13 18C-15-14 15-14 13 18Z" fill="#342c3c"/>
+      }
+      :quarry => {
+        <path d="M-32 18V-22H-18V-10H-8V4H10V-6H20V-18H32V18Z" fill="#cdbfa3"/>
+        <path d="M-27 0L-16 7L-2 11L24 6" fill="none" stroke="#8058d0"/>
+      }
+      :mine => {
+        <path d="M-32 18C-28-34 28-34 32 18Z" fill="#a8a58a"/>
+        <path d="M-16 18V-10H16V18Z" fill="#c99a62"/>
+        <path d="M-10 18V-4H10V18Z" fill="#342c3c"/>
+      }
+      :falls => {
+        <path d="M-30 18L-26-20H26L30 18Z" fill="#b3ab9b"/>
+        <path d="M-12-20H12L15 12Q26 22 0 22T-15 12Z" fill="#bfe3f0"/>
+        <path d="M-5-14V8M5-8V14" stroke="#fff"/>
+      }
+    }
+  </g>
+}

@@ -1,0 +1,17 @@
+.notebook { position: sticky; top: 0.5rem }
+.pages { display: grid; grid-template-columns: repeat(auto-fit, minmax(min(17rem, 100%), 1fr)); align-items: center }
+.notes { padding: 0.8rem 1rem 0.2rem }
+h3 { color: var(--faint-ink) }
+ul { margin: 0.2rem 0 0.7rem; padding: 0; line-height: 1.35; list-style: none }
+li { margin: 0 }
+
+.schemes li { display: flex; align-items: center; gap: 0.5rem; color: var(--who) }
+.schemes small { margin-inline-start: auto; color: var(--faint-ink); font-style: italic }
+.pips { display: flex; gap: 2px }
+.pips i { width: 0.6rem; height: 0.6rem; border: 1px solid; border-radius: 50%; transition: background 0.4s }
+.pips .reached { background: currentColor }
+
+.plan li { color: var(--faint-ink); font-style: italic }
+.plan li::before { content: "?"; display: inline-block; width: 1.2rem }
+.plan .settled { color: var(--secret); font-style: normal; font-weight: 700 }
+.plan .settled::before { content: "◆" }

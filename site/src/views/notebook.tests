@@ -1,0 +1,38 @@
+import test_tabs { BrowserTab, css }
+import ../player { open_desk, write }
+
+with test_tabs
+
+fn radii(tab: BrowserTab) -> List<Text> {
+  Relative.all.map(relative => tab.attribute(css(".scheme.{relative.name}"), "r") else "")
+}
+
+test "the map and the plan forecast the draft, and posting it brings about just that" {
+  tab = open_desk()
+  expect radii(tab) == ["0", "0", "0", "0"]
+  write(tab, [(:wait, "wait"), (:mill, "mill"), (:bridge, "")])
+  expect tab.texts(css(".worry")) == ["“At the mill we shall run into Granny's jam-making.”"]
+  for is_posted in [false, true] {
+    if is_posted { tab.click("Post the letter") }
+    expect radii(tab) == ["52", "0", "102", "0"]
+    expect Relative.all.map(relative => tab.count(css(".{relative.name} .reached"))) == [1, 0, 2, 0]
+    expect tab.count(css(".flag")) == 1 and tab.count(css(".flag.granny")) == 1
+    expect tab.attribute(css(".route polyline"), "points") == "300,300 350,436"
+    expect tab.attribute(css(".map"), "aria-label")
+      == "A map of the valley. Granny's jam-making covers the mill."
+    expect tab.texts(css(".plan li")) == [
+      "meet at the mill",
+      "nowhere to dig",
+      "no tool",
+      "no hour fixed, so teatime",
+      "no disguise",
+    ]
+  }
+}
+
+test "beside her letter, a draft that hasn't been posted counts for nothing" {
+  tab = open_desk()
+  write(tab, [(:wait, "wait"), (:mill, "mill")])
+  tab.click("Read her letter again")
+  expect radii(tab) == ["0", "0", "0", "0"] and tab.is_visible("nowhere to meet")
+}
