@@ -44,6 +44,10 @@
 .granny { --who: #2f7343 }
 .cedric { --who: #235fa6 }
 
+.daylit { transition: opacity 0.5s }
+.lights-out { background: #1c0c4d }
+.lights-out .daylit { opacity: 0.27 }
+
 .coat { fill: var(--who) }
 .cameo { flex: none; width: 2.5rem; height: 2.5rem; border-radius: 50%; background: color-mix(in srgb, var(--who) 35%, var(--paper)) }
 
@@ -51,6 +55,8 @@
 .room h2 { margin-bottom: 0.5rem }
 
 .paper { border-radius: 3px; background: var(--paper); box-shadow: 0 1px 2px #0006, 0 10px 28px #0005; color: var(--ink) }
+.prose { display: grid; gap: 0.6rem; padding: 1.3rem clamp(1.1rem, 3vw, 2.2rem); font-size: 1.08rem; line-height: 1.4; animation: arrive 0.5s ease-out }
+.prose p { margin: 0 }
 .picture { overflow: hidden; border-radius: 10px 10px 0 0 }
 .picture svg { display: block; width: 100% }
 .greeting { margin: 0; font-size: 1.25rem; font-style: italic }

@@ -1,8 +1,8 @@
 import widgets/dialog
-import ./rules/game { outing_after }
 import ./views/desk { Desk }
 import ./views/mail { Mail }
 import ./views/notebook { Notebook }
+import ./views/saturday { Saturday }
 import ./week
 
 view Page() {
@@ -11,10 +11,13 @@ view Page() {
     <main id="screen" tabindex="-1">
       if week.is_reading {
         <Mail/>
-        <Notebook outing={outing_after(week.game.sent)} title="How things stand"/>
+        <Notebook outing={week.outing} title="How things stand"/>
       } else if week.game.today() is some(today) {
         <Desk today={today}/>
         <Notebook outing={week.game.forecast()} title="If you post this letter"/>
+      } else {
+        <Saturday outing={week.outing}/>
+        <Notebook outing={week.outing} title="The day itself"/>
       }
     </main>
     <dialog.ConfirmDialog/>

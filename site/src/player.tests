@@ -21,3 +21,17 @@ pub fn copy_out(tab: BrowserTab, letter: Letter) {
 
 // Each line is a sentence to choose, and the words to mark in it.
 pub fn write(tab: BrowserTab, lines: [(Sentence, Str)]) { copy_out(tab, written(lines)) }
+
+// Posts a week of letters, starting at the desk, and sets out on Saturday.
+pub fn post_all(tab: BrowserTab, letters: [Letter]) {
+  for letter in letters {
+    copy_out(tab, letter)
+    tab.click(css(".desk .seal"))
+    tab.click(css(".mail .seal"))
+  }
+}
+
+pub fn go_home(tab: BrowserTab) {
+  tab.click("On to the dig")
+  tab.click("Carry it home")
+}

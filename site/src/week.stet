@@ -2,7 +2,7 @@
 import json { Json }
 import storage
 import widgets/dialog
-import ./rules/game { Game }
+import ./rules/game { Game, outing_after }
 import ./rules/sentences { Sentence }
 
 data Saved is Json { game: Game = Game(), is_reading: Bool = true }
@@ -10,6 +10,9 @@ data Saved is Json { game: Game = Game(), is_reading: Bool = true }
 live saved = storage.slot("letters-under-the-lamp", Saved {})
 
 pub live game = @saved.value.game
+
+// Where the letters that have been posted leave both plots.
+pub live outing = outing_after(@game.sent)
 
 // Whether Winnie's letter is open.
 pub live is_reading = @saved.value.is_reading
@@ -56,8 +59,13 @@ pub action take_back() {
   finish_reading()
 }
 
+pub fn begin_again() {
+  @saved.change(it => it.game = Game())
+  read_again()
+}
+
 // A new screen is read from its top, by eye and by keyboard.
-fn turn_page() {
+pub fn turn_page() {
   Window.focus("screen")
   Window.scroll_to("room")
 }

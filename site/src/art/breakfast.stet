@@ -1,7 +1,9 @@
 // The breakfast table, which disappears under the family's schemes as the week goes on.
 import ../rules/family { Family }
+import ../rules/outing { Outing }
 import ../rules/sentences { Relative }
 import ./people { Person, Winnie }
+import ./specimen { Specimen }
 
 // Where each relative sits, and where their things pile up.
 table setting(relative: Relative) -> (Int, Int) {
@@ -12,27 +14,43 @@ table setting(relative: Relative) -> (Int, Int) {
 }
 
 pub view Breakfast(family: Family) {
-  <svg
-    class="breakfast"
-    viewBox="0 0 960 230"
-    role="img"
-    aria-label="Winnie and her family at breakfast"
-  >
-    <g class="daylit">
-      <Wall/>
-      for relative in Relative.all key relative {
-        <g transform="translate({setting(relative).0} 92)">
-          <Person relative={relative} is_carried_away={family.is_carried_away(relative)}/>
-        </g>
-      }
-      <g transform="translate(480 106) scale(0.88)"><Winnie/></g>
-      <Tablecloth/>
-      for relative in Relative.all key relative {
-        <Pile relative={relative} rows={family.stage(relative)}/>
-      }
-    </g>
+  <svg viewBox="0 0 960 230" role="img" aria-label="Winnie and her family at breakfast">
+    <DiningRoom family={family}/>
     <HeldLetter/>
   </svg>
+}
+
+// The same table on Saturday night, with the lights out and the find in front of Winnie.
+pub view Homecoming(outing: Outing) {
+  <svg
+    class="lights-out"
+    viewBox="0 0 960 270"
+    role="img"
+    aria-label="The family gazes at your find"
+  >
+    <DiningRoom family={outing.family}/>
+    if outing.plan.site is some(site) {
+      <g transform="translate(480 258) scale(1.4)">
+        <Specimen site={site} stars={outing.stars()}/>
+      </g>
+    }
+  </svg>
+}
+
+view DiningRoom(family: Family) {
+  <g class="daylit">
+    <Wall/>
+    for relative in Relative.all key relative {
+      <g transform="translate({setting(relative).0} 92)">
+        <Person relative={relative} is_carried_away={family.is_carried_away(relative)}/>
+      </g>
+    }
+    <g transform="translate(480 106) scale(0.88)"><Winnie/></g>
+    <Tablecloth/>
+    for relative in Relative.all key relative {
+      <Pile relative={relative} rows={family.stage(relative)} x={setting(relative).1} y={204}/>
+    }
+  </g>
 }
 
 view Wall() {
@@ -60,7 +78,7 @@ view Wall() {
 }
 
 view Tablecloth() {
-  <rect y="182" width="960" height="48" fill="#fffaf0"/>
+  <rect y="182" width="960" height="88" fill="#fffaf0"/>
   <path d="M0 221H960" stroke="#b5cbe0" stroke-width="6" stroke-dasharray="12 6"/>
   for relative in Relative.all key relative {
     <g transform="translate({setting(relative).0} 200)">
@@ -84,8 +102,8 @@ view Tablecloth() {
 }
 
 // A pyramid of a relative's equipment, with a row for each stage of their scheme.
-view Pile(relative: Relative, rows: Int) {
-  <g class="pile {relative.name}" transform="translate({setting(relative).1} 204)">
+pub view Pile(relative: Relative, rows: Int, x: Int, y: Int) {
+  <g class="pile {relative.name}" transform="translate({x} {y})">
     for row in 0..rows {
       for column in 0..rows - row {
         <g transform="translate({22 * column - 11 * (rows - row - 1)} {-23 * row})">

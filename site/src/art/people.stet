@@ -129,3 +129,33 @@ pub view Winnie() {
   <path d="M-28-6C-32-44 32-44 28-6L20-17L-18-15Z" fill="#b9512a"/>
   <Pen d="M-7 20Q3 25 10 16M-15-8H-6M6-10Q11-13 16-9"/>
 }
+
+pub view Kit() {
+  <path d="M-42 100C-44 52-26 37 0 37S44 52 42 100Z" fill="#27808a"/>
+  <path d="M-26 46L30 100" stroke="#7c5a22" stroke-width="7"/>
+  <ellipse cy="-8" rx="32" ry="28" fill="#33241f"/>
+  <Face skin="#c99268" half_width={27}/>
+  <path d="M-31-14C-34-48 34-48 31-20L44-12Q0-20-31-14Z" fill="#7d6a4a"/>
+  <Pen d="M-8 19Q0 26 8 19"/>
+}
+
+// The disguise that hides them both.
+pub view Hedge() {
+  <path d="M-58 60V100M-32 60V100M32 60V100M58 60V100" stroke="#4a3b3b" stroke-width="11"/>
+  <rect
+    x="-78"
+    y="-24"
+    width="156"
+    height="84"
+    rx="24"
+    fill="#3f7d45"
+    stroke="#3f7d45"
+    stroke-width="34"
+    stroke-linecap="round"
+    stroke-dasharray="0 25.8"
+  />
+  for x in [-54, -34, 34, 54] {
+    <circle cx={x} r="8" fill="#fff"/>
+    <circle cx={x + 3} r="3" fill={outline}/>
+  }
+}

@@ -13,15 +13,15 @@ pub view Mail() {
   live today = week.game.today()
 
   <div class="mail">
-    <div class="picture"><Breakfast family={outing_after(@sent).family}/></div>
-    <article class="paper reply" aria-label="Winnie's letter">
+    <div class="picture"><Breakfast family={week.outing.family}/></div>
+    <article class="paper prose reply" aria-label="Winnie's letter">
       <p class="greeting">"Dear Kit,"</p>
       if @sent.last() is some(latest) {
         <News earlier={@sent[..@sent.size - 1]} latest={latest}/>
       } else {
         for paragraph in introduction { <p>{paragraph}</p> }
       }
-      troubles = worries(outing_after(@sent))
+      troubles = worries(week.outing)
       if not troubles.is_empty() {
         <p class="worry">"I don't like how things stand. {troubles.join(" ")}"</p>
       }

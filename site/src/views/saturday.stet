@@ -1,0 +1,66 @@
+// The screen on which the expedition takes place, a scene at a time.
+import icons { Icon }
+import ../art/breakfast { Homecoming }
+import ../art/outdoors { Outdoors }
+import ../rules/outing { Merit, Outing, max_stars }
+import ../story/scenes { Scene, heading, paragraphs, size_of }
+import ../week
+
+pub view Saturday(outing: Outing) {
+  var scene = Scene.meeting
+
+  fn go_to(next: Scene) {
+    @scene = next
+    week.turn_page()
+  }
+
+  <div class="saturday">
+    <div class="picture">
+      if @scene == :homecoming {
+        <Homecoming outing={outing}/>
+      } else {
+        <Outdoors outing={outing} scene={@scene}/>
+      }
+    </div>
+    <article class="paper prose" key={@scene}>
+      <h2>{heading(outing, @scene)}</h2>
+      for at, paragraph in paragraphs(outing, @scene) key at { <p>{paragraph}</p> }
+      if @scene == :homecoming { <Result outing={outing}/> }
+    </article>
+    <div class="actions">
+      <button class="quiet" on.click={week.take_back()}>
+        <Icon name={icons.undo_2}/>"Rewrite Friday's letter"
+      </button>
+      match @scene {
+        :meeting => <button class="seal" on.click={go_to(:dig)}>"On to the dig"</button>
+        :dig => <button class="seal" on.click={go_to(:homecoming)}>"Carry it home"</button>
+        :homecoming => <button class="seal" on.click={week.begin_again()}>
+          "Begin another week"
+        </button>
+      }
+    </div>
+  </div>
+}
+
+view Result(outing: Outing) {
+  live find = if outing.plan.site is some(site) {
+    "{size_of(outing.stars())} of {site.mineral}"
+  } else {
+    "some gravel"
+  }
+
+  <div class="result">
+    <h3>"You found {@find}: {outing.stars()} of {max_stars} stars"</h3>
+    <ul>
+      for merit in Merit.all key merit {
+        is_earned = outing.earns(merit)
+        <li class.earned={is_earned}>
+          <span role="img" aria-label={if is_earned { "Earned" } else { "Missed" }}>
+            <Icon name={icons.star}/>
+          </span>
+          {merit.title}
+        </li>
+      }
+    </ul>
+  </div>
+}
