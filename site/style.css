@@ -32,6 +32,27 @@
   color: var(--desk-text);
 }
 
+/* The room under the ultraviolet lamp. */
+.room.lamplit {
+  --desk: #090518;
+  --desk-light: #2d1470;
+  --desk-text: #cbbcf5;
+  --desk-line: #cbbcf544;
+  --brass: #c9b0ff;
+  --paper: #211253;
+  --ink: #b8a8ee;
+  --faint-ink: #9887d3;
+  --rule: #b8a8ee22;
+  --wax: #6a3de0;
+  --alarm: #ffab9c;
+  --secret: var(--glow);
+}
+.lamplit .picture, .lamplit .map { background: #1c0c4d }
+.lamplit .daylit { opacity: 0.2 }
+.lamplit .dimmed { opacity: 0.55 }
+.lamplit .invisible-ink { stroke: var(--glow); stroke-width: 3; stroke-linecap: round }
+.lamplit :is(.invisible-ink, .route) { filter: drop-shadow(0 0 5px var(--glow)) }
+
 #screen { display: grid; grid-template-columns: minmax(0, 1fr) clamp(19rem, 27vw, 24rem); align-items: start; gap: 1.5rem; outline: 0 }
 
 @media (max-width: 1050px) {
@@ -43,6 +64,10 @@
 .colonel { --who: #8a5a0c }
 .granny { --who: #2f7343 }
 .cedric { --who: #235fa6 }
+.lamplit .aunt { --who: #e58ab8 }
+.lamplit .colonel { --who: #cfa874 }
+.lamplit .granny { --who: #7bb8a0 }
+.lamplit .cedric { --who: #85a8f5 }
 
 .daylit { transition: opacity 0.5s }
 .lights-out { background: #1c0c4d }
@@ -54,7 +79,7 @@
 .room h2, .room h3 { margin: 0; font-size: 0.78rem; font-weight: 700; letter-spacing: 0.11em; text-transform: uppercase }
 .room h2 { margin-bottom: 0.5rem }
 
-.paper { border-radius: 3px; background: var(--paper); box-shadow: 0 1px 2px #0006, 0 10px 28px #0005; color: var(--ink) }
+.paper { border-radius: 3px; background: var(--paper); box-shadow: 0 1px 2px #0006, 0 10px 28px #0005; color: var(--ink); transition: background 0.5s, color 0.5s }
 .prose { display: grid; gap: 0.6rem; padding: 1.3rem clamp(1.1rem, 3vw, 2.2rem); font-size: 1.08rem; line-height: 1.4; animation: arrive 0.5s ease-out }
 .prose p { margin: 0 }
 .picture { overflow: hidden; border-radius: 10px 10px 0 0 }

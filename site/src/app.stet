@@ -1,16 +1,19 @@
 import widgets/dialog
 import ./views/desk { Desk }
 import ./views/mail { Mail }
+import ./views/masthead { Masthead }
 import ./views/notebook { Notebook }
 import ./views/saturday { Saturday }
 import ./week
 
 view Page() {
-  <div id="room" class="room light">
-    <h1>"Letters Under the Lamp"</h1>
+  var is_lamp_on = false
+
+  <div id="room" class="room light" class.lamplit={@is_lamp_on}>
+    <Masthead is_lamp_on={edit @is_lamp_on}/>
     <main id="screen" tabindex="-1">
       if week.is_reading {
-        <Mail/>
+        <Mail is_lamp_on={@is_lamp_on}/>
         <Notebook outing={week.outing} title="How things stand"/>
       } else if week.game.today() is some(today) {
         <Desk today={today}/>

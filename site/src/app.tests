@@ -1,4 +1,4 @@
-import test_tabs { css }
+import test_tabs { css, open_tab }
 import ./player { open_desk, write }
 
 with test_tabs
@@ -97,4 +97,20 @@ test "the breakfast table fills up with the things of whoever was written about"
   tab.click("Post it anyway")
   expect ["aunt", "colonel", "granny", "cedric"].map(name => tab.count(css(".pile.{name} > g")))
     == [1, 0, 3, 0]
+}
+
+test "the lamp brings out the hint in her postscript" {
+  tab = open_tab("/")
+  expect tab.count(css("mark")) == 0
+  tab.click("Lamp")
+  expect tab.texts(css("mark")) == ["family", "will", "believe", "everything"]
+}
+
+test "starting over asks first, and goes back to Monday" {
+  tab = open_desk()
+  write(tab, [(:wait, "wait"), (:bridge, "bridge")])
+  for step in ["Post the letter", "Start over", "Cancel"] { tab.click(step) }
+  expect tab.texts(css("[aria-current=step]")) == ["Tue"]
+  for step in ["Start over", "Burn them"] { tab.click(step) }
+  expect tab.texts(css("[aria-current=step]")) == ["Mon"]
 }

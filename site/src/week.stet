@@ -59,6 +59,15 @@ pub action take_back() {
   finish_reading()
 }
 
+pub action ask_to_begin_again() {
+  skip if running
+
+  detail = "This week's letters will be burned, and it will be Monday again."
+  if await dialog.confirm("Start over?", detail, accept: "Burn them", is_destructive: true) {
+    begin_again()
+  }
+}
+
 pub fn begin_again() {
   @saved.change(it => it.game = Game())
   read_again()

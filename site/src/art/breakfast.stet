@@ -155,5 +155,6 @@ view HeldLetter() {
       />
       <g fill="#f8d8c0"><circle cx="-25" cy="4" r="6"/><circle cx="25" cy="4" r="6"/></g>
     </g>
+    <path class="invisible-ink" d="M-7-14H0M8-5H15M-17 4H-9"/>
   </g>
 }

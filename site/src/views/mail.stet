@@ -7,8 +7,9 @@ import ../rules/letter { Letter }
 import ../story/questions { advice, introduction, question }
 import ../story/reply { breakfast_news, lamp_news, worries }
 import ../week
+import ./postscript { Postscript }
 
-pub view Mail() {
+pub view Mail(is_lamp_on: Bool) {
   live sent = week.game.sent
   live today = week.game.today()
 
@@ -27,6 +28,7 @@ pub view Mail() {
       }
       <p><strong>{question(@today)}</strong>" {advice(@today)}"</p>
       <p class="greeting signature">"Yours till the rocks melt, Winnie"</p>
+      if @today is some(today) { <Postscript day={today} is_lamp_on={is_lamp_on}/> }
     </article>
     <div class="actions">
       if not @sent.is_empty() {

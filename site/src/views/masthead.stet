@@ -1,0 +1,34 @@
+// The bar along the top: the days of the week, and the lamp's switch.
+import icons { Icon }
+import ../rules/sentences { Day }
+import ../week
+
+pub view Masthead(edit is_lamp_on: Bool) {
+  live today = week.game.today()
+
+  <header>
+    <h1>"Letters Under the "<em>"Lamp"</em></h1>
+    <ol aria-label="The week">
+      for day in Day.all key day {
+        <li aria-current={if @today == day { "step" } else { "false" }}>
+          {day.title.first_bytes(3)}
+        </li>
+      }
+      <li aria-current={if @today is none { "step" } else { "false" }}>
+        "Sat"
+      </li>
+    </ol>
+    <div class="row">
+      if not week.game.sent.is_empty() {
+        <button class="quiet" on.click={week.ask_to_begin_again()}>"Start over"</button>
+      }
+      <button
+        class="quiet lamp"
+        aria-pressed={@is_lamp_on}
+        on.click={@is_lamp_on = not @is_lamp_on}
+      >
+        <Icon name={icons.lamp_desk}/>"Lamp"
+      </button>
+    </div>
+  </header>
+}
