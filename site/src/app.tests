@@ -114,3 +114,13 @@ test "starting over asks first, and goes back to Monday" {
   for step in ["Start over", "Burn them"] { tab.click(step) }
   expect tab.texts(css("[aria-current=step]")) == ["Mon"]
 }
+
+test "the codebook lists her words, and they are underlined in a letter" {
+  tab = open_desk()
+  tab.click("Codebook")
+  expect tab.texts(css("dt"))[2] == "bring, pack, take"
+  expect tab.texts(css("dd"))[2] == "rope, hammer, pick, spade"
+  tab.click("Close")
+  write(tab, [(:meet_beast, ""), (:mill, "")])
+  expect tab.texts(css(".known")) == ["meet", "Colonel", "Granny's,", "mill."]
+}

@@ -2,6 +2,7 @@
 import icons { Icon }
 import ../rules/sentences { Day }
 import ../week
+import ./codebook_dialog { CodebookButton }
 
 pub view Masthead(edit is_lamp_on: Bool) {
   live today = week.game.today()
@@ -22,6 +23,7 @@ pub view Masthead(edit is_lamp_on: Bool) {
       if not week.game.sent.is_empty() {
         <button class="quiet" on.click={week.ask_to_begin_again()}>"Start over"</button>
       }
+      <CodebookButton/>
       <button
         class="quiet lamp"
         aria-pressed={@is_lamp_on}

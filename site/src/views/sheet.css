@@ -25,6 +25,7 @@
   line-height: 1.55;
   transition: background 0.25s, color 0.25s, box-shadow 0.25s;
 }
+.known:not([aria-pressed="true"]) { text-decoration: underline dotted #8a5cf6; text-underline-offset: 0.22em }
 .word:hover { background: #8a5cf633 }
 .word[aria-pressed="true"] {
   background: var(--lamplight);

@@ -1,6 +1,7 @@
 // The letter that is being written, whose words can be marked.
 import icons { Icon }
 import extra/sortable { Sortable }
+import ../rules/codebook { meaning }
 import ../rules/letter { Line, max_lines }
 import ../week
 
@@ -12,7 +13,7 @@ pub view Sheet() {
     <div class="lines">
       if @lines.is_empty() {
         <p class="prompt">
-          "Choose a sentence or two with the words you need hiding in them. Then touch those words to paint them with invisible ink."
+          "Choose a sentence or two with the words you need hiding in them. Then touch those words to paint them with invisible ink. The ones in her codebook will be underlined."
         </p>
       }
       <Sortable
@@ -38,6 +39,7 @@ view WrittenLine(line: Line) {
     for at, word in line.words() key at {
       <button
         class="plain word"
+        class.known={meaning(word) is :verb(_) | :thing(_)}
         aria-pressed={word.is_marked}
         on.click={week.toggle(line.sentence, at)}
       >
