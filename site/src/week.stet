@@ -2,14 +2,16 @@
 import json { Json }
 import storage
 import widgets/dialog
+import ./rules/cabinet { Cabinet }
 import ./rules/game { Game, outing_after }
 import ./rules/sentences { Sentence }
 
-data Saved is Json { game: Game = Game(), is_reading: Bool = true }
+data Saved is Json { game: Game = Game(), is_reading: Bool = true, cabinet: Cabinet = Cabinet() }
 
 live saved = storage.slot("letters-under-the-lamp", Saved {})
 
 pub live game = @saved.value.game
+pub live cabinet = @saved.value.cabinet
 
 // Where the letters that have been posted leave both plots.
 pub live outing = outing_after(@game.sent)
@@ -57,6 +59,10 @@ pub action take_back() {
 
   @saved.change(it => it.game.take_back())
   finish_reading()
+}
+
+pub fn keep_find() {
+  @saved.change(it => it.cabinet.keep(outing_after(it.game.sent)))
 }
 
 pub action ask_to_begin_again() {

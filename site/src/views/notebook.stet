@@ -3,6 +3,8 @@ import ../rules/family { last_stage, rest_hour }
 import ../rules/outing { Outing }
 import ../rules/plan { Topic }
 import ../rules/sentences { Relative }
+import ../week
+import ./shelf { Shelf }
 import ./valley_map { ValleyMap }
 
 table unsettled(topic: Topic) -> Str {
@@ -36,6 +38,7 @@ pub view Notebook(outing: Outing, title: Str) {
         </ul>
       </div>
     </div>
+    if not week.cabinet.best.is_empty() { <Shelf/> }
   </aside>
 }
 

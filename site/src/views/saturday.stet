@@ -11,6 +11,7 @@ pub view Saturday(outing: Outing) {
 
   fn go_to(next: Scene) {
     @scene = next
+    if next == :homecoming { week.keep_find() }
     week.turn_page()
   }
 

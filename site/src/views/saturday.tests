@@ -48,3 +48,17 @@ test "a week in which nothing glows ends in gravel" {
   go_home(tab)
   expect tab.is_visible("You found some gravel: 0 of 4 stars")
 }
+
+test "the cabinet keeps the best find from a site, through a worse week and a reload" {
+  tab = open_desk()
+  post_all(tab, perfect_week(:quarry))
+  expect not tab.is_visible("Your cabinet")
+  go_home(tab)
+  for step in ["Rewrite Friday's letter", "help", "Post it anyway", "Set out"] { tab.click(step) }
+  go_home(tab)
+  tab.click("Begin another week")
+  tab.reload()
+  expect tab.is_visible("Your cabinet")
+  expect tab.texts(css(".shelf small"))
+    == ["at the cave", "4 of 4 stars", "at the mine", "at the falls"]
+}
