@@ -8,6 +8,8 @@
   --font-size: 1rem;
 }
 
+body { background: #1d3833 }
+
 /* The room by daylight. */
 .room {
   --desk: #1d3833;
@@ -47,9 +49,8 @@
   --alarm: #ffab9c;
   --secret: var(--glow);
 }
-.lamplit .picture, .lamplit .map { background: #1c0c4d }
-.lamplit .daylit { opacity: 0.2 }
-.lamplit .dimmed { opacity: 0.55 }
+.lamplit .dimmed { opacity: 0.75 }
+.lamplit .held-letter rect { fill: #2b1466 }
 .lamplit .invisible-ink { stroke: var(--glow); stroke-width: 3; stroke-linecap: round }
 .lamplit :is(.invisible-ink, .route) { filter: drop-shadow(0 0 5px var(--glow)) }
 
@@ -69,9 +70,9 @@
 .lamplit .granny { --who: #7bb8a0 }
 .lamplit .cedric { --who: #85a8f5 }
 
-.daylit { transition: opacity 0.5s }
-.lights-out { background: #1c0c4d }
-.lights-out .daylit { opacity: 0.27 }
+/* In a picture that the lamp lights, whatever doesn't glow is tinted violet. */
+.lights-out, .lamplit :is(.picture svg, .map) { background: radial-gradient(at 50% 70%, #6238d6, #1f0f5c 85%); isolation: isolate }
+:is(.lights-out, .lamplit) .daylit { mix-blend-mode: multiply }
 
 .coat { fill: var(--who) }
 .cameo { flex: none; width: 2.5rem; height: 2.5rem; border-radius: 50%; background: color-mix(in srgb, var(--who) 35%, var(--paper)) }

@@ -14,7 +14,7 @@ table setting(relative: Relative) -> (Int, Int) {
 }
 
 pub view Breakfast(family: Family) {
-  <svg viewBox="0 0 960 230" role="img" aria-label="Winnie and her family at breakfast">
+  <svg viewBox="0 0 960 246" role="img" aria-label="Winnie and her family at breakfast">
     <DiningRoom family={family}/>
     <HeldLetter/>
   </svg>
@@ -79,8 +79,10 @@ view Wall() {
 
 view Tablecloth() {
   <rect y="182" width="960" height="88" fill="#fffaf0"/>
-  <path d="M0 221H960" stroke="#b5cbe0" stroke-width="6" stroke-dasharray="12 6"/>
+  <path d="M0 239H960" stroke="#b5cbe0" stroke-width="6" stroke-dasharray="12 6"/>
+  <NameCard x={480} name="Winnie"/>
   for relative in Relative.all key relative {
+    <NameCard x={setting(relative).0} name={relative.subject}/>
     <g transform="translate({setting(relative).0} 200)">
       <ellipse rx="30" ry="8" fill="#fff" stroke="#7fa3c6" stroke-width="2"/>
       <ellipse cy="-18" rx="7.5" ry="10" fill="#ecc79a"/>
@@ -99,6 +101,12 @@ view Tablecloth() {
     <circle cy="-19" r="4"/>
     <path d="M-18-3H18" stroke="#fff" stroke-width="3"/>
   </g>
+}
+
+view NameCard(x: Int, name: Str) {
+  <text x={x} y="227" fill="#4d5f7c" font-size="18" font-style="italic" text-anchor="middle">
+    {name}
+  </text>
 }
 
 // A pyramid of a relative's equipment, with a row for each stage of their scheme.
@@ -145,7 +153,7 @@ view Prop(relative: Relative) {
 
 view HeldLetter() {
   <g transform="translate(480 178) rotate(-5)">
-    <g class="daylit">
+    <g class="held-letter">
       <rect x="-24" y="-24" width="48" height="46" fill="#fff" stroke="#c9bd9f"/>
       <path
         d="M-17-14H17M-17-5H17M-17 4H17M-17 13H6"

@@ -64,8 +64,14 @@ pub view SitePicture(site: Site) {
         <path d="M-13 18C-15-14 15-14 13 18Z" fill="#342c3c"/>
       }
       :quarry => {
-        <path d="M-32 18V-22H-18V-10H-8V4H10V-6H20V-18H32V18Z" fill="#cdbfa3"/>
-        <path d="M-27 0L-16 7L-2 11L24 6" fill="none" stroke="#8058d0"/>
+        <path d="M-36 18C-30-36 28-38 36 18Z" fill="#93ad78"/>
+        <path
+          d="M-27 18L-24 4L-19 2L-17-9L-10-10L-7-17H11L13-9L20-7L21 3L26 5L28 18Z"
+          fill="#ddd0b5"
+        />
+        <path d="M-10-10L8-8M-19 2L-4 4M6 2L21 3" fill="none" opacity="0.5"/>
+        <path d="M-15 12L-5 9L1-1L14-4" fill="none" stroke="#8058d0" stroke-width="2"/>
+        <path d="M6 18L9 11L16 10L20 18Z" fill="#b3ab9b"/>
       }
       :mine => {
         <path d="M-32 18C-28-34 28-34 32 18Z" fill="#a8a58a"/>

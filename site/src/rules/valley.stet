@@ -9,8 +9,7 @@ pub fn Point.is_within(self, radius: Coordinate, center: Point) -> Bool {
   across * across + down * down <= radius * radius
 }
 
-// The house where Winnie and her family live.
-pub const the_laurels = Point { x: 300, y: 300 }
+pub const winnies_house = Point { x: 300, y: 300 }
 
 // The places where two people could meet.
 pub table Landmark | at: Point {

@@ -37,5 +37,6 @@
 .strike { padding: 0.4rem; color: var(--faint-ink) }
 .strike:hover { color: var(--wax) }
 
-footer { display: flex; align-items: baseline; justify-content: space-between }
+footer { display: flex; flex-wrap: wrap-reverse; column-gap: 0.8rem; align-items: baseline; justify-content: space-between }
+footer .greeting { margin-inline-start: auto }
 footer small { color: var(--faint-ink) }

@@ -28,7 +28,10 @@ pub view Sheet() {
       </Sortable>
     </div>
     <footer>
-      <small>"{@lines.size} of {max_lines} sentences"</small>
+      <small>
+        <span>"{@lines.size} of {max_lines} sentences"</span>
+        if @lines.size > 1 { " · drag the dots to reorder" }
+      </small>
       <span class="greeting">"Yours innocently, Kit"</span>
     </footer>
   </div>

@@ -5,7 +5,7 @@ import ../rules/family { Family, headquarters }
 import ../rules/outing { Outing }
 import ../rules/plan { Plan }
 import ../rules/sentences { Relative }
-import ../rules/valley { Landmark, Point, Site, the_laurels }
+import ../rules/valley { Landmark, Point, Site, winnies_house }
 import ../story/wording { listed }
 
 pub view ValleyMap(outing: Outing) {
@@ -27,7 +27,7 @@ pub view ValleyMap(outing: Outing) {
         <Head relative={relative} is_carried_away={outing.family.is_carried_away(relative)}/>
       </g>
     }
-    <Place at={the_laurels} name="Winnie's"><House/></Place>
+    <Place at={winnies_house} name="Winnie's"><House/></Place>
     for landmark in Landmark.all key landmark {
       <Place at={landmark.at} name={landmark.name}><LandmarkPicture landmark={landmark}/></Place>
     }
@@ -61,7 +61,7 @@ view Route(plan: Plan) {
   live stops = [plan.meeting.map(it => it.at), plan.site.map(it => it.at)].filter_map(stop => stop)
 
   <g class="route">
-    <polyline points={([the_laurels] + @stops).map(stop => "{stop.x},{stop.y}").join(" ")}/>
+    <polyline points={([winnies_house] + @stops).map(stop => "{stop.x},{stop.y}").join(" ")}/>
     for at, stop in @stops key at { <circle cx={stop.x} cy={stop.y} r="34"/> }
   </g>
 }
