@@ -124,3 +124,16 @@ test "the codebook lists her words, and they are underlined in a letter" {
   write(tab, [(:meet_beast, ""), (:mill, "")])
   expect tab.texts(css(".known")) == ["meet", "Colonel", "Granny's,", "mill."]
 }
+
+test "she asks again about a question that was missed, until leftover sentences answer it" {
+  tab = open_desk()
+  write(tab, [(:lock, "")])
+  tab.click("Post it anyway")
+  expect tab.has_text(css(".overdue"), "told me: Where shall we meet? You")
+  tab.click("Write back")
+  tab.click("Left over from earlier days (6)")
+  write(tab, [(:wait, "wait"), (:bridge, "bridge"), (:dig_helmet, "dig"), (:quarry, "quarry")])
+  expect tab.texts(css(".thought")) == ["“Right! We meet at the bridge, and dig at the quarry.”"]
+  tab.click("Post the letter")
+  expect tab.count(css(".overdue")) == 0
+}

@@ -1,4 +1,5 @@
 // The parts of Winnie's letters that are the same in every game.
+import ../rules/plan { Plan, Topic }
 import ../rules/sentences { Day }
 
 pub const introduction: [Str] = [
@@ -23,4 +24,17 @@ pub table advice(day: Day?) -> Str {
   some(:thursday)  => "Aunt Honoria is asleep at dawn, the Colonel stops for lunch, Cedric rests his voice at tea, and Granny is in bed by dark."
   some(:friday)    => "I can make one set of disguises. We could AVOID somebody altogether, or JOIN a scheme that has reached our dig, and have its whole crowd digging for us."
   none             => "There is no time for another letter. I have the lamp in my satchel. Wear boots, and look innocent."
+}
+
+table topic_of(day: Day) -> Topic {
+  :monday    => :meeting
+  :tuesday   => :site
+  :wednesday => :tool
+  :thursday  => :hour
+  :friday    => :ruse
+}
+
+// The questions that she asked on these days, and that the plan still doesn't answer.
+pub fn unanswered(days: [Day], plan: Plan) -> List<Text> {
+  days.filter(day => plan.order_on(topic_of(day)) is none).map(day => Text(question(day)))
 }

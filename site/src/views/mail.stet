@@ -4,7 +4,8 @@ import ../art/breakfast { Breakfast }
 import ../art/people { Cameo }
 import ../rules/game { outing_after }
 import ../rules/letter { Letter }
-import ../story/questions { advice, introduction, question }
+import ../rules/sentences { Day }
+import ../story/questions { advice, introduction, question, unanswered }
 import ../story/reply { breakfast_news, lamp_news, worries }
 import ../week
 import ./postscript { Postscript }
@@ -27,6 +28,12 @@ pub view Mail(is_lamp_on: Bool) {
         <p class="worry">"I don't like how things stand. {troubles.join(" ")}"</p>
       }
       <p><strong>{question(@today)}</strong>" {advice(@today)}"</p>
+      overdue = unanswered(Day.all[..@sent.size], week.outing.plan)
+      if @today is not none and not overdue.is_empty() {
+        <p class="overdue">
+          "And you still haven't told me: {overdue.join(" ")} You may have a sentence left over that would do."
+        </p>
+      }
       <p class="greeting signature">"Yours till the rocks melt, Winnie"</p>
       if @today is some(today) { <Postscript day={today} is_lamp_on={is_lamp_on}/> }
     </article>
