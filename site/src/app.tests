@@ -137,3 +137,34 @@ test "she asks again about a question that was missed, until leftover sentences 
   tab.click("Post the letter")
   expect tab.count(css(".overdue")) == 0
 }
+
+test "two tabs write the same letter, and it is only posted once" {
+  first = open_desk()
+  second = open_tab("/")
+  write(first, [(:wait, "wait")])
+  write(second, [(:lock, "lock")])
+  expect first.texts(css(".message")) == ["wait lock"]
+  first.click("Post the letter")
+  expect second.is_visible("Where shall we dig?") and not second.is_visible("Post the letter")
+}
+
+test "a damaged save gives a fresh week" {
+  tab = open_desk()
+  tab.store(:local, "letters-under-the-lamp", `{"game":{"sent":[{},{},{},{},{},{}]}}`)
+  tab.reload()
+  expect tab.texts(css("[aria-current=step]")) == ["Mon"] and tab.is_visible("Write back")
+}
+
+test "her letter and the desk fit a phone" {
+  tab = open_tab("/")
+  tab.resize(360, 740)
+  expect not tab.overflows_horizontally(css("html"))
+  tab.click("Write back")
+  write(tab, [(:meet_beast, "meet"), (:station, "station")])
+  expect not tab.overflows_horizontally(css("html"))
+}
+
+test "clicking about at random breaks nothing" {
+  set_time_limit(120s)
+  open_desk().run_random_steps(150)
+}
