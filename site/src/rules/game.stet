@@ -48,6 +48,12 @@ pub fn Game.send(edit self) -> Bool {
   // What you were shown before sending is what happens.
   claim if result { outing_after(@sent) == old @forecast() }
 
+  // The family hears every sentence, whether or not Winnie understands a thing.
+  claim if result {
+    outing_after(@sent).family.heard
+      == outing_after(old @sent).family.heard + (old @draft).visible()
+  }
+
   if @today() is none or @draft.lines.is_empty() { return false }
   @sent.push(replace(edit @draft, Letter()))
   true

@@ -14,7 +14,9 @@ pub data Word { text: Text, sentence: Sentence, is_marked: Bool }
 pub fn Line.words(self) -> List<Word> {
   claim result.size == @sentence.words().size
   claim every at, word in result {
-    word.text == @sentence.words()[at] and word.is_marked == @marks.has(at)
+    word.text == @sentence.words()[at]
+      and word.sentence == @sentence
+      and word.is_marked == @marks.has(at)
   }
 
   texts = @sentence.words()
