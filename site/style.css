@@ -71,7 +71,8 @@ body { background: #1d3833 }
 .lamplit .cedric { --who: #85a8f5 }
 
 /* In a picture that the lamp lights, whatever doesn't glow is tinted violet. */
-.lights-out, .lamplit :is(.picture svg, .map) { background: radial-gradient(at 50% 70%, #6238d6, #1f0f5c 85%); isolation: isolate }
+.lights-out, .lamplit .picture svg { background: radial-gradient(at 50% 70%, #9670f5, #3d2494 85%); isolation: isolate }
+.lamplit .map { background: radial-gradient(#4d2bb0, #1f0f5c); isolation: isolate }
 :is(.lights-out, .lamplit) .daylit { mix-blend-mode: multiply }
 
 .coat { fill: var(--who) }

@@ -37,7 +37,7 @@ pub table reaction(sentence: Sentence) -> Str {
 
   :join_chorus => "Cedric had not written a chorus. He has now, and it has thirty-one verses."
   :duck        => "The Colonel has commandeered Sunday's duck. We are to have an egg."
-  :help_stir   => "Granny is glad that you are so fond of stirring, and has borrowed an oar for you."
+  :help_stir   => "Granny is glad that you are so fond of stirring, and has found you an oar."
   :avoid       => "Aunt Honoria is inviting everybody, including two people who turn out to be dead."
   :help_hunt   => "The Colonel has enlisted the brass band. They are learning to creep."
   :dodge       => "Granny says that there is no dodge, only character, and has ordered ninety oranges to build yours."
@@ -49,9 +49,9 @@ pub table reaction(sentence: Sentence) -> Str {
 pub table progress(relative: Relative, stage: Stage) -> Str {
   :aunt    | 0..=1 => "There is to be a small card party on Saturday."
   :aunt    | 2     => "Her party has outgrown the lawn, so there will be bridge on the bridge. She thinks this witty."
-  :aunt    | 3     => "It is now a tournament, with slow players sent to the cave."
-  :aunt    | 4     => "It is now the County Championship, and has taken over the station waiting room."
-  :aunt    | _     => "It is now an International Congress. The finals will be in the quarry."
+  :aunt    | 3     => "Her party is now a tournament, with slow players sent to the cave."
+  :aunt    | 4     => "Her tournament is now the County Championship, and has taken over the station waiting room."
+  :aunt    | _     => "Her championship is now an International Congress. The finals will be in the quarry."
 
   :colonel | 0..=1 => "He means to hunt the Beast on Saturday."
   :colonel | 2     => "He reasons that the Beast must drink, and is posting sentries at the lock."

@@ -122,7 +122,7 @@ fn homecoming_story(outing: Outing) -> List<Text> {
   story.push(schemers.map(relative => reckoning(outing.family, relative)).join(" "))
   if outing.plan.site is some(site) {
     story.push(
-      "Winnie leans on the light switch, and turns on the lamp. It is {site.mineral}, and it glows {glow_of(site)}."
+      "Winnie leans on the light switch, and turns on the lamp. Your find is {site.mineral}, and it glows {glow_of(site)}."
     )
     story.push(schemers.map(relative => Text(verdict(relative))).join(" "))
   } else {

@@ -19,7 +19,7 @@ test "every promise falls due at home, and only those who were written about spe
   expect story.contains(
     "You promised Aunt Honoria to attend a card party, partner the Vicar and be lectured on opening leads."
   )
-  expect story.contains("It is calcite") and story.contains("the eye of the Beast")
+  expect story.contains("Your find is calcite") and story.contains("the eye of the Beast")
   expect not story.contains("Granny")
 }
 

@@ -36,7 +36,7 @@ pub view CodebookButton() {
           "She passes over little words such as “at”, “the” and “me”, but any other word stumps her. One letter can settle several things, and a later one can change them."
         </p>
         <p>
-          "Every sentence, marked or not, grows one relative's scheme on the map. Keep those circles off your route, or find a way to use them."
+          "Every sentence, marked or not, grows one relative's scheme on the map. Keep those circles off your meeting place and your dig, or find a way to use them."
         </p>
         <button class="seal" on.click={@is_open = false}>"Close"</button>
       </div>
