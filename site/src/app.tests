@@ -168,3 +168,14 @@ test "clicking about at random breaks nothing" {
   set_time_limit(120s)
   open_desk().run_random_steps(150)
 }
+
+test "the word bridge commits you to a card party, which grows from one reply to the next" {
+  tab = open_desk()
+  expect tab.texts(css("#offer-bridge small")) == ["Commits you to attend a card party"]
+  write(tab, [(:wait, "wait"), (:bridge, "bridge")])
+  for step in ["Post the letter", "Write back"] { tab.click(step) }
+  expect tab.texts(css("#offer-cave small")) == ["Commits you to partner the Vicar"]
+  write(tab, [(:dig_helmet, "dig"), (:cave, "cave")])
+  tab.click("Post the letter")
+  expect tab.has_text(css(".report.aunt"), "there will be bridge on the bridge")
+}

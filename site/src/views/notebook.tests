@@ -36,3 +36,12 @@ test "beside her letter, a draft that hasn't been posted counts for nothing" {
   tab.click("Read her letter again")
   expect radii(tab) == ["0", "0", "0", "0"] and tab.is_visible("nowhere to meet")
 }
+
+test "each scheme is listed with its hour off, and drawn around its owner" {
+  tab = open_desk()
+  expect tab.texts(css(".schemes b")) == ["card party", "Beast hunt", "jam-making", "pageant"]
+  expect tab.texts(css(".schemes small"))
+    == ["off at dawn", "off at lunchtime", "off after dark", "off at teatime"]
+  expect tab.attribute(css(".scheme.colonel"), "cx") == "430"
+  expect tab.attribute(css(".scheme.colonel"), "cy") == "170"
+}

@@ -62,3 +62,11 @@ test "the cabinet keeps the best find from a site, through a worse week and a re
   expect tab.texts(css(".shelf small"))
     == ["at the cave", "4 of 4 stars", "at the mine", "at the falls"]
 }
+
+test "the collectors are drawn as a hedge only where there is someone to avoid" {
+  tab = open_desk()
+  post_all(tab, perfect_week(:cave)[..4] + [written([(:avoid, "avoid her")])])
+  expect tab.count(css(".collectors.hiding")) == 0
+  tab.click("On to the dig")
+  expect tab.count(css(".collectors.hiding")) == 1 and tab.count(css(".outdoors .coat.aunt")) == 1
+}
