@@ -29,13 +29,22 @@ pub fn Line.words(self) -> List<Word> {
 
 pub type Letter { pub readonly lines: List<Line> = [] }
   claim @lines.size <= max_lines
+  // No sentence is written twice.
+  // allow(slow-guard): the claim above leaves at most four lines to compare.
+  claim every later in 0..@lines.size {
+    every earlier in 0..later { @lines[earlier].sentence != @lines[later].sentence }
+  }
 
 pub Letter is Json
 
 pub fn Letter.new() -> Letter { Letter {} }
 
 // What is read aloud at breakfast.
-pub fn Letter.visible(self) -> List<Sentence> { @lines.map(line => line.sentence) }
+pub fn Letter.visible(self) -> List<Sentence> {
+  claim result.size == @lines.size and every at, line in @lines { result[at] == line.sentence }
+
+  @lines.map(line => line.sentence)
+}
 
 // What glows under the lamp.
 pub fn Letter.hidden(self) -> List<Word> {
@@ -51,11 +60,24 @@ pub fn Letter.is_full(self) -> Bool { @lines.size == max_lines }
 
 // Writes a sentence at the end, unless it is already there or the sheet is full.
 pub fn Letter.add(edit self, sentence: Sentence) {
+  claim if (old @lines).size < max_lines and not (old @visible()).has(sentence) {
+    @lines == old @lines + [Line { sentence, marks: [] }]
+  } else {
+    identical(self, old self)
+  }
+
   if not @is_full() and not @visible().has(sentence) { @lines.push(Line { sentence }) }
 }
 
 pub fn Letter.remove(edit self, sentence: Sentence) {
+  claim @lines == without(old @lines, sentence)
+
   @lines.retain(line => line.sentence != sentence)
+}
+
+// The other sentences, in their order and with their marks.
+pub spec fn without(lines: [Line], sentence: Sentence) -> [Line] {
+  lines.filter(line => line.sentence != sentence)
 }
 
 // Moves a sentence so that it ends up at position `to`.
@@ -63,16 +85,35 @@ pub fn Letter.move(edit self, sentence: Sentence, to: Size) {
   // No sentence is lost, and each keeps its own marks.
   claim is_permutation(@lines, old @lines)
 
+  // It lands where it was put, and the others stay in their order.
+  claim if (old @visible()).has(sentence) and to < (old @lines).size {
+    @lines[to].sentence == sentence and without(@lines, sentence) == without(old @lines, sentence)
+  } else {
+    identical(self, old self)
+  }
+
   from = @lines.find_where(line => line.sentence == sentence) else return
   if to >= @lines.size { return }
   moved = @lines.remove(from)
+  spec others = @lines
+  prove old @lines == others[..from] + [moved] + others[from..]
+  prove without(others, sentence) == without(old @lines, sentence)
   @lines.insert(to, moved)
+  prove @lines == others[..to] + [(old @lines)[from]] + others[to..]
 }
 
 // Marks the word at `position` in a sentence, or rubs its mark out.
 pub fn Letter.toggle(edit self, sentence: Sentence, position: Int) {
   // The ink is invisible.
   claim @visible() == old @visible()
+
+  // That word changes, and no other in this sentence or the rest.
+  claim every at, line in @lines {
+    every word: Int {
+      spec has_changed = line.marks.has(word) != (old @lines)[at].marks.has(word)
+      has_changed == (line.sentence == sentence and word == position)
+    }
+  }
 
   at = @lines.find_where(line => line.sentence == sentence) else return
   @lines[at].toggle(position)

@@ -1,3 +1,5 @@
+import json
+
 fn glowing(letter: Letter) -> Text { letter.hidden().map(word => word.text).join(" ") }
 
 fn meet_at_the_bridge() -> Letter {
@@ -42,4 +44,14 @@ test "a sheet holds four sentences, and none of them twice" {
 
 test "splitting a sentence into words loses nothing" {
   for sentence in Sentence.all { expect sentence.words().join(" ") == sentence.text }
+}
+
+test "a saved letter with the same sentence twice can't be read" {
+  expect json.try_decode<Letter>(`{"lines":[{"sentence":"wait"},{"sentence":"mill"}]}`) is not none
+  expect json.try_decode<Letter>(`{"lines":[{"sentence":"wait"},{"sentence":"wait"}]}`) is none
+}
+
+test "a saved mark that is on no word makes nothing glow" {
+  letter = json.decode<Letter>(`{"lines":[{"sentence":"wait","marks":[-1,3,3,10]}]}`)
+  expect glowing(letter) == "wait"
 }
