@@ -32,7 +32,103 @@ spec fn spells_out(words: [Word], order: Order) -> Bool {
   }
 }
 
+// The verb that is nearest to the left of a position.
+spec fn verb_before(words: [Word], at: Int) -> Verb? {
+  if at <= 0 or at > words.size { return none }
+  if meaning(words[at - 1]) is :verb(verb) { verb } else { verb_before(words, at - 1) }
+}
+
+// The order that a word gives, if it is a thing that goes with the nearest verb before it.
+spec fn order_at(words: [Word], at: Int) -> Order? {
+  :thing(thing) = meaning(words[at]) else return none
+  order_for(try verb_before(words, at), thing)
+}
+
+// Whether the last word before a position is a verb, once little words are left out.
+spec fn is_left_hanging(words: [Word], at: Int) -> Bool {
+  if at <= 0 or at > words.size { return false }
+  match meaning(words[at - 1]) {
+    :filler => is_left_hanging(words, at - 1)
+    :verb(_) => true
+    else => false
+  }
+}
+
+// Whether a word is one that she knows, in a place where it makes sense.
+spec fn fits(words: [Word], at: Int) -> Bool {
+  match meaning(words[at]) {
+    :filler => true
+    :unknown => false
+    :verb(_) => not is_left_hanging(words, at)
+    :thing(_) => order_at(words, at) is not none
+  }
+}
+
+// Whether two words answer the same question in different ways.
+spec fn contradict(words: [Word], one: Int, other: Int) -> Bool {
+  order_at(words, one) is some(first)
+    and order_at(words, other) is some(second)
+    and first.topic() == second.topic()
+    and first != second
+}
+
+// A good message has a verb, leaves none without a thing, and doesn't contradict itself.
+spec fn is_good(words: [Word]) -> Bool {
+  verb_before(words, words.size) is not none
+    and not is_left_hanging(words, words.size)
+    and (every at in 0..words.size { fits(words, at) })
+    and every later in 0..words.size {
+      every earlier in 0..later { not contradict(words, earlier, later) }
+    }
+}
+
+pub spec fn has_one_to_a_topic(orders: [Order]) -> Bool {
+  every later in 0..orders.size {
+    every earlier in 0..later { orders[earlier].topic() != orders[later].topic() }
+  }
+}
+
+// Whether what she says is wrong with a message really is.
+spec fn is_fair_complaint(words: [Word], muddle: Muddle) -> Bool {
+  match muddle {
+    :blank => words.is_empty()
+    :only_fillers => not words.is_empty() and every word in words { meaning(word) == :filler }
+    :unknown_word(text) => any word in words {
+      meaning(word) == :unknown and bare(word.text) == text
+    }
+    :no_verb(_) => every word in words { meaning(word) is not :verb(_) }
+    :backwards(_, _) => (any word in words { meaning(word) is :verb(_) })
+      and any at in 0..words.size {
+        meaning(words[at]) is :thing(_) and verb_before(words, at) is none
+      }
+    :unfinished(_) => is_left_hanging(words, words.size) or any at in 0..words.size {
+      meaning(words[at]) is :verb(_) and is_left_hanging(words, at)
+    }
+    :mismatch(_, text) => any at in 0..words.size {
+      bare(words[at].text) == text and verb_before(words, at) is not none and not fits(words, at)
+    }
+    :torn(first, second) => first.topic() == second.topic()
+      and first != second
+      and spells_out(words, first)
+      and spells_out(words, second)
+  }
+}
+
 pub fn understand(words: [Word]) -> Reading {
+  // She understands every good message, and no other.
+  claim (result is :understood(_)) == is_good(words)
+
+  // She takes all of its orders and no others, pairing each thing with the nearest verb.
+  claim if result is :understood(orders) {
+    every at in 0..words.size {
+      if order_at(words, at) is some(order) { orders.has(order) }
+    }
+  }
+
+  claim every order in result.orders() {
+    any at in 0..words.size { order_at(words, at) == order }
+  }
+
   // She never does something that the message didn't say.
   claim every order in result.orders() { spells_out(words, order) }
 
@@ -40,6 +136,11 @@ pub fn understand(words: [Word]) -> Reading {
   claim if result is :understood(_) {
     every word in words { meaning(word) != :unknown }
   }
+
+  // She never says that she understands, only to do nothing, or to undo one order with the next.
+  claim if result is :understood(orders) { not orders.is_empty() and has_one_to_a_topic(orders) }
+
+  claim if result is :muddled(muddle) { is_fair_complaint(words, muddle) }
 
   var orders = List<Order>()
   var latest: (Int, Verb)? = none
@@ -49,6 +150,28 @@ pub fn understand(words: [Word]) -> Reading {
     invariant every passed in words[..at] { meaning(passed) != :unknown }
     invariant if latest is some((verb_at, verb)) {
       0 <= verb_at < at and meaning(words[verb_at]) == :verb(verb)
+    }
+
+    invariant latest.map(it => it.1) == verb_before(words, at)
+    invariant is_verb_waiting == is_left_hanging(words, at)
+    invariant if is_verb_waiting { latest is not none }
+    invariant if latest is not none and not is_verb_waiting { not orders.is_empty() }
+    invariant if latest is none {
+      every passed in words[..at] { meaning(passed) == :filler }
+    }
+
+    invariant has_one_to_a_topic(orders)
+    invariant every passed in 0..at { fits(words, passed) }
+    invariant every passed in 0..at {
+      if order_at(words, passed) is some(order) { orders.has(order) }
+    }
+
+    invariant every order in orders {
+      any passed in 0..at { order_at(words, passed) == order }
+    }
+
+    invariant every later in 0..at {
+      every earlier in 0..later { not contradict(words, earlier, later) }
     }
 
     match meaning(word) {

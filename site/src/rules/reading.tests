@@ -24,6 +24,13 @@ test "one message can give several orders" {
     == "meet at the lock, start at dawn"
 }
 
+test "a thing goes with the nearest verb, even if an earlier one would suit it" {
+  expect reading([(:help_hunt, "help him"), (:avoid, "avoid her")])
+    == :muddled(:torn(:ruse(:join(:colonel)), :ruse(:avoid(:aunt))))
+  expect reading([(:wait, "wait"), (:lock, "lock"), (:pack, "pack"), (:dawn, "dawn")])
+    == :muddled(:mismatch("pack", "dawn"))
+}
+
 test "she knows from the visible sentence whom a pronoun means" {
   expect gist([(:help_hunt, "help him")]) == "join the Colonel"
   expect gist([(:avoid, "avoid her")]) == "avoid Aunt Honoria"
