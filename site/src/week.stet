@@ -19,17 +19,14 @@ pub live outing = outing_after(@game.sent)
 // Whether Winnie's letter is open.
 pub live is_reading = @saved.value.is_reading
 
-pub fn add(sentence: Sentence) {
-  // Another tab may have used the sentence since it was drawn here.
-  @saved.change(it => if it.game.offered().has(sentence) { it.game.draft.add(sentence) })
-}
+pub fn add(sentence: Sentence) { @saved.change(it => it.game.add(sentence)) }
 
-pub fn remove(sentence: Sentence) { @saved.change(it => it.game.draft.remove(sentence)) }
+pub fn remove(sentence: Sentence) { @saved.change(it => it.game.remove(sentence)) }
 
-pub fn move(sentence: Sentence, to: Size) { @saved.change(it => it.game.draft.move(sentence, to)) }
+pub fn move(sentence: Sentence, to: Size) { @saved.change(it => it.game.move(sentence, to)) }
 
 pub fn toggle(sentence: Sentence, position: Int) {
-  @saved.change(it => it.game.draft.toggle(sentence, position))
+  @saved.change(it => it.game.toggle(sentence, position))
 }
 
 pub fn send() {

@@ -1,5 +1,6 @@
 // Helpers for writing letters in tests.
 import ./codebook { bare }
+import ./game { Game }
 import ./letter { Letter }
 import ./sentences { Sentence }
 import ./valley { Site }
@@ -17,6 +18,16 @@ pub fn written(lines: [(Sentence, Str)]) -> Letter {
   }
 
   draft
+}
+
+// Copies a letter onto a game's empty sheet, as a player would.
+pub fn write_in(edit game: Game, letter: Letter) {
+  for line in letter.lines {
+    game.add(line.sentence)
+    for at in line.marks { game.toggle(line.sentence, at) }
+  }
+
+  expect game.draft == letter
 }
 
 // A week of letters that earns every star at a site.

@@ -1,14 +1,33 @@
 // A week of letters. Only the letters are kept, and both plots are worked out from them.
 import json { Json }
 import ./family { Family }
-import ./letter { Letter }
+import ./letter { Letter, Line, max_lines }
 import ./outing { Outing }
 import ./plan { Order, Plan }
 import ./reading { understand }
 import ./sentences { Day, Sentence }
 
-pub type Game { pub readonly sent: List<Letter> = [], pub draft: Letter = Letter() }
+// Play keeps to these rules, and a saved game that breaks one can't be read.
+pub type Game { pub readonly sent: List<Letter> = [], pub readonly draft: Letter = Letter() }
   claim @sent.size <= Day.all.size
+  // allow(slow-guard): a week has at most five letters, of four sentences each.
+  claim every day, letter in @sent {
+    not letter.lines.is_empty() and may_follow(@sent[..day], letter)
+  }
+  claim may_follow(@sent, @draft)
+  // Only posting a letter, or taking one back, changes what has been sent.
+  claim every method except [send, take_back] { @sent == old @sent }
+
+// Whether every sentence of a letter was on offer after these earlier ones.
+fn may_follow(earlier: [Letter], letter: Letter) -> Bool {
+  letter.lines.all(line => is_on_offer(earlier, line.sentence))
+}
+
+// Its day has come, the week isn't over, and it hasn't been posted already.
+fn is_on_offer(earlier: [Letter], sentence: Sentence) -> Bool {
+  Int(sentence.day) <= earlier.size < Day.all.size
+    and earlier.all(letter => letter.lines.all(line => line.sentence != sentence))
+}
 
 pub Game is Json
 
@@ -16,17 +35,30 @@ pub fn Game.new() -> Game { Game {} }
 
 // This is none on Saturday, when the last letter has gone.
 pub fn Game.today(self) -> Day? {
+  claim if result is some(day) { Int(day) == @sent.size } else { @sent.size == Day.all.size }
+
   if @sent.size < Day.all.size { Day.all[@sent.size] } else { none }
 }
 
 // Today's sentences, and those left over from earlier days.
 pub fn Game.offered(self) -> List<Sentence> {
+  claim every sentence: Sentence { result.has(sentence) == is_on_offer(@sent, sentence) }
+
   today = @today() else return []
   used = heard_in(@sent)
+  prove every sentence: Sentence { Sentence.all.has(sentence) }
   Sentence.all.filter(sentence => Int(sentence.day) <= Int(today) and not used.has(sentence))
 }
 
-fn heard_in(letters: [Letter]) -> List<Sentence> { letters.flat_map(letter => letter.visible()) }
+fn heard_in(letters: [Letter]) -> List<Sentence> {
+  claim every sentence: Sentence {
+    result.has(sentence) == any letter in letters {
+      any line in letter.lines { line.sentence == sentence }
+    }
+  }
+
+  letters.flat_map(letter => letter.visible())
+}
 
 fn orders_in(letters: [Letter]) -> List<Order> {
   letters.flat_map(letter => understand(letter.hidden()).orders())
@@ -40,10 +72,31 @@ pub fn outing_after(letters: [Letter]) -> Outing {
 // Where both plots will stand if the draft is sent as it is.
 pub fn Game.forecast(self) -> Outing { outing_after(@sent + [@draft]) }
 
+// Writes a sentence in the draft, if it is on offer. Another tab may have used it up.
+pub fn Game.add(edit self, sentence: Sentence) {
+  spec has_room = (old @draft).lines.size < max_lines and not (old @draft).visible().has(sentence)
+  claim if has_room and is_on_offer(@sent, sentence) {
+    @draft.lines == (old @draft).lines + [Line { sentence, marks: [] }]
+  } else {
+    identical(self, old self)
+  }
+
+  if @offered().has(sentence) { @draft.add(sentence) }
+}
+
+pub fn Game.remove(edit self, sentence: Sentence) { @draft.remove(sentence) }
+
+pub fn Game.move(edit self, sentence: Sentence, to: Size) { @draft.move(sentence, to) }
+
+pub fn Game.toggle(edit self, sentence: Sentence, position: Int) {
+  @draft.toggle(sentence, position)
+}
+
 // Returns false if the sheet is empty or the week is over.
 pub fn Game.send(edit self) -> Bool {
   claim result == (old @today() is not none and not (old @draft).lines.is_empty())
   claim if result { @sent == old @sent + [old @draft] } else { identical(self, old self) }
+  claim if result { @draft.lines.is_empty() }
 
   // What you were shown before sending is what happens.
   claim if result { outing_after(@sent) == old @forecast() }
@@ -60,7 +113,15 @@ pub fn Game.send(edit self) -> Bool {
 }
 
 // The last letter becomes the draft again.
-pub fn Game.take_back(edit self) { @draft = @sent.pop() else return }
+pub fn Game.take_back(edit self) {
+  claim if (old @sent).is_empty() {
+    identical(self, old self)
+  } else {
+    @sent + [@draft] == old @sent
+  }
+
+  @draft = @sent.pop() else return
+}
 
 // However the same sentences are marked, the family does the same.
 pub proof fn family_ignores_marks(letters: [Letter], remarked: [Letter]) {

@@ -1,10 +1,10 @@
 import json
-import ./drafts { perfect_week, written }
+import ./drafts { perfect_week, write_in, written }
 import ./valley { Site }
 
 fn after_monday() -> Game {
   var game = Game()
-  game.draft = written([(:meet_beast, "meet"), (:bridge, "bridge")])
+  write_in(edit game, written([(:meet_beast, "meet"), (:bridge, "bridge")]))
   expect game.send()
   game
 }
@@ -17,7 +17,7 @@ test "one letter moves both plots" {
 
 test "a muddled letter leaves the plan alone, but the family still acts on it" {
   var game = after_monday()
-  game.draft = written([(:mill, "mill"), (:wait, "wait")])
+  write_in(edit game, written([(:mill, "mill"), (:wait, "wait")]))
   expect game.forecast().plan == Plan { meeting: :bridge }
   expect game.forecast().family.stage(:granny) == 2
 }
@@ -26,7 +26,7 @@ test "leftover sentences stay on offer, and can change an earlier plan" {
   var game = after_monday()
   expect game.offered()[..6] == [:wait, :station, :lock, :mill, :meet_author, :quarry]
   expect game.offered().size == 12
-  game.draft = written([(:wait, "wait"), (:mill, "mill")])
+  write_in(edit game, written([(:wait, "wait"), (:mill, "mill")]))
   expect game.forecast().plan == Plan { meeting: :mill }
 }
 
@@ -46,11 +46,45 @@ test "every site can be dug for four stars, with sentences that are on offer" {
     var game = Game()
     for next in perfect_week(site) {
       expect next.visible().all(sentence => game.offered().has(sentence))
-      game.draft = next
+      write_in(edit game, next)
       expect game.send()
     }
 
     outing = outing_after(game.sent)
     expect game.today() is none and outing.plan.site == site and outing.stars() == 4
   }
+}
+
+// The text of a saved game. Each letter is given as the names of its sentences.
+fn save(sent: [Str], draft: Str) -> Text {
+  "\{\"sent\":[{sent.map(saved_letter).join(",")}],\"draft\":{saved_letter(draft)}}"
+}
+
+fn saved_letter(names: Str) -> Text {
+  "\{\"lines\":[{names.words().list().map(name => "\{\"sentence\":\"{name}\"}").join(",")}]}"
+}
+
+fn loads(sent: [Str], draft: Str) -> Bool { json.try_decode<Game>(save(sent, draft)) is not none }
+
+test "a saved game loads only if it could have been played" {
+  week: [Str] = ["wait", "mine", "pick", "tea", "hide"]
+  expect loads([], "") and loads([], "wait mill lock bridge") and loads(week, "")
+  expect loads(["wait"], "mine mill") and loads(week[..4], "hide")
+
+  // A sentence comes before its day.
+  expect not loads([], "hide") and not loads(["wait"], "pick") and not loads(["mine", "wait"], "")
+
+  // A sentence is used twice.
+  expect not loads([], "wait wait") and not loads(["wait"], "wait")
+  expect not loads(["wait", "mine", "wait"], "")
+
+  // A letter is empty, too long or too late.
+  expect not loads([""], "") and not loads([], "wait mill lock bridge station")
+  expect not loads(week, "mill") and not loads(week + ["mill"], "")
+}
+
+test "a sentence that is used up, or whose day hasn't come, can't be written" {
+  var game = after_monday()
+  for sentence in [Sentence.bridge, :pick, :mine] { game.add(sentence) }
+  expect game.draft.visible() == [:mine]
 }
