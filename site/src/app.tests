@@ -155,6 +155,23 @@ test "a damaged save gives a fresh week" {
   expect tab.texts(css("[aria-current=step]")) == ["Mon"] and tab.is_visible("Write back")
 }
 
+test "a saved draft that couldn't have been written gives a fresh week, and spares the cabinet" {
+  (lines, shown) = each(
+    (`{"sentence":"wait"},{"sentence":"mill"}`, 2),
+    (`{"sentence":"wait"},{"sentence":"wait"}`, 0),
+    (`{"sentence":"wait"},{"sentence":"hide"}`, 0),
+  )
+  tab = open_tab("/")
+  save = `{"cabinet":{"best":[["mine",3]]},"game":{"draft":{"lines":[` + lines + `]}}}`
+  tab.store(:local, "letters-under-the-lamp", save)
+  tab.reload()
+  tab.click("Write back")
+  tab.reload()
+  expect tab.is_visible("{shown} of 4 sentences") and tab.count(css(".line")) == shown
+  expect tab.texts(css(".shelf small"))
+    == ["at the cave", "at the quarry", "3 of 4 stars", "at the falls"]
+}
+
 test "her letter and the desk fit a phone" {
   tab = open_tab("/")
   tab.resize(360, 740)

@@ -8,7 +8,14 @@ import ./rules/sentences { Sentence }
 
 data Saved is Json { game: Game = Game(), is_reading: Bool = true, cabinet: Cabinet = Cabinet() }
 
-live saved = storage.slot("letters-under-the-lamp", Saved {})
+data Salvage is Json { cabinet: Cabinet }
+
+// A week that breaks the rules of play is given up, but the finds of earlier weeks are not.
+fn read_saved(text: Str) -> Saved? {
+  json.try_decode<Saved>(text) else Saved { cabinet: (try json.try_decode<Salvage>(text)).cabinet }
+}
+
+live saved = storage.slot("letters-under-the-lamp", Saved {}, from_text: read_saved)
 
 pub live game = @saved.value.game
 pub live cabinet = @saved.value.cabinet
@@ -58,9 +65,7 @@ pub action take_back() {
   finish_reading()
 }
 
-pub fn keep_find() {
-  @saved.change(it => it.cabinet.keep(outing_after(it.game.sent)))
-}
+pub fn keep_find() { @saved.change(it => it.cabinet.keep(it.game)) }
 
 pub action ask_to_begin_again() {
   skip if running

@@ -1,6 +1,8 @@
 // The best find from each site, which is kept from one week to the next.
 import json { Json }
-import ./outing { Outing, Stars }
+import ./game { Game, outing_after }
+import ./outing { Stars }
+import ./sentences { Day }
 import ./valley { Site }
 
 pub type Cabinet { pub readonly best: Map<Site, Stars> = Map() }
@@ -9,14 +11,22 @@ pub Cabinet is Json
 
 pub fn Cabinet.new() -> Cabinet { Cabinet {} }
 
-pub fn Cabinet.keep(edit self, outing: Outing) {
-  claim if outing.plan.site is some(site) {
-    @best.get(site) is some(kept) and kept >= outing.stars()
-  }
+// Keeps what a week's expedition found. Before Saturday there is nothing to keep.
+pub fn Cabinet.keep(edit self, game: Game) {
+  spec saturday = outing_after(game.sent)
+  spec dug = if game.sent.size == Day.all.size { saturday.plan.site } else { none }
+  claim if dug is some(site) { @best.get(site) is some(kept) and kept >= saturday.stars() }
 
   // A worse week never costs a collector a specimen.
   claim every site, before in old @best { @best.get(site) is some(kept) and kept >= before }
 
+  // Whatever is new was dug up this Saturday, and has just the stars that it earned.
+  claim every site, kept in @best {
+    (old @best).get(site) == kept or (dug == site and kept == saturday.stars())
+  }
+
+  if game.today() is not none { return }
+  outing = outing_after(game.sent)
   site = outing.plan.site else return
   @best[site] = max(@best.get(site) else 0, outing.stars())
 }

@@ -30,6 +30,16 @@ pub fn write_in(edit game: Game, letter: Letter) {
   expect game.draft == letter
 }
 
+pub fn played(letters: [Letter]) -> Game {
+  var game = Game()
+  for letter in letters {
+    write_in(edit game, letter)
+    expect game.send()
+  }
+
+  game
+}
+
 // A week of letters that earns every star at a site.
 pub fn perfect_week(site: Site) -> List<Letter> {
   match site {
