@@ -18,6 +18,7 @@ pub fn Family.taken_to_heart(self, relative: Relative) -> List<Sentence> {
 // Each sentence grows its listener's scheme by one stage.
 pub fn Family.stage(self, relative: Relative) -> Stage {
   claim (result > 0) == any sentence in @heard { sentence.listener == relative }
+  claim result == min(@taken_to_heart(relative).size, last_stage)
 
   min(@heard.count(sentence => sentence.listener == relative), last_stage)
 }

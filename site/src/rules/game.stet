@@ -3,8 +3,8 @@ import json { Json }
 import ./family { Family }
 import ./letter { Letter, Line, max_lines }
 import ./outing { Outing }
-import ./plan { Order, Plan }
-import ./reading { understand }
+import ./plan { Order, Plan, Topic }
+import ./reading { has_one_to_a_topic, understand }
 import ./sentences { Day, Sentence }
 
 // Play keeps to these rules, and a saved game that breaks one can't be read.
@@ -121,6 +121,39 @@ pub fn Game.take_back(edit self) {
   }
 
   @draft = @sent.pop() else return
+}
+
+// The plan takes up every order that she understood in a letter, and keeps its other answers.
+pub proof fn orders_reach_the_plan(
+  earlier: [Letter],
+  letter: Letter,
+  letters: [Letter],
+  topic: Topic,
+) {
+  require letters == earlier + [letter]
+
+  spec orders = understand(letter.hidden()).orders()
+  spec answer = outing_after(letters).plan.order_on(topic)
+  claim every order in orders {
+    if order.topic() == topic { answer == order }
+  }
+
+  claim if not orders.any(order => order.topic() == topic) {
+    answer == outing_after(earlier).plan.order_on(topic)
+  }
+
+  prove orders_in(letters) == orders_in(earlier) + orders
+  spec on_topic = orders.filter(order => order.topic() == topic)
+  prove orders_in(letters).filter(order => order.topic() == topic)
+    == orders_in(earlier).filter(order => order.topic() == topic) + on_topic
+  prove has_one_to_a_topic(orders)
+  prove every order in orders {
+    if order.topic() == topic { on_topic.has(order) }
+  }
+
+  prove if on_topic.last() is some(last) {
+    orders.has(last) and last.topic() == topic and answer == last
+  }
 }
 
 // However the same sentences are marked, the family does the same.

@@ -1,5 +1,5 @@
 // Saturday, when the expedition meets the family's schemes.
-import ./family { Family }
+import ./family { Family, rest_hour }
 import ./plan { Plan }
 import ./sentences { Relative }
 import ./valley { Point }
@@ -23,8 +23,33 @@ pub fn Outing.met_at(self, place: Point) -> List<Relative> {
   @family.found_at(place, @plan.starting_hour())
 }
 
+// Whether a relative's scheme has reached a place, and isn't resting when the collectors come.
+pub spec fn is_waiting_at(outing: Outing, relative: Relative, place: Point) -> Bool {
+  outing.family.covers(relative, place) and rest_hour(relative) != (outing.plan.hour else :tea)
+}
+
+pub spec fn blocks(outing: Outing, relative: Relative) -> Bool {
+  outing.plan.meeting is some(meeting)
+    and is_waiting_at(outing, relative, meeting.at)
+    and outing.plan.ruse != :avoid(relative)
+}
+
+pub spec fn interrupts(outing: Outing, relative: Relative) -> Bool {
+  outing.plan.site is some(site)
+    and is_waiting_at(outing, relative, site.at)
+    and outing.plan.ruse != :avoid(relative)
+    and outing.plan.ruse != :join(relative)
+}
+
+pub spec fn helps(outing: Outing, relative: Relative) -> Bool {
+  outing.plan.site is some(site)
+    and is_waiting_at(outing, relative, site.at)
+    and outing.plan.ruse == :join(relative)
+}
+
 // Who stops the collectors where they meet. Joining someone there only gets them put to work.
 pub fn Outing.in_the_way(self) -> List<Relative> {
+  claim every relative: Relative { result.has(relative) == blocks(self, relative) }
   claim every relative in result { is_fair_catch(self, relative) }
 
   meeting = @plan.meeting else return []
@@ -33,6 +58,7 @@ pub fn Outing.in_the_way(self) -> List<Relative> {
 
 // Who interrupts the dig.
 pub fn Outing.interrupters(self) -> List<Relative> {
+  claim every relative: Relative { result.has(relative) == interrupts(self, relative) }
   claim every relative in result { is_fair_catch(self, relative) and @helper() != relative }
 
   site = @plan.site else return []
@@ -48,6 +74,8 @@ spec fn is_fair_catch(outing: Outing, relative: Relative) -> Bool {
 
 // Whose crowd digs for the collectors, in the belief that it is part of the scheme.
 pub fn Outing.helper(self) -> Relative? {
+  claim every relative: Relative { (result == relative) == helps(self, relative) }
+
   site = try @plan.site
   if @plan.ruse is some(:join(relative)) and @met_at(site.at).has(relative) {
     relative
@@ -57,6 +85,16 @@ pub fn Outing.helper(self) -> Relative? {
 }
 
 pub fn Outing.earns(self, merit: Merit) -> Bool {
+  // With nowhere to dig, there are no stars at all.
+  claim result
+    == (@plan.site is some(site) and match merit {
+      :getaway => @plan.meeting is not none
+        and every relative: Relative { not blocks(self, relative) }
+      :peace => every relative: Relative { not interrupts(self, relative) }
+      :tool => @plan.tool == site.tool
+      :crowd => any relative: Relative { helps(self, relative) }
+    })
+
   site = @plan.site else return false
   match merit {
     :getaway => @plan.meeting is not none and @in_the_way().is_empty()
@@ -66,4 +104,9 @@ pub fn Outing.earns(self, merit: Merit) -> Bool {
   }
 }
 
-pub fn Outing.stars(self) -> Stars { Merit.all.count(merit => @earns(merit)) }
+pub fn Outing.stars(self) -> Stars {
+  claim result
+    == [Merit.getaway, :peace, :tool, :crowd].sum(merit => if @earns(merit) { 1 } else { 0 })
+
+  Merit.all.count(merit => @earns(merit))
+}
