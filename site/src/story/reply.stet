@@ -1,10 +1,11 @@
 // Winnie's answer to the latest letter.
 import ../rules/family { Family, last_stage }
 import ../rules/letter { Letter }
-import ../rules/outing { Outing }
+import ../rules/outing { Merit, Outing }
 import ../rules/plan { Order }
 import ../rules/reading { understand }
 import ../rules/sentences { Relative, Sentence }
+import ../rules/worry { Worry, worry_about }
 import ./reactions { progress, reaction }
 import ./thoughts { thought }
 import ./wording { listed }
@@ -57,28 +58,24 @@ table preparation(order: Order) -> Str {
   :ruse(:avoid(_)) => "I have made us a hedge, with eyeholes."
 }
 
-// Only Winnie knows both plots, so only she can see where they will cross.
+// Her warnings, one for each star that the plan is set to lose.
 pub fn worries(outing: Outing) -> List<Text> {
-  var found = List<Text>()
-  if outing.plan.meeting is some(meeting) and not outing.in_the_way().is_empty() {
-    found.push("At the {meeting.name} we shall run into {schemes(outing.in_the_way())}.")
+  claim result.size == Merit.all.count(merit => worry_about(outing, merit) is not none)
+
+  Merit.all.filter_map(merit => worry_about(outing, merit)).map(warning)
+}
+
+fn warning(worry: Worry) -> Text {
+  match worry {
+    :held_up(landmark, relatives) =>
+      "At the {landmark.name} we shall run into {schemes(relatives)}."
+    :interrupted(site, relatives) =>
+      "At the {site.name} we shall be interrupted by {schemes(relatives)}."
+    :wrong_tool(tool, site) =>
+      "A {tool.name} is no use at the {site.name}, where we need a {site.tool.name}."
+    :no_crowd(relative) =>
+      "{relative.subject} won't be at the dig when we are, so there is no crowd to join."
   }
-
-  if outing.plan.site is some(site) {
-    if not outing.interrupters().is_empty() {
-      found.push("At the {site.name} we shall be interrupted by {schemes(outing.interrupters())}.")
-    }
-
-    if outing.plan.tool is some(tool) and not outing.earns(:tool) {
-      found.push("A {tool.name} is no use at the {site.name}, where we need a {site.tool.name}.")
-    }
-  }
-
-  if outing.plan.ruse is some(:join(relative)) and outing.helper() is none {
-    found.push("{relative.subject} won't be at the dig when we are, so there is no crowd to join.")
-  }
-
-  found
 }
 
 fn schemes(relatives: [Relative]) -> Text {

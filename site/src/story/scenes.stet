@@ -1,8 +1,9 @@
 // The story of Saturday, in three scenes.
-import ../rules/family { Family }
-import ../rules/outing { Outing, Stars }
+import ../rules/family { Family, rest_hour }
+import ../rules/outing { Outing, Stars, helps }
 import ../rules/sentences { Relative }
 import ../rules/valley { Point, Site }
+import ../rules/worry { worry_about }
 import ./encounters { Encounter, telling, verdict }
 import ./promises { promise }
 import ./wording { listed }
@@ -20,6 +21,32 @@ pub fn heading(outing: Outing, scene: Scene) -> Text {
 
 // The relatives whose schemes have reached the scene, and what comes of each.
 pub fn cast(outing: Outing, scene: Scene) -> List<(Relative, Encounter)> {
+  // The trouble in a scene is just the trouble that she warned of.
+  claim every relative: Relative {
+    result.has((relative, :blocking))
+      == (scene == :meeting
+        and worry_about(outing, :getaway) is some(:held_up(_, named))
+        and named.has(relative))
+  }
+
+  claim every relative: Relative {
+    result.has((relative, :interrupting))
+      == (scene == :dig
+        and worry_about(outing, :peace) is some(:interrupted(_, named))
+        and named.has(relative))
+  }
+
+  // A crowd is seen digging just when it earns its star.
+  claim every relative: Relative {
+    result.has((relative, :helping)) == (scene == :dig and helps(outing, relative))
+  }
+
+  // Nobody is slipped past without a disguise, or found resting outside their hour.
+  claim every (relative, encounter) in result {
+    (encounter != :avoided or outing.plan.ruse == :avoid(relative))
+      and (encounter == :resting) == (rest_hour(relative) == outing.plan.starting_hour())
+  }
+
   place = place_of(outing, scene) else return []
   present = Relative.all.filter(relative => outing.family.covers(relative, place))
   present.map(relative => (relative, encounter_with(relative, outing, scene, place)))
