@@ -92,6 +92,8 @@ fn meeting_story(outing: Outing, events: [Text]) -> List<Text> {
   story.push(
     if outing.earns(:getaway) {
       "You are clean away."
+    } else if outing.in_the_way().is_empty() {
+      "It would be a clean getaway, if you had anywhere to get away to."
     } else {
       "Two hours of good digging are gone."
     }

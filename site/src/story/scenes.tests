@@ -1,4 +1,6 @@
 import ../rules/plan { Plan }
+import ../rules/sentences { Sentence }
+import ./reply { worries }
 
 // The card party covers the bridge and the cave, and the hunt has reached the bridge too.
 const busy = Family { heard: [:bridge, :lock, :cave, :spade, :rope, :pack, :tea] }
@@ -33,4 +35,41 @@ test "there is a story even if nothing was ever arranged" {
   expect Scene.all.map(scene => heading(day(Plan {}), scene))
     == ["The wrong place, at teatime", "The front drive", "Winnie's house, late that night"]
   expect paragraphs(day(Plan {}), :dig)[0].ends_with("It is gravel.")
+}
+
+test "with nowhere to dig, a meeting that nobody hinders loses no time" {
+  expect paragraphs(day(Plan { meeting: :mill }), :meeting).last()
+    == "It would be a clean getaway, if you had anywhere to get away to."
+}
+
+// A day on which each relative has heard the given number of sentences.
+type Count = Int where 0 <= it <= 6
+
+fn day_after(plan: Plan, counts: (Count, Count, Count, Count)) -> Outing {
+  var heard = List<Sentence>()
+  for at, count in [counts.0, counts.1, counts.2, counts.3] {
+    heard.extend(Sentence.all.filter(sentence => sentence.listener == Relative.all[at])[..count])
+  }
+
+  Outing { plan, family: Family { heard } }
+}
+
+test "the story tells of the trouble that her warnings named, and of no other" (
+  plan: Plan,
+  counts: (Count, Count, Count, Count),
+) {
+  outing = day_after(plan, counts)
+  warnings = worries(outing)
+  held_up = warnings.first_where(it => it.contains("run into")) else ""
+  interrupted = warnings.first_where(it => it.contains("interrupted by")) else ""
+  (meeting, dig) = (paragraphs(outing, :meeting), paragraphs(outing, :dig))
+  for relative in Relative.all {
+    expect meeting.has(Text(telling(relative, :blocking))) == held_up.contains(relative.title)
+    expect dig.has(Text(telling(relative, :interrupting))) == interrupted.contains(relative.title)
+    expect dig.has(Text(telling(relative, :helping)))
+      == (plan.ruse == :join(relative) and not warnings.any(it => it.contains("no crowd")))
+  }
+
+  expect meeting.has("Two hours of good digging are gone.") == (held_up != "")
+  expect meeting.has("You are clean away.") == outing.earns(:getaway)
 }
