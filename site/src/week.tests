@@ -1,0 +1,148 @@
+// Long sessions on the page, beside a plain model that uses none of the rules' code.
+import random
+import test_tabs { BrowserTab, css, open_tab }
+import ./player { open_desk, write }
+import ./rules/sentences { Relative }
+
+with test_tabs
+
+// A number picks one of the things that are there to be picked.
+type Step =
+  | choose(offer: u8)
+  | touch(line: u8, word: u8)
+  | strike_out(line: u8)
+  | post
+  | take_back
+  | reload
+  | change_tab
+
+// Writing is the likeliest step, so that there is usually something to post.
+fn draw_step(edit rng: random.Rng) -> Step {
+  (first, second) = (u8(rng.below(256)), u8(rng.below(256)))
+  match rng.below(20) {
+    0..=5 => :choose(first)
+    6..=11 => :touch(first, second)
+    12 => :strike_out(first)
+    13..=15 => :post
+    16 => :take_back
+    17 => :reload
+    else => :change_tab
+  }
+}
+
+data ModelLine { sentence: Sentence, is_marked: List<Bool> }
+data Model { sent: List<List<ModelLine>> = [], draft: List<ModelLine> = [] }
+
+fn Model.heard(self) -> List<Sentence> {
+  @sent.flat_map(letter => letter.map(line => line.sentence))
+}
+
+// Today's sentences come before the leftovers.
+fn Model.tray(self) -> List<Sentence> {
+  Sentence.all.filter(it => Int(it.day) == @sent.size)
+    + Sentence.all.filter(it => Int(it.day) < @sent.size and not @heard().has(it))
+}
+
+fn Model.glowing(self) -> List<Text> {
+  var words = List<Text>()
+  for line in @draft {
+    for at, word in line.sentence.text.split(' ').list() {
+      if line.is_marked[at] { words.push(word) }
+    }
+  }
+
+  words
+}
+
+fn choose(tab: BrowserTab, edit model: Model, sentence: Sentence) {
+  offer = css("#offer-{sentence.name}")
+  if not tab.is_visible(offer) { tab.click(css(".offers summary")) }
+  if model.draft.find_where(line => line.sentence == sentence) is some(at) {
+    model.draft.remove(at)
+  } else if model.draft.size < 4 {
+    size = sentence.text.split(' ').list().size
+    model.draft.push(ModelLine { sentence, is_marked: List.filled(size, false) })
+  } else {
+    expect tab.is_disabled(offer)
+    return
+  }
+
+  tab.click(offer)
+}
+
+// Every step starts and ends at the desk, so Friday's letter is written but never posted.
+fn take_step(tab: BrowserTab, edit model: Model, step: Step) {
+  match step {
+    :choose(offer) => choose(tab, edit model, copy model.tray()[Int(offer) % model.tray().size])
+    :touch(which, word) if not model.draft.is_empty() => {
+      edit line = model.draft[Int(which) % model.draft.size]
+      at = Int(word) % line.is_marked.size
+      line.is_marked[at] = not line.is_marked[at]
+      tab.click(css("#line-{line.sentence.name} .word:nth-child({at + 1})"))
+    }
+    :strike_out(which) if not model.draft.is_empty() => {
+      line = model.draft.remove(Int(which) % model.draft.size)
+      tab.click("Strike out: {line.sentence.text}")
+    }
+    :post if not model.draft.is_empty() and model.sent.size < 4 => {
+      forecast = tab.texts(css(".plan li"))
+      tab.click(css(".desk .seal"))
+      expect tab.texts(css(".report q")) == model.draft.map(line => Text(line.sentence.text))
+      expect tab.texts(css(".plan li")) == forecast
+      model.sent.push(replace(edit model.draft, []))
+      tab.click("Write back")
+    }
+    :take_back if not model.sent.is_empty() => {
+      for label in ["Read her letter again", "Take my letter back"] { tab.click(label) }
+      if not model.draft.is_empty() { tab.click("Take it back") }
+      model.draft = model.sent.pop() else panic("nothing was sent")
+    }
+    :reload => tab.reload()
+    else => {}
+  }
+}
+
+fn expect_to_show(tab: BrowserTab, model: Model) {
+  expect tab.texts(css("[aria-current=step]"))
+    == [["Mon", "Tue", "Wed", "Thu", "Fri"][model.sent.size]]
+  expect tab.count(css(".slip")) == model.tray().size
+  expect model.tray().all(sentence => tab.count(css("#offer-{sentence.name}")) == 1)
+  expect tab.texts(css(".word")).join(" ")
+    == model.draft.map(line => Text(line.sentence.text)).join(" ")
+  expect tab.texts(css(".word[aria-pressed=true]")) == model.glowing()
+  expect tab.texts(css(".message")).join("")
+    == model.glowing().join(" ").replace(".", "").replace(",", "").replace("?", "")
+  sentences = model.heard() + model.draft.map(line => line.sentence)
+  for relative in Relative.all {
+    expect tab.count(css(".{relative.name} .reached"))
+      == min(sentences.count(sentence => sentence.listener == relative), 5)
+  }
+}
+
+test "two tabs that take turns at the desk both agree with a plain model" {
+  set_time_limit(120s)
+  tabs = [open_desk(), open_tab("/")]
+  var model = Model {}, turn = 0, rng = random.new(each(1, 2, 3))
+  for _ in 0..80 {
+    step = draw_step(edit rng)
+    if step == :change_tab { turn = 1 - turn }
+    take_step(tabs[turn], edit model, step)
+    for tab in tabs { expect_to_show(tab, model) }
+  }
+}
+
+test "a letter that one tab posts while another is asking about it is not lost" {
+  first = open_desk()
+  second = open_tab("/")
+  write(first, [(:wait, "wait"), (:lock, "lock")])
+  for label in ["Post the letter", "Write back"] { first.click(label) }
+  write(first, [(:search, "search"), (:cave, "cave")])
+  for label in ["Read her letter again", "Take my letter back"] { first.click(label) }
+  for label in ["Write back", "Post the letter"] { second.click(label) }
+  first.click("Take it back")
+  for tab in [first, second] {
+    expect tab.texts(css("[aria-current=step]")) == ["Tue"]
+    expect tab.texts(css(".message")) == ["search cave"]
+    expect tab.texts(css(".plan li"))[..2] == ["meet at the lock", "dig at the cave"]
+  }
+}
