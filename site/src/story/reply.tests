@@ -1,3 +1,4 @@
+import ../rules/drafts { written }
 import ../rules/plan { Plan }
 import ../rules/valley { Landmark, Site }
 
@@ -29,4 +30,10 @@ test "she worries about everything that will go wrong, and nothing else" {
   ]
   mended = Plan { meeting: :mill, site: :cave, tool: :rope, ruse: :join(:aunt) }
   expect worries(Outing { plan: mended, family }) == []
+}
+
+test "she reports on every order in a message" {
+  letter = written([(:wait, "wait"), (:lock, "lock"), (:pack, "pack"), (:hammer, "hammer")])
+  expect lamp_news(letter)
+    == "We meet at the lock. I have bought the lock-keeper's silence with a fossil. We bring the hammer. It is in my violin case. My practice is said to have improved."
 }

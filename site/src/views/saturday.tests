@@ -1,6 +1,7 @@
 import test_tabs { css }
-import ../player { go_home, open_desk, post_all }
+import ../player { copy_out, go_home, open_desk, post_all }
 import ../rules/drafts { perfect_week, written }
+import ../rules/letter { Letter }
 import ../rules/sentences { Sentence }
 
 with test_tabs
@@ -69,4 +70,57 @@ test "the collectors are drawn as a hedge only where there is someone to avoid" 
   expect tab.count(css(".collectors.hiding")) == 0
   tab.click("On to the dig")
   expect tab.count(css(".collectors.hiding")) == 1 and tab.count(css(".outdoors .coat.aunt")) == 1
+}
+
+// Friday's letter, the warnings under it, words from the first two scenes, and the stars earned.
+data Ending { friday: Letter, warnings: List<Text>, meeting: Text, dig: Text, earned: List<Text> }
+
+const interrupted = "“At the quarry we shall be interrupted by the Colonel's Beast hunt.”"
+
+test "what she warns of before Friday's letter is posted is what goes wrong on Saturday" {
+  ending = each(
+    Ending {
+      friday: written([(:duck, "duck"), (:help_hunt, "him")]),
+      warnings: [],
+      meeting: "You are clean away.",
+      dig: "The Colonel takes cover behind your hedge",
+      earned: ["A clean getaway", "An undisturbed dig", "The right tool"],
+    },
+    Ending {
+      friday: written([(:come, "come"), (:dark, "dark")]),
+      warnings: ["“At the station we shall run into Cedric's pageant.”", interrupted],
+      meeting: "You are pillaged twice",
+      dig: "You are sat on by a pug.",
+      earned: ["The right tool"],
+    },
+    Ending {
+      friday: written([(:bring, "bring"), (:spade, "spade"), (:hide, ""), (:help_stir, "")]),
+      warnings: [interrupted, "“A spade is no use at the quarry, where we need a hammer.”"],
+      meeting: "You are clean away.",
+      dig: "What you have is a spade.",
+      earned: ["A clean getaway"],
+    },
+    Ending {
+      friday: written([(:start, "start"), (:lunch, "lunch"), (:help_hunt, "help him")]),
+      warnings: [
+        "“At the station we shall run into Cedric's pageant.”",
+        "“The Colonel won't be at the dig when we are, so there is no crowd to join.”",
+      ],
+      meeting: "Two hours of good digging are gone.",
+      dig: "He has stopped for lunch",
+      earned: ["An undisturbed dig", "The right tool"],
+    },
+  )
+  tab = open_desk()
+  post_all(tab, perfect_week(:quarry)[..4])
+  tab.click(css(".offers summary"))
+  copy_out(tab, ending.friday)
+  expect tab.texts(css(".preview .worry")) == ending.warnings
+  for step in ["Post the letter", "Set out"] { tab.click(step) }
+  expect tab.has_text(css("article"), ending.meeting)
+  tab.click("On to the dig")
+  expect tab.has_text(css("article"), ending.dig)
+  tab.click("Carry it home")
+  expect tab.texts(css(".earned")) == ending.earned
+  expect tab.texts(css(".shelf small"))[1] == "{ending.earned.size} of 4 stars"
 }
