@@ -1,5 +1,5 @@
 import json
-import ./drafts { perfect_week, write_in, written }
+import ./drafts { perfect_week, played, write_in, written }
 import ./valley { Site }
 
 fn after_monday() -> Game {
@@ -87,4 +87,20 @@ test "a sentence that is used up, or whose day hasn't come, can't be written" {
   var game = after_monday()
   for sentence in [Sentence.bridge, :pick, :mine] { game.add(sentence) }
   expect game.draft.visible() == [:mine]
+}
+
+test "on every day, the draft is edited just as a loose letter would be" {
+  day = each(0..5)
+  week = perfect_week(:mine)
+  var game = played(week[..day]), letter = copy week[day]
+  write_in(edit game, letter)
+  [first, second] = letter.visible() else panic("each letter has two sentences")
+  game.move(first, 1)
+  letter.move(first, 1)
+  game.toggle(second, 0)
+  letter.toggle(second, 0)
+  expect game.draft == letter and letter.visible() == [second, first]
+  game.remove(first)
+  letter.remove(first)
+  expect game.draft == letter
 }

@@ -73,3 +73,14 @@ test "the story tells of the trouble that her warnings named, and of no other" (
   expect meeting.has("Two hours of good digging are gone.") == (held_up != "")
   expect meeting.has("You are clean away.") == outing.earns(:getaway)
 }
+
+test "the dig's story says whether they were alone, and the find is as big as its stars" {
+  expect paragraphs(day(caving), :dig)[1..] == [
+    Text(telling(:aunt, :interrupting)),
+    "You come away with a chip of something gray. Only the lamp will tell.",
+  ]
+  expect paragraphs(day(Plan { meeting: :mill, site: :falls, tool: :spade }), :dig)[1..] == [
+    "You have the falls to yourselves.",
+    "You come away with a fine lump of something gray. Only the lamp will tell.",
+  ]
+}
