@@ -25,27 +25,52 @@ taken back. The browser saves the week, and your best find of each of the four m
 
 ## Its rules
 
-**The hidden message is exactly the marked words, in their written order.** This is proved, as is
-that marking leaves the visible letter alone, and that reordering loses no sentence or mark.
-Splitting a sentence into words, and that a click marks the word that was clicked, are only tested.
+The proofs are about the rules and stop at the page. That a click or a drag makes the right edit to
+the draft, and that the page shows and saves what the rules work out, are only tested. Those tests
+drag by mouse, finger and keyboard, and play long sessions in two tabs beside a plain model.
+
+**The hidden message is exactly the marked words, in their written order.** This is proved. So is
+what each edit does to a letter: marking changes that one word and leaves the visible letter alone, a
+moved sentence lands where it was put with its marks, and adding or striking out a sentence disturbs
+no other. Splitting a sentence into words is only tested.
 
 **The family responds only to the visible letter.** It is proved that they hear every sentence that
-is posted, and that their schemes are the same however those sentences are marked. That the replies
-and the map report those schemes correctly is only tested.
+is posted, that each grows its listener's scheme by one stage up to the fifth, and that the schemes
+are the same however those sentences are marked. Which places a scheme covers at each stage, when it
+rests, and what the replies say of it are only tested.
 
-**Winnie knows both.** It is proved that each order she takes has its verb and then its thing among
-the marked words, that she never passes over a word that she doesn't know, and that on each question
-she follows the latest order. What each word means, and that she does understand a good message, are
-only tested. So is her use of the visible letter: she knows whom a marked "him" or "her" means, and
-warns you where the two plots will cross.
+**Winnie knows both.** It is proved that she understands a message just when she knows all its words,
+it has a verb, every verb is followed by a thing, every thing suits the nearest verb before it, and
+no two orders disagree. She then takes all of those orders and no others, and otherwise none, and
+the kind of fault that she complains of is really there. On each question she follows the latest
+order. These proofs take the codebook on trust. What each word means, which verbs suit which things,
+and whom a marked "him" or "her" means are only tested, for every word on offer.
 
 **Before sending, you see how she will understand it, or that she won't.** It is proved that posting
-a letter gives the plan and the schemes that were forecast for it. That the page shows that forecast
-is only tested.
+a letter gives the plan and the schemes that were forecast for it, and that the plan takes up every
+order that she understood and keeps its other answers.
 
-It is also proved that you are never held up by a relative whom you didn't write about or arranged to
-avoid, and that adding a find to the cabinet never displaces a better one. The stars, the story,
-saving, and that each site can be dug for four stars are only tested.
+**Her warnings come true,** unless a later letter changes things. It is proved that the relatives who
+hold you up or interrupt you in Saturday's scenes are just those that she named, that each warning
+costs its star, and that no star that the plan tries for is lost without one. A question that was
+never answered can cost stars with no warning, and is listed in the notebook instead. The wording of
+the warnings and the story is only tested.
+
+**Saturday is fair.** It is proved that you are held up or interrupted by just those whose schemes
+cover the place and aren't resting, unless you avoid them, or join them at the dig. So it is never by
+a relative whom you didn't write about. What earns each star is proved too. That each site can be dug
+for four stars is only tested.
+
+**The cabinet has your best finds.** It is proved that keeping a find records the site that a
+finished week dug, with the stars that it earned, unless a better one is there, and changes nothing
+else. That the page keeps it at the homecoming, and through later weeks, is only tested.
+
+**A game keeps to the rules of play.** It has at most five posted letters, none of them empty, and at
+most four sentences to a sheet. No sentence is used twice or before its day, or written on Saturday.
+It is proved that play keeps to this, that every other sentence is on offer, and that taking a letter
+back makes it the draft again as it was. A saved game is checked against the same rules whenever it
+is read. A saved cabinet is only checked for real sites and 0 to 4 stars, since the weeks that filled
+it are gone.
 
 ## Where the brief was silent
 
@@ -55,12 +80,15 @@ saving, and that each site can be dug for four stars are only tested.
 - Joining or avoiding a relative changes what the collectors do, and never where a scheme is. On
   Saturday the relatives react to whoever they see there, without learning of the message.
 - Sentences are matched with their reactions by hand, so the family doesn't parse anything.
+- A saved week that breaks the rules of play gives way to a fresh Monday, and the cabinet is kept.
+  A saved mark that is on no word is ignored.
+- With nowhere to dig there are no stars at all, even for a meeting that nobody hinders.
 - A reload on Saturday starts that day's three scenes again.
 
 ## The code
 
-In site/src, rules/ has the game and its claims, story/ the prose, art/ the SVG and views/ the
-screens. week.stet has the saved state.
+In site/src, rules/ has the game and its claims, story/ the prose and the claims on its scenes,
+art/ the SVG and views/ the screens. week.stet has the saved state.
 
 The page uses Stet's look, icons, dialog and extra/sortable. It leaves out extra/data_table, since the
 codebook is a six-entry glossary with nothing to sort; extra/zoomable, since the whole map has to stay
