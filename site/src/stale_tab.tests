@@ -1,9 +1,10 @@
 // A tab can be behind the saved week, because it was frozen or was waiting for an answer.
-import json
+import json { Json }
 import test_tabs { BrowserTab, css, open_tab }
 import ./player { go_home, open_desk, post_all, write }
 import ./rules/drafts { perfect_week, played, write_in, written }
 import ./rules/game { Game }
+import ./rules/letter { Letter }
 
 with test_tabs
 
@@ -48,4 +49,67 @@ test "a tab that was left at the homecoming doesn't burn the next week" {
   miss(tab, played(perfect_week(:mine)[..3]))
   tab.click("Begin another week")
   expect today(tab) == "Thu"
+}
+
+fn drafting(sent: [Letter], draft: Letter) -> Game {
+  var game = played(sent)
+  write_in(edit game, draft)
+  game
+}
+
+// Weeks that differ in their drafts, their marks, their days and their posted letters.
+fn some_weeks() -> List<Game> {
+  (quarry, mine) = (perfect_week(:quarry), perfect_week(:mine))
+  [
+    drafting([], quarry[0]),
+    played(quarry[..1]),
+    drafting(quarry[..1], quarry[1]),
+    drafting(quarry[..1], written([(:dig_tables, "dig"), (:quarry, "")])),
+    drafting(mine[..1], quarry[1]),
+    played(quarry),
+    played(mine),
+  ]
+}
+
+data Save is Json { game: Game }
+
+fn saved(tab: BrowserTab) -> Save { json.decode<Save>(tab.stored(:local, key) else "") }
+
+fn show(tab: BrowserTab, game: Game, is_reading: Bool) {
+  tab.store(:local, key, save_text(game, is_reading))
+  tab.reload()
+  if game.today() is none and not is_reading { go_home(tab) }
+}
+
+// Presses a button, and says yes if it asks.
+fn press(tab: BrowserTab, label: Str) {
+  tab.click(label)
+  if tab.count(css("dialog.confirm")) > 0 {
+    tab.click(css(".confirm-buttons :is(.primary, .danger)"))
+  }
+}
+
+fn writing_in(game: Game) -> List<Letter> {
+  (game.sent + [game.draft]).filter(letter => not letter.lines.is_empty())
+}
+
+test "no button posts or destroys a letter that its tab hasn't shown" {
+  set_time_limit(120s)
+  weeks = some_weeks()
+  (shown, is_reading) = (weeks[each(0..7)], each(false, true))
+  tab = open_tab("/")
+  show(tab, shown, is_reading)
+  for label in tab.texts(css(".actions button:enabled, header button")) {
+    if label is "Codebook" | "Lamp" { continue }
+    for newest in weeks.filter(week => week != shown) {
+      show(tab, shown, is_reading)
+      miss(tab, newest)
+      press(tab, label)
+      after = saved(tab).game
+      expect after.sent.size <= newest.sent.size
+      for letter in writing_in(newest) {
+        expect writing_in(after).has(letter) or writing_in(shown).has(letter)
+      }
+    }
+  }
 }
