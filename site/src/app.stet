@@ -1,4 +1,5 @@
 import widgets/dialog
+import widgets/toasts
 import ./views/desk { Desk }
 import ./views/mail { Mail }
 import ./views/masthead { Masthead }
@@ -24,5 +25,6 @@ view Page() {
       }
     </main>
     <dialog.ConfirmDialog/>
+    <toasts.ToastList/>
   </div>
 }

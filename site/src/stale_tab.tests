@@ -1,22 +1,19 @@
 // A tab can be behind the saved week, because it was frozen or was waiting for an answer.
-import json { Json }
+import json
 import test_tabs { BrowserTab, css, open_tab }
 import ./player { go_home, open_desk, post_all, write }
 import ./rules/drafts { perfect_week, played, write_in, written }
 import ./rules/game { Game }
 import ./rules/letter { Letter }
+import ./rules/save { Saved }
 
 with test_tabs
 
 const key = "letters-under-the-lamp"
 
-fn save_text(game: Game, is_reading: Bool) -> Text {
-  "\{\"game\":{json.encode(game)},\"is_reading\":{is_reading}}"
-}
-
 // Another tab saves this game, and this one doesn't hear of it.
 fn miss(tab: BrowserTab, game: Game) {
-  tab.store(:local, key, save_text(game, false), is_heard: false)
+  tab.store(:local, key, json.encode(Saved { game, is_reading: false }), is_heard: false)
 }
 
 fn today(tab: BrowserTab) -> Text { tab.texts(css("[aria-current=step]")).join("") }
@@ -40,6 +37,9 @@ test "a letter isn't posted from a tab that was previewing a different one" {
   miss(tab, elsewhere)
   tab.click("Post the letter")
   expect today(tab) == "Mon" and tab.texts(css(".message")) == ["mill"]
+  expect tab.has_text(css(".toast"), "Another tab has changed the week")
+  tab.click("Post it anyway")
+  expect today(tab) == "Tue"
 }
 
 test "a tab that was left at the homecoming doesn't burn the next week" {
@@ -71,14 +71,11 @@ fn some_weeks() -> List<Game> {
   ]
 }
 
-data Save is Json { game: Game }
-
-fn saved(tab: BrowserTab) -> Save { json.decode<Save>(tab.stored(:local, key) else "") }
+fn saved(tab: BrowserTab) -> Saved { json.decode<Saved>(tab.stored(:local, key) else "") }
 
 fn show(tab: BrowserTab, game: Game, is_reading: Bool) {
-  tab.store(:local, key, save_text(game, is_reading))
-  tab.reload()
-  if game.today() is none and not is_reading { go_home(tab) }
+  tab.store(:local, key, json.encode(Saved { game, is_reading }))
+  if tab.is_visible("On to the dig") { go_home(tab) }
 }
 
 // Presses a button, and says yes if it asks.

@@ -1,19 +1,10 @@
 // The state of the page, which is saved in the browser.
-import json { Json }
 import storage
 import widgets/dialog
-import ./rules/cabinet { Cabinet }
+import widgets/toasts
 import ./rules/game { Game, outing_after }
+import ./rules/save { Saved, read_saved }
 import ./rules/sentences { Sentence }
-
-data Saved is Json { game: Game = Game(), is_reading: Bool = true, cabinet: Cabinet = Cabinet() }
-
-data Salvage is Json { cabinet: Cabinet }
-
-// A week that breaks the rules of play is given up, but the finds of earlier weeks are not.
-fn read_saved(text: Str) -> Saved? {
-  json.try_decode<Saved>(text) else Saved { cabinet: (try json.try_decode<Salvage>(text)).cabinet }
-}
 
 live saved = storage.slot("letters-under-the-lamp", Saved {}, from_text: read_saved)
 
@@ -37,8 +28,8 @@ pub fn toggle(sentence: Sentence, position: Int) {
 }
 
 pub fn send() {
-  @saved.change(it => if it.game.send() { it.is_reading = true })
-  turn_page()
+  seen = @game
+  show_outcome(@saved.change(it => it.send(seen)))
 }
 
 pub fn finish_reading() {
@@ -54,15 +45,15 @@ pub fn read_again() {
 pub action take_back() {
   skip if running
 
-  if not @game.draft.lines.is_empty() {
+  unwanted = @game.draft
+  if not unwanted.lines.is_empty() {
     detail = "The new letter that you have begun will be thrown away."
     if not await dialog.confirm("Take your last letter back?", detail, accept: "Take it back") {
       return
     }
   }
 
-  @saved.change(it => it.game.take_back())
-  finish_reading()
+  show_outcome(@saved.change(it => it.take_back(unwanted)))
 }
 
 pub fn keep_find() { @saved.change(it => it.cabinet.keep(it.game)) }
@@ -70,15 +61,24 @@ pub fn keep_find() { @saved.change(it => it.cabinet.keep(it.game)) }
 pub action ask_to_begin_again() {
   skip if running
 
+  seen = @game
   detail = "This week's letters will be burned, and it will be Monday again."
   if await dialog.confirm("Start over?", detail, accept: "Burn them", is_destructive: true) {
-    begin_again()
+    burn(seen)
   }
 }
 
-pub fn begin_again() {
-  @saved.change(it => it.game = Game())
-  read_again()
+pub fn begin_again() { burn(@game) }
+
+fn burn(seen: Game) { show_outcome(@saved.change(it => it.begin_again(seen))) }
+
+// A step that was on offer is only refused if another tab has changed the week.
+fn show_outcome(was_done: Bool) {
+  if not was_done {
+    toasts.show("Another tab has changed the week, so nothing was done.")
+  }
+
+  turn_page()
 }
 
 // A new screen is read from its top, by eye and by keyboard.
