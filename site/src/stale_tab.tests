@@ -51,6 +51,20 @@ test "a tab that was left at the homecoming doesn't burn the next week" {
   expect today(tab) == "Thu"
 }
 
+test "a find that a tab shows on catching up with another Saturday is kept" {
+  tab = open_desk()
+  post_all(tab, perfect_week(:quarry))
+  go_home(tab)
+  tab.store(:local, key, json.encode(Saved {
+    game: played(perfect_week(:mine)),
+    is_reading: false,
+  }))
+
+  expect tab.is_visible("You found a whole barrowload of willemite: 4 of 4 stars")
+  tab.click("Begin another week")
+  expect tab.is_visible("4 of 4 stars") and not tab.is_visible("at the mine")
+}
+
 fn drafting(sent: [Letter], draft: Letter) -> Game {
   var game = played(sent)
   write_in(edit game, draft)

@@ -124,3 +124,12 @@ test "what she warns of before Friday's letter is posted is what goes wrong on S
   expect tab.texts(css(".earned")) == ending.earned
   expect tab.texts(css(".shelf small"))[1] == "{ending.earned.size} of 4 stars"
 }
+
+test "a find that was dug but not yet carried home outlasts starting over" {
+  tab = open_desk()
+  post_all(tab, perfect_week(:quarry))
+  tab.click("On to the dig")
+  expect tab.has_text(css("article"), "You come away with a whole barrowload")
+  for step in ["Start over", "Burn them"] { tab.click(step) }
+  expect tab.is_visible("4 of 4 stars")
+}
