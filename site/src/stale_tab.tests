@@ -11,9 +11,13 @@ with test_tabs
 
 const key = "letters-under-the-lamp"
 
+fn save_text(game: Game, is_reading: Bool) -> Text {
+  "\{\"game\":{json.encode(game)},\"is_reading\":{is_reading}}"
+}
+
 // Another tab saves this game, and this one doesn't hear of it.
 fn miss(tab: BrowserTab, game: Game) {
-  tab.store(:local, key, json.encode(Saved { game, is_reading: false }), is_heard: false)
+  tab.store(:local, key, save_text(game, false), is_heard: false)
 }
 
 fn today(tab: BrowserTab) -> Text { tab.texts(css("[aria-current=step]")).join("") }
@@ -55,10 +59,7 @@ test "a find that a tab shows on catching up with another Saturday is kept" {
   tab = open_desk()
   post_all(tab, perfect_week(:quarry))
   go_home(tab)
-  tab.store(:local, key, json.encode(Saved {
-    game: played(perfect_week(:mine)),
-    is_reading: false,
-  }))
+  tab.store(:local, key, save_text(played(perfect_week(:mine)), false))
 
   expect tab.is_visible("You found a whole barrowload of willemite: 4 of 4 stars")
   tab.click("Begin another week")
@@ -88,7 +89,7 @@ fn some_weeks() -> List<Game> {
 fn saved(tab: BrowserTab) -> Saved { json.decode<Saved>(tab.stored(:local, key) else "") }
 
 fn show(tab: BrowserTab, game: Game, is_reading: Bool) {
-  tab.store(:local, key, json.encode(Saved { game, is_reading }))
+  tab.store(:local, key, save_text(game, is_reading))
   if tab.is_visible("On to the dig") { go_home(tab) }
 }
 

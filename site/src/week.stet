@@ -6,7 +6,7 @@ import ./rules/game { Game, outing_after }
 import ./rules/save { Saved, read_saved }
 import ./rules/sentences { Sentence }
 
-live saved = storage.slot("letters-under-the-lamp", Saved {}, from_text: read_saved)
+live saved = storage.slot("letters-under-the-lamp", Saved(), from_text: read_saved)
 
 pub live game = @saved.value.game
 pub live cabinet = @saved.value.cabinet
@@ -17,14 +17,14 @@ pub live outing = outing_after(@game.sent)
 // Whether Winnie's letter is open.
 pub live is_reading = @saved.value.is_reading
 
-pub fn add(sentence: Sentence) { @saved.change(it => it.game.add(sentence)) }
+pub fn add(sentence: Sentence) { @saved.change(it => it.add(sentence)) }
 
-pub fn remove(sentence: Sentence) { @saved.change(it => it.game.remove(sentence)) }
+pub fn remove(sentence: Sentence) { @saved.change(it => it.remove(sentence)) }
 
-pub fn move(sentence: Sentence, to: Size) { @saved.change(it => it.game.move(sentence, to)) }
+pub fn move(sentence: Sentence, to: Size) { @saved.change(it => it.move(sentence, to)) }
 
 pub fn toggle(sentence: Sentence, position: Int) {
-  @saved.change(it => it.game.toggle(sentence, position))
+  @saved.change(it => it.toggle(sentence, position))
 }
 
 pub fn send() {
@@ -33,12 +33,12 @@ pub fn send() {
 }
 
 pub fn finish_reading() {
-  @saved.change(it => it.is_reading = false)
+  @saved.change(it => it.set_reading(false))
   turn_page()
 }
 
 pub fn read_again() {
-  @saved.change(it => it.is_reading = true)
+  @saved.change(it => it.set_reading(true))
   turn_page()
 }
 
@@ -56,7 +56,7 @@ pub action take_back() {
   show_outcome(@saved.change(it => it.take_back(unwanted)))
 }
 
-pub fn keep_find() { @saved.change(it => it.cabinet.keep(it.game)) }
+pub fn keep_find() { @saved.change(it => it.keep_find()) }
 
 pub action ask_to_begin_again() {
   skip if running

@@ -2,13 +2,38 @@
 // shows. A step that posts or destroys a letter is therefore told what the player saw.
 import json { Json }
 import ./cabinet { Cabinet }
-import ./game { Game }
+import ./game { Game, outing_after }
 import ./letter { Letter }
+import ./sentences { Sentence }
 
 // `is_reading` says whether Winnie's letter is open.
-pub data Saved { game: Game = Game(), is_reading: Bool = true, cabinet: Cabinet = Cabinet() }
+pub type Saved {
+  pub readonly game: Game = Game(),
+  pub readonly is_reading: Bool = true,
+  pub readonly cabinet: Cabinet = Cabinet(),
+}
+  // No step costs the collectors a specimen.
+  claim every method {
+    every site, stars in (old @cabinet).best {
+      @cabinet.best.get(site) is some(kept) and kept >= stars
+    }
+  }
+  // Once they have set out, the week can't be burned without its find going into the cabinet.
+  claim every method {
+    if old @has_set_out() and @game.sent.is_empty() { holds_find_of(@cabinet, old @game) }
+  }
+
+fn Saved.has_set_out(self) -> Bool { @game.today() is none and not @is_reading }
+
+spec fn holds_find_of(cabinet: Cabinet, game: Game) -> Bool {
+  saturday = outing_after(game.sent)
+  site = saturday.plan.site else return true
+  cabinet.best.get(site) is some(kept) and kept >= saturday.stars()
+}
 
 pub Saved is Json
+
+pub fn Saved.new() -> Saved { Saved {} }
 
 data Salvage is Json { cabinet: Cabinet }
 
@@ -16,6 +41,20 @@ data Salvage is Json { cabinet: Cabinet }
 pub fn read_saved(text: Str) -> Saved? {
   json.try_decode<Saved>(text) else Saved { cabinet: (try json.try_decode<Salvage>(text)).cabinet }
 }
+
+pub fn Saved.set_reading(edit self, is_reading: Bool) { @is_reading = is_reading }
+
+pub fn Saved.add(edit self, sentence: Sentence) { @game.add(sentence) }
+
+pub fn Saved.remove(edit self, sentence: Sentence) { @game.remove(sentence) }
+
+pub fn Saved.move(edit self, sentence: Sentence, to: Size) { @game.move(sentence, to) }
+
+pub fn Saved.toggle(edit self, sentence: Sentence, position: Int) {
+  @game.toggle(sentence, position)
+}
+
+pub fn Saved.keep_find(edit self) { @cabinet.keep(@game) }
 
 // Posts the draft and opens her reply, if this is the game that was previewed.
 pub fn Saved.send(edit self, seen: Game) -> Bool {
