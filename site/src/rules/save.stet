@@ -84,12 +84,16 @@ pub fn Saved.take_back(edit self, unwanted: Letter) -> Bool {
   true
 }
 
-// Burns the week, if it is the one that the player saw.
+// Burns the week, if it is the one that the player saw, and keeps what it found.
 pub fn Saved.begin_again(edit self, seen: Game) -> Bool {
   claim result == (old @game == seen)
   claim if result { @game == Game() } else { identical(self, old self) }
 
+  // A week that is given up before they set out finds nothing.
+  claim if not old @has_set_out() { @cabinet == old @cabinet }
+
   if @game != seen { return false }
+  if @has_set_out() { @cabinet.keep(@game) }
   @game = Game()
   @is_reading = true
   true
