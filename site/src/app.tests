@@ -1,4 +1,4 @@
-import test_tabs { css, open_tab }
+import test_tabs { css, open_tab, role }
 import ./player { open_desk, write }
 
 with test_tabs
@@ -170,6 +170,29 @@ test "a saved draft that couldn't have been written gives a fresh week, and spar
   expect tab.is_visible("{shown} of 4 sentences") and tab.count(css(".line")) == shown
   expect tab.texts(css(".shelf small"))
     == ["at the cave", "at the quarry", "3 of 4 stars", "at the falls"]
+}
+
+test "one bad find in a save costs neither the week nor the other finds" {
+  tab = open_tab("/")
+  save =
+    `{"cabinet":{"best":[["mine",3],["cave",9]]},"game":{"sent":[{"lines":[{"sentence":"wait"}]}]}}`
+  tab.store(:local, "letters-under-the-lamp", save)
+  tab.reload()
+  expect tab.texts(css("[aria-current=step]")) == ["Tue"]
+  expect tab.texts(css(".shelf small"))
+    == ["at the cave", "at the quarry", "3 of 4 stars", "at the falls"]
+}
+
+test "the player is told when a saved week has been given up" {
+  tab = open_tab("/")
+  expect tab.count(role(:alert)) == 0
+  save = each(`{"cabinet":{"best":[]},"game":{"sent":[{}]}}`, `{"game":{"sent":[{"li`)
+  tab.store(:local, "letters-under-the-lamp", save)
+  tab.reload()
+  expect tab.texts(role(:alert)).join("").contains("couldn't be read")
+  tab.click("Dismiss")
+  tab.reload()
+  expect tab.count(role(:alert)) == 0
 }
 
 test "her letter and the desk fit a phone" {
