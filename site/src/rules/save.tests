@@ -1,0 +1,45 @@
+import ./drafts { perfect_week, played }
+import ./outing { Stars }
+import ./valley { Site }
+
+// Each spoils the part of a save that it is put in place of.
+table Damage | text: Str {
+  nothing    | "null"
+  number     | "7"
+  word       | `"moon"`
+  new_site   | `["moon",2]`
+  five_stars | `["mine",5]`
+  no_words   | `{"sent":[{"lines":[]}]}`
+}
+
+fn part(sound: Str, damage: Damage?) -> Text { damage?.text else sound }
+
+data Find { stars: Stars, damage: Damage? }
+
+type Posted = Int where 0 <= it <= 5
+
+test "whichever parts of a save are damaged, all the others are read as they were" (
+  site: Site,
+  posted: Posted,
+  week_damage: Damage?,
+  is_reading: Bool,
+  reading_damage: Damage?,
+  finds: Map<Site, Find>,
+) {
+  game = played(perfect_week(site)[..posted])
+  best = finds.map((place, find) => part(json.encode((place, find.stars)), find.damage))
+  members = [
+    `"game":` + part(json.encode(game), week_damage),
+    `"is_reading":` + part("{is_reading}", reading_damage),
+    `"cabinet":{"best":[` + best.join(",") + "]}",
+  ]
+  saved = read_saved("\{{members.join(",")}}") else panic("nothing was read")
+  expect saved.game == if week_damage is none { game } else { Game() }
+
+  // A week that starts afresh opens at her first letter.
+  expect saved.is_reading == (is_reading or reading_damage is not none or week_damage is not none)
+  for place in Site.all {
+    expect saved.cabinet.best.get(place)
+      == if finds.get(place) is some(find) and find.damage is none { find.stars } else { none }
+  }
+}
