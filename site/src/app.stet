@@ -12,6 +12,7 @@ view Page() {
 
   <div id="room" class="room light" class.lamplit={@is_lamp_on}>
     <Masthead is_lamp_on={edit @is_lamp_on}/>
+    if week.was_damaged { <DamageNotice/> }
     <main id="screen" tabindex="-1">
       if week.is_reading {
         <Mail is_lamp_on={@is_lamp_on}/>
@@ -26,5 +27,12 @@ view Page() {
     </main>
     <dialog.ConfirmDialog/>
     <toasts.ToastList/>
+  </div>
+}
+
+view DamageNotice() {
+  <div class="paper row notice" role="alert">
+    "Something in your saved game couldn't be read, so the week's letters or a find may be missing."
+    <button class="end" on.click={week.forget_damage()}>"Dismiss"</button>
   </div>
 }

@@ -186,13 +186,21 @@ test "one bad find in a save costs neither the week nor the other finds" {
 test "the player is told when a saved week has been given up" {
   tab = open_tab("/")
   expect tab.count(role(:alert)) == 0
-  save = each(`{"cabinet":{"best":[]},"game":{"sent":[{}]}}`, `{"game":{"sent":[{"li`)
+  save = each(
+    `{"cabinet":{"best":[]},"game":{"sent":[{}]}}`,
+    `{"cabinet":{"best":[["cave",9]]}}`,
+    `[1]`,
+    `{"game":{"sent":[{"li`,
+  )
   tab.store(:local, "letters-under-the-lamp", save)
   tab.reload()
   expect tab.texts(role(:alert)).join("").contains("couldn't be read")
   tab.click("Dismiss")
   tab.reload()
   expect tab.count(role(:alert)) == 0
+
+  // The text is put aside, in case someone can mend it.
+  expect tab.stored_keys(:local).any(key => tab.stored(:local, key) == save)
 }
 
 test "her letter and the desk fit a phone" {

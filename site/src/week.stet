@@ -17,6 +17,21 @@ pub live outing = outing_after(@game.sent)
 // Whether Winnie's letter is open.
 pub live is_reading = @saved.value.is_reading
 
+// Whether some or all of what was saved had to be given up.
+pub live was_damaged = @saved.value.was_damaged
+
+// Saving over text that can't be read at all also has the slot put that text aside.
+task record_damage {
+  run while @saved.is_unreadable
+
+  @saved.change(it => it.set_damaged(true))
+}
+
+pub fn forget_damage() {
+  @saved.change(it => it.set_damaged(false))
+  turn_page()
+}
+
 pub fn add(sentence: Sentence) { @saved.change(it => it.add(sentence)) }
 
 pub fn remove(sentence: Sentence) { @saved.change(it => it.remove(sentence)) }

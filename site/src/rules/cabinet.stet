@@ -11,6 +11,13 @@ pub Cabinet is Json
 
 pub fn Cabinet.new() -> Cabinet { Cabinet {} }
 
+// The finds that can still be read from a damaged save.
+pub fn Cabinet.salvage(saved: json.Node) -> Cabinet {
+  entries = saved.at("best").as_list() else return Cabinet()
+  finds = entries.filter_map(entry => json.try_decode<(Site, Stars)>(entry.json()))
+  Cabinet { best: Map.of(finds, find => find) }
+}
+
 // Keeps what a week's expedition found. Before Saturday there is nothing to keep.
 pub fn Cabinet.keep(edit self, game: Game) {
   spec saturday = outing_after(game.sent)

@@ -6,11 +6,13 @@ import ./game { Game, outing_after }
 import ./letter { Letter }
 import ./sentences { Sentence }
 
-// `is_reading` says whether Winnie's letter is open.
 pub type Saved {
   pub readonly game: Game = Game(),
+  // Whether Winnie's letter is open.
   pub readonly is_reading: Bool = true,
   pub readonly cabinet: Cabinet = Cabinet(),
+  // Whether something couldn't be read, and the player has yet to dismiss the notice of it.
+  pub readonly was_damaged: Bool = false,
 }
   // No step costs the collectors a specimen.
   claim every method {
@@ -35,12 +37,16 @@ pub Saved is Json
 
 pub fn Saved.new() -> Saved { Saved {} }
 
-data Salvage is Json { cabinet: Cabinet }
-
-// A week that breaks the rules of play is given up, but the finds of earlier weeks are not.
+// A damaged save loses only the parts that are damaged. This is none if it isn't even JSON.
 pub fn read_saved(text: Str) -> Saved? {
-  json.try_decode<Saved>(text) else Saved { cabinet: (try json.try_decode<Salvage>(text)).cabinet }
+  if json.try_decode<Saved>(text) is some(whole) { return whole }
+  parts = json.parse(text) catch _ { return none }
+  cabinet = Cabinet.salvage(parts.at("cabinet"))
+  game = parts.at("game").decode<Game>() catch _ { return Saved { cabinet, was_damaged: true } }
+  Saved { game, is_reading: parts.at("is_reading").as_bool() else true, cabinet, was_damaged: true }
 }
+
+pub fn Saved.set_damaged(edit self, was_damaged: Bool) { @was_damaged = was_damaged }
 
 pub fn Saved.set_reading(edit self, is_reading: Bool) { @is_reading = is_reading }
 

@@ -34,6 +34,10 @@ test "whichever parts of a save are damaged, all the others are read as they wer
     `"cabinet":{"best":[` + best.join(",") + "]}",
   ]
   saved = read_saved("\{{members.join(",")}}") else panic("nothing was read")
+  expect saved.was_damaged
+    == (week_damage is not none
+      or reading_damage is not none
+      or finds.any((_, find) => find.damage is not none))
   expect saved.game == if week_damage is none { game } else { Game() }
 
   // A week that starts afresh opens at her first letter.
@@ -42,4 +46,10 @@ test "whichever parts of a save are damaged, all the others are read as they wer
     expect saved.cabinet.best.get(place)
       == if finds.get(place) is some(find) and find.damage is none { find.stars } else { none }
   }
+}
+
+test "a save from before damage was recorded is read whole" {
+  text =
+    `{"game":{"sent":[],"draft":{"lines":[]}},"is_reading":false,"cabinet":{"best":[["mine",3]]}}`
+  expect read_saved(text) is some(saved) and not saved.was_damaged and not saved.is_reading
 }
