@@ -83,7 +83,7 @@ body { background: #1d3833 }
 
 .paper { border-radius: 3px; background: var(--paper); box-shadow: 0 1px 2px #0006, 0 10px 28px #0005; color: var(--ink); transition: background 0.5s, color 0.5s }
 .notice { margin-bottom: 1rem; padding: 0.6rem 1rem; color: var(--alarm) }
-.room dialog { background: var(--paper); color: var(--ink) }
+.room :is(dialog, .toast) { background: var(--paper); color: var(--ink) }
 .room dialog :is(h2, p) { color: inherit }
 .prose { display: grid; gap: 0.6rem; padding: 1.3rem clamp(1.1rem, 3vw, 2.2rem); font-size: 1.08rem; line-height: 1.4; animation: arrive 0.5s ease-out }
 .prose p { margin: 0 }
