@@ -26,6 +26,20 @@ test "a message that is back to front is mended by moving a sentence" {
   expect tab.is_visible("She will understand")
 }
 
+test "she doesn't call a message back to front if turning it round wouldn't help" {
+  tab = open_desk()
+  write(tab, [(:meet_beast, "colonel"), (:wait, "wait"), (:lock, "lock")])
+  expect tab.texts(css(".thought"))
+    == ["“‘colonel’, yes, but what am I to do about it? I need a verb first.”"]
+}
+
+test "she doesn't say that a message stops when it goes on" {
+  tab = open_desk()
+  write(tab, [(:wait, "wait"), (:meet_beast, "meet"), (:bridge, "bridge")])
+  expect tab.texts(css(".thought"))
+    == ["“‘wait’… Where? What? Who? Each verb needs a thing of its own after it.”"]
+}
+
 test "an empty sheet can't be posted, and a full one takes no more until a line is struck out" {
   tab = open_desk()
   expect tab.is_disabled(css(".seal"))
