@@ -88,7 +88,28 @@ pub spec fn has_one_to_a_topic(orders: [Order]) -> Bool {
   }
 }
 
-// Whether what she says is wrong with a message really is.
+spec fn comes_before_any_verb(words: [Word], at: Int) -> Bool {
+  meaning(words[at]) is :thing(_) and verb_before(words, at) is none
+}
+
+// Whether the nearest verb before a position is spelled this way.
+spec fn is_nearest_verb(words: [Word], at: Int, spelling: Str) -> Bool {
+  if at <= 0 or at > words.size { return false }
+  if meaning(words[at - 1]) is :verb(_) {
+    bare(words[at - 1].text) == spelling
+  } else {
+    is_nearest_verb(words, at - 1, spelling)
+  }
+}
+
+// Whether two words would give an order, if they were written this way round.
+spec fn suits(first: Word, second: Word) -> Bool {
+  meaning(first) is :verb(verb)
+    and meaning(second) is :thing(thing)
+    and order_for(verb, thing) is not none
+}
+
+// Whether what she says is wrong with a message really is, and of the words that she names.
 spec fn is_fair_complaint(words: [Word], muddle: Muddle) -> Bool {
   match muddle {
     :blank => words.is_empty()
@@ -96,16 +117,26 @@ spec fn is_fair_complaint(words: [Word], muddle: Muddle) -> Bool {
     :unknown_word(text) => any word in words {
       meaning(word) == :unknown and bare(word.text) == text
     }
-    :no_verb(_) => every word in words { meaning(word) is not :verb(_) }
-    :backwards(_, _) => (any word in words { meaning(word) is :verb(_) })
-      and any at in 0..words.size {
-        meaning(words[at]) is :thing(_) and verb_before(words, at) is none
-      }
-    :unfinished(_) => is_left_hanging(words, words.size) or any at in 0..words.size {
-      meaning(words[at]) is :verb(_) and is_left_hanging(words, at)
+    :no_verb(thing) => any at in 0..words.size {
+      bare(words[at].text) == thing
+        and comes_before_any_verb(words, at)
+        and every other in words { not suits(other, words[at]) }
     }
-    :mismatch(_, text) => any at in 0..words.size {
-      bare(words[at].text) == text and verb_before(words, at) is not none and not fits(words, at)
+    :backwards(thing, verb) => any at in 0..words.size {
+      bare(words[at].text) == thing
+        and comes_before_any_verb(words, at)
+        and any later in words[at..] { bare(later.text) == verb and suits(later, words[at]) }
+    }
+    :unfinished(verb) => any at in 0..=words.size {
+      is_left_hanging(words, at)
+        and (at == words.size or meaning(words[at]) is :verb(_))
+        and is_nearest_verb(words, at, verb)
+    }
+    :mismatch(verb, thing) => any at in 0..words.size {
+      bare(words[at].text) == thing
+        and meaning(words[at]) is :thing(_)
+        and is_nearest_verb(words, at, verb)
+        and not fits(words, at)
     }
     :torn(first, second) => first.topic() == second.topic()
       and first != second
@@ -150,6 +181,10 @@ pub fn understand(words: [Word]) -> Reading {
     invariant every passed in words[..at] { meaning(passed) != :unknown }
     invariant if latest is some((verb_at, verb)) {
       0 <= verb_at < at and meaning(words[verb_at]) == :verb(verb)
+    }
+
+    invariant if latest is some((verb_at, _)) {
+      is_nearest_verb(words, at, bare(words[verb_at].text))
     }
 
     invariant latest.map(it => it.1) == verb_before(words, at)
