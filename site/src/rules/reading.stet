@@ -1,5 +1,5 @@
 // How Winnie reads a glowing message: from left to right, a verb and then what it applies to.
-import ./codebook { Verb, bare, meaning, order_for }
+import ./codebook { Thing, Verb, bare, meaning, order_for }
 import ./letter { Word }
 import ./plan { Order }
 
@@ -218,7 +218,7 @@ pub fn understand(words: [Word]) -> Reading {
         is_verb_waiting = true
       }
       :thing(thing) => {
-        (verb_at, verb) = latest else return :muddled(without_verb(word, words[at..]))
+        (verb_at, verb) = latest else return :muddled(without_verb(word, thing, words[at..]))
         order = order_for(verb, thing)
           else return :muddled(:mismatch(bare(words[verb_at].text), bare(word.text)))
         if rival(order, orders) is some(other) { return :muddled(:torn(other, order)) }
@@ -241,7 +241,9 @@ fn rival(order: Order, earlier: [Order]) -> Order? {
   earlier.first_where(other => other.topic() == order.topic() and other != order)
 }
 
-fn without_verb(thing: Word, rest: [Word]) -> Muddle {
-  verb = rest.first_where(word => meaning(word) is :verb(_)) else return :no_verb(bare(thing.text))
-  :backwards(bare(thing.text), bare(verb.text))
+// A thing that comes before any verb is only back to front if a later verb suits it.
+fn without_verb(word: Word, thing: Thing, rest: [Word]) -> Muddle {
+  verb = rest.first_where(later => meaning(later) is :verb(it) and order_for(it, thing) is not none)
+    else return :no_verb(bare(word.text))
+  :backwards(bare(word.text), bare(verb.text))
 }

@@ -16,7 +16,7 @@ fn puzzlement(muddle: Muddle) -> Text {
     :no_verb(thing) => "‘{thing}’, yes, but what am I to do about it? I need a verb first."
     :backwards(thing, verb) =>
       "‘{thing}’ and then ‘{verb}’? That's back to front. The verb goes first."
-    :unfinished(verb) => "‘{verb}’… and then it stops. Where? What? Who?"
+    :unfinished(verb) => "‘{verb}’… Where? What? Who? Each verb needs a thing of its own after it."
     :mismatch(verb, thing) => "‘{verb}’ and ‘{thing}’? Those don't go together."
     :torn(first, second) => "Do we {first.phrase()} or {second.phrase()}? We can't do both."
   }
