@@ -139,6 +139,13 @@ test "the codebook lists her words, and they are underlined in a letter" {
   expect tab.texts(css(".known")) == ["meet", "Colonel", "Granny's,", "mill."]
 }
 
+test "on a small phone, the codebook opens at its top" {
+  tab = open_desk()
+  tab.resize(320, 568)
+  tab.click("Codebook")
+  expect tab.bounding_box(css("dialog h2")).y >= tab.bounding_box(css("dialog")).y
+}
+
 test "she asks again about a question that was missed, until leftover sentences answer it" {
   tab = open_desk()
   write(tab, [(:lock, "")])
