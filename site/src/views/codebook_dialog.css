@@ -1,3 +1,4 @@
+h2 { outline: 0 }
 p { margin: 0 }
 dl { display: grid; grid-template-columns: 2fr 3fr; gap: 0; width: 100%; margin: 0 }
 dt, dd { margin: 0; padding: 0.25rem 0.6rem 0.25rem 0; border-bottom: 1px solid var(--rule) }

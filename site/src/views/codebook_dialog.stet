@@ -22,7 +22,7 @@ pub view CodebookButton() {
   if @is_open {
     <dialog.Dialog aria-label="Our codebook" on.close={@is_open = false}>
       <div class="codebook stack">
-        <h2>"Our codebook"</h2>
+        <h2 tabindex="-1" autofocus>"Our codebook"</h2>
         <p>
           "Winnie reads the glowing words in the order they are written. She needs a verb, and then something to go with it."
         </p>
