@@ -66,6 +66,9 @@ fn orders_in(letters: [Letter]) -> List<Order> {
 
 // Where both plots stand once these letters have arrived.
 pub fn outing_after(letters: [Letter]) -> Outing {
+  // Nothing is planned or heard before the first letter. Other claims say what each letter adds.
+  claim if letters.is_empty() { result.plan == Plan {} and result.family.heard.is_empty() }
+
   Outing { plan: Plan.following(orders_in(letters)), family: Family { heard: heard_in(letters) } }
 }
 

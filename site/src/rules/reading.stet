@@ -152,9 +152,11 @@ pub fn understand(words: [Word]) -> Reading {
   // She takes all of its orders and no others, pairing each thing with the nearest verb.
   claim if result is :understood(orders) {
     every at in 0..words.size {
-      if order_at(words, at) is some(order) { orders.has(order) }
+      if order_at(words, at) is some(order) { orders.has(order) and result.orders().has(order) }
     }
   }
+
+  claim if not is_good(words) { result.orders().is_empty() }
 
   claim every order in result.orders() {
     any at in 0..words.size { order_at(words, at) == order }
