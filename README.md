@@ -10,6 +10,20 @@ will glow under her ultraviolet lamp. She acts on those. Her family acts on the 
 
 It is written in Stet, whose pages are experimental, and has only been tried in Chromium.
 
+## Open questions for the owner
+
+- **Should a save outlast a browser that is killed?** Now the last minute or so can be lost, though
+  closing or reloading the tab loses nothing. The slot's `:unsent` area would keep it, but every
+  existing save would have to be moved there, where an earlier build wouldn't find it.
+- **Should two tabs be able to save in the same few milliseconds?** Now one of the two changes is
+  lost, as the browser has no lock. One person can't click that fast. The alternative is to let only
+  one tab play at a time.
+- **Should Winnie warn on Friday of a question that was never answered?** With no place to dig, the
+  week earns no stars at all, even for a meeting that nobody hinders. Her letters ask again and the
+  notebook lists it, but the preview above the Post button says nothing.
+- **Should the Codebook list all that she accepts?** She also knows "Honoria", and takes an hour after
+  MEET or DIG. It names three of her 17 little words, and others such as "of" and "up" stump her.
+
 ## How to play
 
 1. Read Winnie's question. Switch on the **Lamp** to see the hint in her postscript.
@@ -27,7 +41,8 @@ taken back. The browser saves the week, and your best find of each of the four m
 
 The proofs are about the rules and stop at the page. That a click or a drag makes the right edit to
 the draft, and that the page shows and saves what the rules work out, are only tested. Those tests
-drag by mouse, finger and keyboard, and play long sessions in two tabs beside a plain model.
+drag by mouse, finger and keyboard, play long sessions in two tabs beside a plain model, and press
+the buttons of a tab that has fallen behind the saved week.
 
 **The hidden message is exactly the marked words, in their written order.** This is proved. So is
 what each edit does to a letter: marking changes that one word and leaves the visible letter alone, a
@@ -42,13 +57,19 @@ rests, and what the replies say of it are only tested.
 **Winnie knows both.** It is proved that she understands a message just when she knows all its words,
 it has a verb, every verb is followed by a thing, every thing suits the nearest verb before it, and
 no two orders disagree. She then takes all of those orders and no others, and otherwise none, and
-the kind of fault that she complains of is really there. On each question she follows the latest
-order. These proofs take the codebook on trust. What each word means, which verbs suit which things,
-and whom a marked "him" or "her" means are only tested, for every word on offer.
+the fault that she complains of is really there, in the words that she names. On each question she
+follows the latest order. These proofs take the codebook on trust. What each word means, which verbs
+suit which things, and whom a marked "him" or "her" means are only tested, for every word on offer.
+Her wording of a complaint isn't proved, and only some of it is tested.
 
 **Before sending, you see how she will understand it, or that she won't.** It is proved that posting
 a letter gives the plan and the schemes that were forecast for it, and that the plan takes up every
 order that she understood and keeps its other answers.
+
+**A tab never posts or throws away a letter that it didn't show.** It is proved that posting and
+starting over do nothing unless the saved week is the one that they are told the player saw, and that
+taking a letter back costs no draft but the one agreed to. That the page tells them truly, and then
+says that another tab has changed the week, is only tested.
 
 **Her warnings come true,** unless a later letter changes things. It is proved that the relatives who
 hold you up or interrupt you in Saturday's scenes are just those that she named, that each warning
@@ -63,7 +84,8 @@ for four stars is only tested.
 
 **The cabinet has your best finds.** It is proved that keeping a find records the site that a
 finished week dug, with the stars that it earned, unless a better one is there, and changes nothing
-else. That the page keeps it at the homecoming, and through later weeks, is only tested.
+else. It is also proved that no step of play loses or worsens a find, and that a week can't be burned
+after setting out without its find being kept. That the page keeps it at the homecoming is only tested.
 
 **A game keeps to the rules of play.** It has at most five posted letters, none of them empty, and at
 most four sentences to a sheet. No sentence is used twice or before its day, or written on Saturday.
@@ -80,16 +102,19 @@ it are gone.
 - Joining or avoiding a relative changes what the collectors do, and never where a scheme is. On
   Saturday the relatives react to whoever they see there, without learning of the message.
 - Sentences are matched with their reactions by hand, so the family doesn't parse anything.
-- A saved week that breaks the rules of play gives way to a fresh Monday, and the cabinet is kept.
-  A saved mark that is on no word is ignored.
-- With nowhere to dig there are no stars at all, even for a meeting that nobody hinders.
+- A damaged save loses only its damaged parts, and a notice says so until it is dismissed. A week that
+  breaks the rules of play gives way to a fresh Monday, a find that can't be read is dropped, and text
+  that isn't JSON loses both. This is only tested. A saved mark that is on no word is ignored.
+- Starting over after setting out on Saturday keeps that day's find. Before that, there is none.
 - A reload on Saturday starts that day's three scenes again.
 
 ## The code
 
 In site/src, rules/ has the game and its claims, story/ the prose and the claims on its scenes,
-art/ the SVG and views/ the screens. week.stet has the saved state.
+art/ the SVG and views/ the screens. rules/save.stet says what is saved and how it may change,
+and week.stet keeps that in the browser.
 
-The page uses Stet's look, icons, dialog and extra/sortable. It leaves out extra/data_table, since the
-codebook is a six-entry glossary with nothing to sort; extra/zoomable, since the whole map has to stay
-in sight; and extra/undo, since the list of posted letters is already the history.
+The page uses Stet's look, icons, dialog, toasts and extra/sortable. It leaves out extra/data_table,
+since the codebook is a six-entry glossary with nothing to sort; extra/zoomable, since the whole map
+has to stay in sight; and extra/undo, since the list of posted letters is already the history. The
+notice of a damaged save isn't a toast, since it has to outlast a reload.
