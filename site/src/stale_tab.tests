@@ -125,3 +125,15 @@ test "no button posts or destroys a letter that its tab hasn't shown" {
     }
   }
 }
+
+test "a tab that is ahead of the save, because the storage is full, can still play" {
+  tab = open_desk()
+  write(tab, [(:wait, "wait")])
+  tab.set_storage_full(true)
+  write(tab, [(:lock, "lock")])
+  tab.click("Post the letter")
+  expect today(tab) == "Tue" and tab.is_visible("meet at the lock")
+  expect tab.has_text(css("body"), "couldn't be saved")
+  press(tab, "Start over")
+  expect today(tab) == "Mon"
+}
