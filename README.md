@@ -10,20 +10,6 @@ will glow under her ultraviolet lamp. She acts on those. Her family acts on the 
 
 It is written in Stet, whose pages are experimental, and has only been tried in Chromium.
 
-## Open questions for the owner
-
-- **Should a save outlast a browser that is killed?** Now the last minute or so can be lost, though
-  closing or reloading the tab loses nothing. The slot's `:unsent` area would keep it, but every
-  existing save would have to be moved there, where an earlier build wouldn't find it.
-- **Should two tabs be able to save in the same few milliseconds?** Now one of the two changes is
-  lost, as the browser has no lock. One person can't click that fast. The alternative is to let only
-  one tab play at a time.
-- **Should Winnie warn on Friday of a question that was never answered?** With no place to dig, the
-  week earns no stars at all, even for a meeting that nobody hinders. Her letters ask again and the
-  notebook lists it, but the preview above the Post button says nothing.
-- **Should the Codebook list all that she accepts?** She also knows "Honoria", and takes an hour after
-  MEET or DIG. It names three of her 17 little words, and others such as "of" and "up" stump her.
-
 ## How to play
 
 1. Read Winnie's question. Switch on the **Lamp** to see the hint in her postscript.
@@ -73,9 +59,17 @@ says that another tab has changed the week, is only tested.
 
 **Her warnings come true,** unless a later letter changes things. It is proved that the relatives who
 hold you up or interrupt you in Saturday's scenes are just those that she named, that each warning
-costs its star, and that no star that the plan tries for is lost without one. A question that was
-never answered can cost stars with no warning, and is listed in the notebook instead. The wording of
+costs its star, and that no star that the plan tries for is lost without one. The wording of
 the warnings and the story is only tested.
+
+**On Friday she says what is still missing.** Before her other warnings, Friday's preview warns of
+nowhere to dig, nowhere to meet and no tool, in that order and each with its cost, and says once that
+a leftover sentence may do. Her Saturday letter repeats those that still apply, without that hint. A
+missing hour or disguise gets no warning. So on Friday no star for the getaway, the undisturbed dig
+or the tool is lost without a warning that accounts for it, and no warning is false.
+
+**Winnie knows a word just when the Codebook lists it.** Capitals, stops and a possessive make no
+difference.
 
 **Saturday is fair.** It is proved that you are held up or interrupted by just those whose schemes
 cover the place and aren't resting, unless you avoid them, or join them at the dig. So it is never by
@@ -107,6 +101,12 @@ it are gone.
   that isn't JSON loses both. This is only tested. A saved mark that is on no word is ignored.
 - Starting over after setting out on Saturday keeps that day's find. Before that, there is none.
 - A reload on Saturday starts that day's three scenes again.
+- The homecoming is at night, with breakfast cleared away. With no dig, the find is a heap of gravel.
+
+## Limits
+
+- A browser that is killed may lose its last minute or so. Closing or reloading the tab loses nothing.
+- Two tabs that save in the same instant may lose one of the two changes, as the browser has no lock.
 
 ## The code
 
