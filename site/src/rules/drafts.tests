@@ -73,3 +73,14 @@ pub fn perfect_week(site: Site) -> List<Letter> {
     ]
   }
 }
+
+// A week that answers each question on its day, and earns three stars.
+pub fn usual_week() -> List<Letter> {
+  [
+    written([(:wait, "wait"), (:bridge, "bridge")]),
+    written([(:dig_tables, "dig"), (:quarry, "quarry")]),
+    written([(:pack, "pack"), (:hammer, "hammer")]),
+    written([(:leave, "leave"), (:dawn, "dawn")]),
+    written([(:duck, "duck"), (:help_hunt, "him")]),
+  ]
+}

@@ -9,7 +9,7 @@ pub type Worry =
   | wrong_tool(Tool, Site)
   | no_crowd(Relative)
 
-// Whether the plan says enough to try for a star. She asks about what's missing, and doesn't worry.
+// Whether the plan says enough to try for a star. What it leaves out is a gap, and not a worry.
 pub spec fn tries_for(outing: Outing, merit: Merit) -> Bool {
   outing.plan.site is not none and match merit {
     :getaway => outing.plan.meeting is not none

@@ -1,5 +1,6 @@
 // Winnie's answer to the latest letter.
 import ../rules/family { Family, last_stage }
+import ../rules/gaps { Gap }
 import ../rules/letter { Letter }
 import ../rules/outing { Merit, Outing }
 import ../rules/plan { Order }
@@ -58,7 +59,14 @@ table preparation(order: Order) -> Str {
   :ruse(:avoid(_)) => "I have made us a hedge, with eyeholes."
 }
 
-// Her warnings, one for each star that the plan is set to lose.
+// What she says of a question that is still unanswered when the letters run out.
+pub table gap_warning(gap: Gap) -> Str {
+  :nowhere_to_dig  => "We have nowhere to dig, so we shall earn no stars at all."
+  :nowhere_to_meet => "We have nowhere to meet, so we shall lose the star for a clean getaway."
+  :no_tool         => "We have no tool, so we shall lose the star for the right tool."
+}
+
+// Her other warnings, one for each star that the plan's answers are set to lose.
 pub fn worries(outing: Outing) -> List<Text> {
   claim result.size == Merit.all.count(merit => worry_about(outing, merit) is not none)
 

@@ -1,5 +1,6 @@
 // The screen on which a letter is written.
 import icons { Icon }
+import ../rules/gaps { forecast_gaps }
 import ../rules/sentences { Day }
 import ../rules/reading { understand }
 import ../story/questions { advice, question }
@@ -19,7 +20,7 @@ pub view Desk(today: Day) {
       <h2 id="writing-title">"2. Touch the words that should glow"</h2>
       <div class="stack">
         <Sheet/>
-        <Preview letter={@draft} forecast={week.game.forecast()}/>
+        <Preview letter={@draft} forecast={week.game.forecast()} gaps={forecast_gaps(week.game)}/>
       </div>
       <div class="actions">
         <button class="quiet" on.click={week.read_again()}>"Read her letter again"</button>

@@ -3,10 +3,11 @@ import icons { Icon }
 import ../art/breakfast { Breakfast }
 import ../art/people { Cameo }
 import ../rules/game { outing_after }
+import ../rules/gaps { gaps_after }
 import ../rules/letter { Letter }
 import ../rules/sentences { Day }
 import ../story/questions { advice, introduction, question, unanswered }
-import ../story/reply { breakfast_news, lamp_news, worries }
+import ../story/reply { breakfast_news, gap_warning, lamp_news, worries }
 import ../week
 import ./postscript { Postscript }
 
@@ -23,7 +24,7 @@ pub view Mail(is_lamp_on: Bool) {
       } else {
         for paragraph in introduction { <p>{paragraph}</p> }
       }
-      troubles = worries(week.outing)
+      troubles = gaps_after(@sent).map(gap => Text(gap_warning(gap))) + worries(week.outing)
       if not troubles.is_empty() {
         <p class="worry">"I don't like how things stand. {troubles.join(" ")}"</p>
       }

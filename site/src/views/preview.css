@@ -13,7 +13,7 @@ h3 { color: #c3b0ff }
 p { margin: 0 }
 .verdict { color: #ffb9a8; font-size: 0.9rem; font-weight: 700 }
 .understood .verdict { color: var(--glow) }
-.message, .thought, .worry { grid-column: span 2 }
+.message, .thought, .worry, .hint { grid-column: span 2 }
 .message {
   min-height: 2.4rem;
   color: var(--glow);
@@ -23,5 +23,5 @@ p { margin: 0 }
   text-shadow: var(--halo);
   text-transform: uppercase;
 }
-.thought { font-style: italic }
+.thought, .hint { font-style: italic }
 .worry { color: #ffd08a; font-style: italic }

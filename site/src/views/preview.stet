@@ -1,11 +1,12 @@
 // What a letter says under the lamp, and what Winnie makes of it.
+import ../rules/gaps { Gap }
 import ../rules/letter { Letter }
 import ../rules/outing { Outing }
 import ../rules/reading { understand }
-import ../story/reply { worries }
+import ../story/reply { gap_warning, worries }
 import ../story/thoughts { thought }
 
-pub view Preview(letter: Letter, forecast: Outing) {
+pub view Preview(letter: Letter, forecast: Outing, gaps: [Gap]) {
   live hidden = letter.hidden()
   live reading = understand(@hidden)
   live is_understood = @reading is :understood(_)
@@ -17,6 +18,10 @@ pub view Preview(letter: Letter, forecast: Outing) {
     </p>
     <p class="message">{@hidden.map(word => without_stop(word.text)).join(" ")}</p>
     <p class="thought">"“{thought(@reading)}”"</p>
+    for gap in gaps key gap { <p class="worry">"“{gap_warning(gap)}”"</p> }
+    if not gaps.is_empty() {
+      <p class="hint">"“A sentence left over from an earlier day may do.”"</p>
+    }
     for worry in worries(forecast) { <p class="worry">"“{worry}”"</p> }
   </div>
 }
