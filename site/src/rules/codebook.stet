@@ -18,10 +18,19 @@ pub type Thing = landmark(Landmark) | site(Site) | tool(Tool) | hour(Hour) | rel
 pub type Meaning = verb(Verb) | thing(Thing) | filler | unknown
 
 // She passes over these, so that a message can read like English.
-const fillers: [Str] = [
+pub const fillers: [Str] = [
   "a", "and", "at", "beside", "for", "from", "i", "in", "me", "my", "on", "out", "shall", "the",
   "to", "with", "you",
 ]
+
+// The things that the Codebook lists beside a verb.
+pub table things_for(verb: Verb) -> [Str] {
+  :meet => ["bridge", "lock", "mill", "station"]
+  :dig => ["cave", "quarry", "mine", "falls"]
+  :bring => ["rope", "hammer", "pick", "spade"]
+  :start => ["dawn", "lunch", "tea", "dark"]
+  :join or :avoid => ["aunt", "honoria", "colonel", "granny", "cedric", "him", "her"]
+}
 
 const letters = ascii_set_where(c => c is 'a'..='z' | 'A'..='Z')
 
@@ -36,6 +45,14 @@ pub fn meaning(word: Word) -> Meaning {
   // She has heard the visible letter too, so she knows whom a pronoun's sentence is about.
   if text is "him" | "her" { return :thing(:relative(word.sentence.listener)) }
   if fillers.has(text) { :filler } else { :unknown }
+}
+
+// She knows a word just when the Codebook lists it, and as the kind of word that it is listed as.
+pub proof fn knows_just_what_is_listed(word: Word) {
+  spec text = bare(word.text)
+  claim every verb: Verb { (meaning(word) == :verb(verb)) == verb.spellings.has(text) }
+  claim (meaning(word) is :thing(_)) == any verb: Verb { things_for(verb).has(text) }
+  claim (meaning(word) == :filler) == fillers.has(text)
 }
 
 fn thing_named(name: Str) -> Thing? {

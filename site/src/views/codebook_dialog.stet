@@ -1,19 +1,16 @@
 // The words that Winnie knows, and how the game goes.
 import icons { Icon }
 import widgets/dialog
-import ../rules/codebook { Verb }
-import ../rules/sentences { Relative }
-import ../rules/valley { Hour, Landmark, Site, Tool }
+import ../rules/codebook { Verb, fillers, things_for }
 
-fn things_for(verb: Verb) -> List<Text> {
-  match verb {
-    :meet => Landmark.all.map(it => Text(it.name))
-    :dig => Site.all.map(it => Text(it.name))
-    :bring => Tool.all.map(it => Text(it.name))
-    :start => Hour.all.map(it => Text(it.name))
-    :join | :avoid => Relative.all.map(it => Text(it.name)) + ["him", "her"]
-  }
+table as_written(word: Str) -> Str {
+  "i"       => "I"
+  "honoria" => "Honoria"
+  "cedric"  => "Cedric"
+  else      => word
 }
+
+fn entry(words: [Str]) -> Text { words.map(word => as_written(word)).join(", ") }
 
 pub view CodebookButton() {
   var is_open = false
@@ -28,12 +25,18 @@ pub view CodebookButton() {
         </p>
         <dl>
           for verb in Verb.all key verb {
-            <dt>{verb.spellings.join(", ")}</dt>
-            <dd>{things_for(verb).join(", ")}</dd>
+            <dt>{entry(verb.spellings)}</dt>
+            <dd>{entry(things_for(verb))}</dd>
           }
         </dl>
         <p>
-          "She passes over little words such as “at”, “the” and “me”, but any other word stumps her. One letter can settle several things, and a later one can change them."
+          "An hour may also follow the verbs for meeting and digging, as in WAIT DAWN. “Him” or “her” means the relative whom that sentence is about."
+        </p>
+        <p>
+          "She passes over these little words: " <b class="little-words">{entry(fillers)}</b>"."
+        </p>
+        <p>
+          "Any other word stumps her, though “Granny's” will do for “granny”. One letter can settle several things, and a later one can change them."
         </p>
         <p>
           "Every sentence, marked or not, grows one relative's scheme on the map. Keep those circles off your meeting place and your dig, or find a way to use them."

@@ -13,7 +13,7 @@ pub view Sheet() {
     <div class="lines">
       if @lines.is_empty() {
         <p class="prompt">
-          "Choose a sentence or two with the words you need hiding in them. Then touch those words to paint them with invisible ink. The ones in her codebook will be underlined."
+          "Choose a sentence or two with the words you need hiding in them. Then touch those words to paint them with invisible ink. The verbs and things in her codebook will be underlined."
         </p>
       }
       <Sortable
