@@ -30,6 +30,12 @@ pub fn breakfast_news(before: Family, sentences: [Sentence]) -> List<Report> {
 
 // What she does about the glowing message.
 pub fn lamp_news(letter: Letter) -> Text {
+  // Whatever her complaint, she repeats it and owns up to doing nothing.
+  spec seen = understand(letter.hidden())
+  claim if seen is :muddled(_) {
+    result.contains(thought(seen)) and result.ends_with("So I have done nothing.")
+  }
+
   reading = understand(letter.hidden())
   match reading {
     :understood(orders) =>

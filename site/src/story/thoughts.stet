@@ -2,6 +2,9 @@
 import ../rules/reading { Muddle, Reading }
 
 pub fn thought(reading: Reading) -> Text {
+  // No complaint opens as if she agreed.
+  claim result.starts_with("Right!") == (reading is :understood(_))
+
   match reading {
     :understood(orders) => "Right! We {orders.map(order => order.phrase()).join(", and ")}."
     :muddled(muddle) => puzzlement(muddle)
