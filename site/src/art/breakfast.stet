@@ -3,7 +3,7 @@ import ../rules/family { Family }
 import ../rules/outing { Outing }
 import ../rules/sentences { Relative }
 import ./people { Person, Winnie }
-import ./specimen { Specimen }
+import ./specimen { Gravel, Specimen }
 
 // Where each relative sits, and where their things pile up.
 table setting(relative: Relative) -> (Int, Int) {
@@ -15,7 +15,7 @@ table setting(relative: Relative) -> (Int, Int) {
 
 pub view Breakfast(family: Family) {
   <svg viewBox="0 0 960 246" role="img" aria-label="Winnie and her family at breakfast">
-    <DiningRoom family={family}/>
+    <DiningRoom family={family} is_night={false}/>
     <HeldLetter/>
   </svg>
 }
@@ -28,18 +28,20 @@ pub view Homecoming(outing: Outing) {
     role="img"
     aria-label="The family gazes at your find"
   >
-    <DiningRoom family={outing.family}/>
+    <DiningRoom family={outing.family} is_night/>
     if outing.plan.site is some(site) {
       <g transform="translate(480 258) scale(1.4)">
         <Specimen site={site} stars={outing.stars()}/>
       </g>
+    } else {
+      <g transform="translate(480 229) scale(1.4)"><Gravel/></g>
     }
   </svg>
 }
 
-view DiningRoom(family: Family) {
+view DiningRoom(family: Family, is_night: Bool) {
   <g class="daylit">
-    <Wall/>
+    <Wall is_night={is_night}/>
     for relative in Relative.all key relative {
       <g transform="translate({setting(relative).0} 92)">
         <Person relative={relative} is_carried_away={family.is_carried_away(relative)}/>
@@ -47,20 +49,20 @@ view DiningRoom(family: Family) {
     }
     <g transform="translate(480 106) scale(0.88)"><Winnie/></g>
     <Tablecloth/>
+    if not is_night { <BreakfastThings/> }
     for relative in Relative.all key relative {
       <Pile relative={relative} rows={family.stage(relative)} x={setting(relative).1} y={204}/>
     }
   </g>
 }
 
-view Wall() {
+view Wall(is_night: Bool) {
   <rect width="960" height="230" fill="#ecd3a2"/>
   <path d="M0 115H960" stroke="#e4c68e" stroke-width="230" stroke-dasharray="14 26"/>
   <rect y="140" width="960" height="90" fill="#a9794c"/>
   <rect y="137" width="960" height="6" fill="#8a5d38"/>
-  <rect x="415" y="14" width="130" height="112" fill="#c4e5ee"/>
-  <circle cx="518" cy="42" r="13" fill="#fff1a8"/>
-  <path d="M415 84Q445 52 480 80T545 72V126H415Z" fill="#97bd7f"/>
+  if is_night { <NightSky/> } else { <MorningSky/> }
+  <path d="M415 84Q445 52 480 80T545 72V126H415Z" fill={if is_night { "#27403a" } else { "#97bd7f" }}/>
   <path d="M415 14H545V126H415ZM480 14V126" fill="none" stroke="#fffaf0" stroke-width="6"/>
   <path
     d="M398 6H438Q434 60 410 84L416 134H398ZM562 6H522Q526 60 550 84L544 134H562Z"
@@ -77,19 +79,42 @@ view Wall() {
   }
 }
 
+view MorningSky() {
+  <rect x="415" y="14" width="130" height="112" fill="#c4e5ee"/>
+  <circle class="sun" cx="518" cy="42" r="13" fill="#fff1a8"/>
+}
+
+view NightSky() {
+  <g class="night-sky">
+    <rect x="415" y="14" width="130" height="112" fill="#070a24"/>
+    <path d="M508 25A14 14 0 1 0 520 46A12 12 0 0 1 508 25Z" fill="#fff"/>
+    <path
+      d="M446 27h0M466 24h0M457 41h0M471 53h0M441 54h0M489 27h0M491 58h0M520 61h0"
+      stroke="#fff"
+      stroke-width="3.5"
+      stroke-linecap="round"
+    />
+  </g>
+}
+
 view Tablecloth() {
   <rect y="182" width="960" height="88" fill="#fffaf0"/>
   <path d="M0 239H960" stroke="#b5cbe0" stroke-width="6" stroke-dasharray="12 6"/>
   <NameCard x={480} name="Winnie"/>
   for relative in Relative.all key relative {
     <NameCard x={setting(relative).0} name={relative.subject}/>
-    <g transform="translate({setting(relative).0} 200)">
+  }
+}
+
+view BreakfastThings() {
+  for relative in Relative.all key relative {
+    <g class="egg" transform="translate({setting(relative).0} 200)">
       <ellipse rx="30" ry="8" fill="#fff" stroke="#7fa3c6" stroke-width="2"/>
       <ellipse cy="-18" rx="7.5" ry="10" fill="#ecc79a"/>
       <path d="M-9-17H9Q9-6 2-4L6 2H-6L-2-4Q-9-6-9-17Z" fill="#7fa3c6"/>
     </g>
   }
-  <g transform="translate(553 188)" fill="#4d7cab">
+  <g class="teapot" transform="translate(553 188)" fill="#4d7cab">
     <path
       d="M14-10C34-16 32 10 14 8M-14 6Q-26 4-28-12"
       fill="none"

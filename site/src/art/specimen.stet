@@ -36,3 +36,20 @@ pub view Specimen(site: Site, stars: Stars) {
     <path d="M-26-5L-12-11L2-6L22-9" fill="none" stroke="currentColor" stroke-width="2"/>
   </g>
 }
+
+// Where each pebble lies in the heap, and how wide it is.
+const pebbles = [
+  (-2, -29, 6), (8, -24, 5), (-11, -22, 6), (-1, -18, 7), (16, -16, 6), (-21, -13, 6), (-10, -9, 6),
+  (8, -10, 6), (26, -7, 6), (-31, -4, 6), (-18, -2, 6), (-2, -2, 7), (15, -1, 6), (35, 0, 5),
+  (-46, 1, 4), (48, 2, 3),
+]
+
+// What the front drive yields. It stands on the origin too, and doesn't glow.
+pub view Gravel() {
+  <g class="gravel" stroke="#2f2b3b" stroke-width="0.8">
+    <path d="M-39 2Q-20-16-2-31Q18-18 39 2Z" fill="#45404f"/>
+    for at, (x, y, radius) in pebbles key at {
+      <ellipse cx={x} cy={y} rx={radius} ry={radius - 1} fill={if at % 3 == 0 { "#7a7585" } else { "#625d6e" }}/>
+    }
+  </g>
+}

@@ -1,6 +1,6 @@
-import test_tabs { css }
+import test_tabs { BrowserTab, css }
 import ../player { copy_out, go_home, open_desk, post_all }
-import ../rules/drafts { perfect_week, written }
+import ../rules/drafts { perfect_week, usual_week, written }
 import ../rules/letter { Letter }
 import ../rules/sentences { Sentence }
 
@@ -48,6 +48,33 @@ test "a week in which nothing glows ends in gravel" {
   post_all(tab, [Sentence.bridge, :cave, :spade, :dark, :avoid].map(it => written([(it, "")])))
   go_home(tab)
   expect tab.is_visible("You found some gravel: 0 of 4 stars")
+}
+
+// Which of these things the picture has, once for each that is drawn.
+fn pictured(tab: BrowserTab) -> List<Text> {
+  things = [
+    ("sun", css(".picture .sun")),
+    ("egg", css(".picture .egg")),
+    ("teapot", css(".picture .teapot")),
+    ("night sky", css(".picture .night-sky")),
+    ("specimen", css(".picture .specimen")),
+    ("gravel", css(".picture .gravel")),
+  ]
+  things.flat_map(((name, target)) => List.filled(tab.count(target), Text(name)))
+}
+
+test "the homecoming has a night sky and the find, where breakfast has the sun and the eggs" {
+  (tuesday, find) = each((usual_week()[1], "specimen"), (written([(:quarry, "quarry")]), "gravel"))
+  var letters = usual_week()
+  letters[1] = tuesday
+  tab = open_desk()
+  post_all(tab, letters[..4])
+  copy_out(tab, letters[4])
+  tab.click("Post the letter")
+  expect pictured(tab) == ["sun", "egg", "egg", "egg", "egg", "teapot"]
+  tab.click("Set out")
+  go_home(tab)
+  expect pictured(tab) == ["night sky", find]
 }
 
 test "the cabinet keeps the best find from a site, through a worse week and a reload" {
