@@ -44,9 +44,11 @@ rests, and what the replies say of it are only tested.
 it has a verb, every verb is followed by a thing, every thing suits the nearest verb before it, and
 no two orders disagree. She then takes all of those orders and no others, and otherwise none, and
 the fault that she complains of is really there, in the words that she names. On each question she
-follows the latest order. These proofs take the codebook on trust. What each word means, which verbs
-suit which things, and whom a marked "him" or "her" means are only tested, for every word on offer.
-Her wording of a complaint isn't proved, and only some of it is tested.
+follows the latest order. These proofs take the codebook on trust. What each thing's name means,
+which verbs suit which things, and whom a marked "him" or "her" means are only tested, for every word
+on offer. It is proved that she opens with "Right!" just when she understands, and that otherwise her
+reply repeats the complaint and says that she has done nothing. The wording of each kind of complaint
+is only tested, in the preview and in her reply.
 
 **Before sending, you see how she will understand it, or that she won't.** It is proved that posting
 a letter gives the plan and the schemes that were forecast for it, and that the plan takes up every
@@ -59,17 +61,21 @@ says that another tab has changed the week, is only tested.
 
 **Her warnings come true,** unless a later letter changes things. It is proved that the relatives who
 hold you up or interrupt you in Saturday's scenes are just those that she named, that each warning
-costs its star, and that no star that the plan tries for is lost without one. The wording of
-the warnings and the story is only tested.
+costs its star, and that no star that the plan tries for is lost without one. The wording of the
+warnings and the story is only tested.
 
 **On Friday she says what is still missing.** Before her other warnings, Friday's preview warns of
 nowhere to dig, nowhere to meet and no tool, in that order and each with its cost, and says once that
 a leftover sentence may do. Her Saturday letter repeats those that still apply, without that hint. A
-missing hour or disguise gets no warning. So on Friday no star for the getaway, the undisturbed dig
-or the tool is lost without a warning that accounts for it, and no warning is false.
+missing hour or disguise gets no warning. It is proved that she finds just those gaps, and only with
+the fifth letter. It is also proved that on Friday no star for the getaway, the undisturbed dig or the
+tool is lost without a warning that accounts for it, and that every star she warns of is really lost.
+The order and wording, and that the preview and her letter show each warning, are only tested, for
+every mix of the three.
 
-**Winnie knows a word just when the Codebook lists it.** Capitals, stops and a possessive make no
-difference.
+**Winnie knows a word just when the Codebook lists it.** This is proved of the Codebook's lists of
+verbs, things and little words, for any word at all. That the dialog shows those lists in full, and
+that capitals, stops and a possessive make no difference, are only tested.
 
 **Saturday is fair.** It is proved that you are held up or interrupted by just those whose schemes
 cover the place and aren't resting, unless you avoid them, or join them at the dig. So it is never by
