@@ -62,7 +62,10 @@ view Wall(is_night: Bool) {
   <rect y="140" width="960" height="90" fill="#a9794c"/>
   <rect y="137" width="960" height="6" fill="#8a5d38"/>
   if is_night { <NightSky/> } else { <MorningSky/> }
-  <path d="M415 84Q445 52 480 80T545 72V126H415Z" fill={if is_night { "#27403a" } else { "#97bd7f" }}/>
+  <path
+    d="M415 84Q445 52 480 80T545 72V126H415Z"
+    fill={if is_night { "#27403a" } else { "#97bd7f" }}
+  />
   <path d="M415 14H545V126H415ZM480 14V126" fill="none" stroke="#fffaf0" stroke-width="6"/>
   <path
     d="M398 6H438Q434 60 410 84L416 134H398ZM562 6H522Q526 60 550 84L544 134H562Z"

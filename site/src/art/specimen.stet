@@ -49,7 +49,13 @@ pub view Gravel() {
   <g class="gravel" stroke="#2f2b3b" stroke-width="0.8">
     <path d="M-39 2Q-20-16-2-31Q18-18 39 2Z" fill="#45404f"/>
     for at, (x, y, radius) in pebbles key at {
-      <ellipse cx={x} cy={y} rx={radius} ry={radius - 1} fill={if at % 3 == 0 { "#7a7585" } else { "#625d6e" }}/>
+      <ellipse
+        cx={x}
+        cy={y}
+        rx={radius}
+        ry={radius - 1}
+        fill={if at % 3 == 0 { "#7a7585" } else { "#625d6e" }}
+      />
     }
   </g>
 }

@@ -25,10 +25,10 @@ pub const fillers: [Str] = [
 
 // The things that the Codebook lists beside a verb.
 pub table things_for(verb: Verb) -> [Str] {
-  :meet => ["bridge", "lock", "mill", "station"]
-  :dig => ["cave", "quarry", "mine", "falls"]
-  :bring => ["rope", "hammer", "pick", "spade"]
-  :start => ["dawn", "lunch", "tea", "dark"]
+  :meet           => ["bridge", "lock", "mill", "station"]
+  :dig            => ["cave", "quarry", "mine", "falls"]
+  :bring          => ["rope", "hammer", "pick", "spade"]
+  :start          => ["dawn", "lunch", "tea", "dark"]
   :join or :avoid => ["aunt", "honoria", "colonel", "granny", "cedric", "him", "her"]
 }
 
