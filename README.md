@@ -46,9 +46,9 @@ no two orders disagree. She then takes all of those orders and no others, and ot
 the fault that she complains of is really there, in the words that she names. On each question she
 follows the latest order. These proofs take the codebook on trust. What each thing's name means,
 which verbs suit which things, and whom a marked "him" or "her" means are only tested, for every word
-on offer. It is proved that she opens with "Right!" just when she understands, and that otherwise her
-reply repeats the complaint and says that she has done nothing. The wording of each kind of complaint
-is only tested, in the preview and in her reply.
+on offer. It is proved that her words in the preview open with "Right!" just when she understands,
+and that otherwise her reply repeats the complaint and says that she has done nothing. The wording of
+each kind of complaint is only tested, in the preview and in her reply.
 
 **Before sending, you see how she will understand it, or that she won't.** It is proved that posting
 a letter gives the plan and the schemes that were forecast for it, and that the plan takes up every
