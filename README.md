@@ -23,6 +23,37 @@ It is written in Stet, whose pages are experimental, and has only been tried in 
 Unused sentences stay on offer, so a later letter can change the plan, and a posted letter can be
 taken back. The browser saves the week, and your best find of each of the four minerals.
 
+## The harder weeks
+
+Newcomers begin in the first week. Any week can be chosen while no letter is posted, which keeps the
+draft, and starting over keeps the choice. The list shows each week's best stars, recorded whenever a
+find is kept. The cabinet is shared. A save from before there were five weeks opens in the first,
+whose best is that cabinet's best.
+
+| Week | Starts at stage 2, with no promises | Mishap, and the day of her letter |
+|-|-|-|
+| Wet | Granny | A flood takes the meeting place (Thursday) |
+| Bull | the Colonel | A bull takes the dig (Wednesday) |
+| Well | Cedric | The tool falls down the well (Thursday) |
+| Worst | Aunt Honoria | The bull (Wednesday), then the flood (Thursday) |
+
+These four have three more rules.
+
+1. **Mishaps.** Once she has acted on the previous day's letter, the mishap rules out the plan's
+   answer for the rest of the week, or the bridge, the quarry or the hammer if there was none. No
+   earlier answer returns, and she asks again. She refuses the whole of a later message that orders
+   the lost thing, though any other complaint comes first. The preview doesn't give a mishap away,
+   and taking back the letter before it undoes it.
+2. **The family writes back.** On Tuesday and Thursday, the relative whose scheme is at the lowest
+   stage asks a question. Ties go to Aunt Honoria, then the Colonel, Granny, Cedric. Any sentence that
+   they take to heart in that day's letter answers it. Otherwise they take silence for yes, which
+   grows their scheme two stages, up to the fifth, and is one promise.
+3. **Promises bind.** Each posted sentence is one promise to its relative. One who holds three or
+   more waits up for you, and no longer rests at their hour. Joining and avoiding work as before.
+
+In every week, the desk shows the stars that the plan would earn with the draft posted, and Saturday
+gives just those that Friday's desk showed. Every week can be played for four stars.
+
 ## Its rules
 
 The proofs are about the rules and stop at the page. That a click or a drag makes the right edit to
