@@ -1,3 +1,4 @@
+:global(dialog):has(.codebook) { width: 40rem }
 h2 { outline: 0 }
 p { margin: 0 }
 dl { display: grid; grid-template-columns: 2fr 3fr; gap: 0; width: 100%; margin: 0 }

@@ -72,3 +72,11 @@ test "the codebook fits the width of a small phone" {
   box = tab.bounding_box(css("dialog"))
   expect box.x >= 0 and box.x + box.width <= 320 and not tab.overflows_horizontally(css("dialog"))
 }
+
+test "on a laptop, the whole of the Close button shows without scrolling" {
+  tab = open_desk()
+  tab.resize(1280, each(800, 700))
+  tab.click("Codebook")
+  (box, close) = (tab.bounding_box(css("dialog")), tab.bounding_box("Close"))
+  expect box.y >= 0 and close.y + close.height <= box.y + box.height
+}
