@@ -2,8 +2,14 @@
 .asked { grid-column: 1 / -1; margin: 0; line-height: 1.35 }
 .asked strong { display: block; color: var(--brass); font-size: 1.35rem; font-style: italic; font-weight: 400 }
 .writing { position: sticky; top: 0.5rem }
-.stack { --gap: 0.7rem }
+
+/* Whatever the keyboard moves to has to clear the preview. */
+.desk :global(:is(button, summary)) { scroll-margin-bottom: 9rem }
 
 @media (max-width: 720px) {
-  .desk { grid-template-columns: minmax(0, 1fr) }
+  .desk { display: block }
+  .asked, .desk :global(.offers) { margin-bottom: 0.8rem }
+
+  /* This lets the preview stay in sight over the sentences as well as the sheet. */
+  .writing { display: contents }
 }

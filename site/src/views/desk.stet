@@ -18,10 +18,8 @@ pub view Desk(today: Day) {
     <Offers today={today}/>
     <section class="writing" aria-labelledby="writing-title">
       <h2 id="writing-title">"2. Touch the words that should glow"</h2>
-      <div class="stack">
-        <Sheet/>
-        <Preview letter={@draft} forecast={week.game.forecast()} gaps={forecast_gaps(week.game)}/>
-      </div>
+      <Sheet/>
+      <Preview letter={@draft} forecast={week.game.forecast()} gaps={forecast_gaps(week.game)}/>
       <div class="actions">
         <button class="quiet" on.click={week.read_again()}>"Read her letter again"</button>
         <button class="seal" disabled={@draft.lines.is_empty()} on.click={week.send()}>

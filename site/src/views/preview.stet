@@ -1,10 +1,11 @@
-// What a letter says under the lamp, and what Winnie makes of it.
+// What a letter says under the lamp, what Winnie makes of it, and the stars that it would earn.
 import ../rules/gaps { Gap }
 import ../rules/letter { Letter }
 import ../rules/outing { Outing }
 import ../rules/reading { understand }
 import ../story/reply { gap_warning, worries }
 import ../story/thoughts { thought }
+import ./merits { Merits }
 
 pub view Preview(letter: Letter, forecast: Outing, gaps: [Gap]) {
   live hidden = letter.hidden()
@@ -12,17 +13,22 @@ pub view Preview(letter: Letter, forecast: Outing, gaps: [Gap]) {
   live is_understood = @reading is :understood(_)
 
   <div class="preview" class.understood={@is_understood} role="status">
-    <h3>"Under her lamp"</h3>
-    <p class="verdict">
-      if @is_understood { "She will understand" } else { "She won't understand" }
-    </p>
-    <p class="message">{@hidden.map(word => without_stop(word.text)).join(" ")}</p>
-    <p class="thought">"“{thought(@reading)}”"</p>
-    for gap in gaps key gap { <p class="worry">"“{gap_warning(gap)}”"</p> }
-    if not gaps.is_empty() {
-      <p class="hint">"“A sentence left over from an earlier day may do.”"</p>
-    }
-    for worry in worries(forecast) { <p class="worry">"“{worry}”"</p> }
+    <div class="glance">
+      <h3>"Under her lamp"</h3>
+      <p class="verdict">
+        if @is_understood { "She will understand" } else { "She won't understand" }
+      </p>
+      <p class="message">{@hidden.map(word => without_stop(word.text)).join(" ")}</p>
+      <Merits outing={forecast} aria-label="The stars as things stand, if you post this letter"/>
+    </div>
+    <div class="remarks">
+      <p class="thought">"“{thought(@reading)}”"</p>
+      for gap in gaps key gap { <p class="worry">"“{gap_warning(gap)}”"</p> }
+      if not gaps.is_empty() {
+        <p class="hint">"“A sentence left over from an earlier day may do.”"</p>
+      }
+      for worry in worries(forecast) { <p class="worry">"“{worry}”"</p> }
+    </div>
   </div>
 }
 

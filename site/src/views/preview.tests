@@ -44,6 +44,7 @@ fn expect_preview(tab: BrowserTab, remarks: [Str]) {
 
 // Posts Friday's letter, reads her answer, and goes on to the homecoming.
 fn expect_ending(tab: BrowserTab, warnings: [Str], stars: [Str]) {
+  expect tab.texts(css(".preview .earned")) == stars.map(it => Text(it))
   tab.click(css(".desk .seal"))
   expect tab.texts(css(".reply .worry"))
     == if warnings.is_empty() {
@@ -134,4 +135,39 @@ test "a missing disguise gets no warning" {
   expect_preview(tab, [])
   expect tab.is_visible("no disguise")
   expect_ending(tab, [], stars: ["A clean getaway", "An undisturbed dig", "The right tool"])
+}
+
+test "the desk shows the stars that the plan would earn with the draft posted" {
+  tab = open_desk()
+  expect tab.texts(css(".preview .merits li"))
+    == ["A clean getaway", "An undisturbed dig", "The right tool", "A crowd to dig for you"]
+  post_all(tab, usual_week()[..1])
+  expect tab.count(css(".earned")) == 0
+  write(tab, [(:search, "search"), (:quarry, "quarry")])
+  expect tab.texts(css(".earned")) == ["A clean getaway", "An undisturbed dig"]
+  write(tab, [(:cave, "")])
+  expect tab.texts(css(".earned")) == ["An undisturbed dig"]
+}
+
+fn is_in_sight(tab: BrowserTab, selector: Str, height: Int) -> Bool {
+  box = tab.bounding_box(css(selector))
+  box.height > 0 and box.y >= 0 and box.y + box.height <= F64(height)
+}
+
+test "on a phone, the message, her verdict and the stars stay in sight while choosing" {
+  (width, height) = each((320, 568), (390, 800), (800, 390))
+  tab = open_desk()
+  tab.resize(width, height)
+  for step in [
+    "#offer-wait",
+    "#offer-mill",
+    "#line-wait .known:nth-child(4)",
+    "#offer-meet_beast",
+  ] {
+    tab.click(css(step))
+    expect [".message", ".verdict", ".merits"].all(part => is_in_sight(tab, part, height))
+    expect not tab.bounding_box(css(".glance")).overlaps(tab.bounding_box(css(step)))
+  }
+
+  expect tab.texts(css(".message")) == ["wait"]
 }

@@ -2,9 +2,10 @@
 import icons { Icon }
 import ../art/breakfast { Homecoming }
 import ../art/outdoors { Outdoors }
-import ../rules/outing { Merit, Outing, max_stars }
+import ../rules/outing { Outing, max_stars }
 import ../story/scenes { Scene, heading, paragraphs, size_of }
 import ../week
+import ./merits { Merits }
 
 pub view Saturday(outing: Outing) {
   var scene = Scene.meeting
@@ -52,16 +53,6 @@ view Result(outing: Outing) {
 
   <div class="result">
     <h3>"You found {@find}: {outing.stars()} of {max_stars} stars"</h3>
-    <ul>
-      for merit in Merit.all key merit {
-        is_earned = outing.earns(merit)
-        <li class.earned={is_earned}>
-          <span role="img" aria-label={if is_earned { "Earned" } else { "Missed" }}>
-            <Icon name={icons.star}/>
-          </span>
-          {merit.title}
-        </li>
-      }
-    </ul>
+    <Merits outing={outing}/>
   </div>
 }
