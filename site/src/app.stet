@@ -5,6 +5,7 @@ import ./views/mail { Mail }
 import ./views/masthead { Masthead }
 import ./views/notebook { Notebook }
 import ./views/saturday { Saturday }
+import ./views/week_list { WeekList }
 import ./week
 
 view Page() {
@@ -12,6 +13,7 @@ view Page() {
 
   <div id="room" class="room light" class.lamplit={@is_lamp_on}>
     <Masthead is_lamp_on={edit @is_lamp_on}/>
+    <WeekList/>
     if week.was_damaged { <DamageNotice/> }
     <main id="screen" tabindex="-1">
       if week.is_reading {

@@ -2,12 +2,25 @@
 import test_tabs { BrowserTab, css, open_tab }
 import ./rules/drafts { written }
 import ./rules/letter { Letter }
-import ./rules/sentences { Sentence }
+import ./rules/sentences { Relative, Sentence }
+import ./rules/weeks { Week }
 
 pub fn open_desk() -> BrowserTab {
   tab = open_tab("/")
   tab.click("Write back")
   tab
+}
+
+pub fn open_week(week: Week) -> BrowserTab {
+  tab = open_tab("/")
+  tab.click(css("#week-{week.name}"))
+  tab.click("Write back")
+  tab
+}
+
+// These go in the order Aunt Honoria, the Colonel, Granny, Cedric.
+pub fn stages(tab: BrowserTab) -> List<Int> {
+  Relative.all.map(relative => tab.count(css(".{relative.name} .reached")))
 }
 
 pub fn copy_out(tab: BrowserTab, letter: Letter) {

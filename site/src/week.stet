@@ -2,9 +2,10 @@
 import storage
 import widgets/dialog
 import widgets/toasts
-import ./rules/game { Game, outing_after }
+import ./rules/game { Game }
 import ./rules/save { Saved, read_saved }
 import ./rules/sentences { Sentence }
+import ./rules/weeks { Week }
 
 live saved = storage.slot("letters-under-the-lamp", Saved(), from_text: read_saved)
 
@@ -12,7 +13,7 @@ pub live game = @saved.value.game
 pub live cabinet = @saved.value.cabinet
 
 // Where the letters that have been posted leave both plots.
-pub live outing = outing_after(@game.sent)
+pub live outing = @game.outing()
 
 // Whether Winnie's letter is open.
 pub live is_reading = @saved.value.is_reading
@@ -40,6 +41,11 @@ pub fn move(sentence: Sentence, to: Size) { @saved.change(it => it.move(sentence
 
 pub fn toggle(sentence: Sentence, position: Int) {
   @saved.change(it => it.toggle(sentence, position))
+}
+
+// The page isn't turned, so that the keyboard stays in the list of weeks.
+pub fn choose_week(week: Week) {
+  if not @saved.change(it => it.choose(week)) { show_outcome(false) }
 }
 
 pub fn send() {

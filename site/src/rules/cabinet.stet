@@ -1,6 +1,6 @@
 // The best find from each site, which is kept from one week to the next.
 import json { Json }
-import ./game { Game, outing_after }
+import ./game { Game }
 import ./outing { Stars }
 import ./sentences { Day }
 import ./valley { Site }
@@ -20,7 +20,7 @@ pub fn Cabinet.salvage(saved: json.Node) -> Cabinet {
 
 // Keeps what a week's expedition found. Before Saturday there is nothing to keep.
 pub fn Cabinet.keep(edit self, game: Game) {
-  spec saturday = outing_after(game.sent)
+  spec saturday = game.outing()
   spec dug = if game.sent.size == Day.all.size { saturday.plan.site } else { none }
   claim if dug is some(site) { @best.get(site) is some(kept) and kept >= saturday.stars() }
 
@@ -33,7 +33,7 @@ pub fn Cabinet.keep(edit self, game: Game) {
   }
 
   if game.today() is not none { return }
-  outing = outing_after(game.sent)
+  outing = game.outing()
   site = outing.plan.site else return
   @best[site] = max(@best.get(site) else 0, outing.stars())
 }

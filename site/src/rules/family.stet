@@ -2,14 +2,16 @@
 // of marks.
 import ./sentences { Relative, Sentence }
 import ./valley { Coordinate, Hour, Point }
+import ./weeks { Week }
 
 pub const last_stage = 5
+const head_start_stage = 2
 
 // How far out of hand a scheme has got. At 0 it hasn't been thought of.
 pub type Stage = Int where 0 <= it <= last_stage
 
 // `heard` has every sentence that has been read aloud, in order.
-pub data Family { heard: List<Sentence> }
+pub data Family { week: Week = :first, heard: List<Sentence> }
 
 pub fn Family.taken_to_heart(self, relative: Relative) -> List<Sentence> {
   @heard.filter(sentence => sentence.listener == relative)
@@ -17,10 +19,12 @@ pub fn Family.taken_to_heart(self, relative: Relative) -> List<Sentence> {
 
 // Each sentence grows its listener's scheme by one stage.
 pub fn Family.stage(self, relative: Relative) -> Stage {
-  claim (result > 0) == any sentence in @heard { sentence.listener == relative }
-  claim result == min(@taken_to_heart(relative).size, last_stage)
+  spec start = if @week.head_start == relative { 2 } else { 0 }
+  claim (result > 0) == (start > 0 or any sentence in @heard { sentence.listener == relative })
+  claim result == min(start + @taken_to_heart(relative).size, last_stage)
 
-  min(@heard.count(sentence => sentence.listener == relative), last_stage)
+  head_start = if @week.head_start == relative { head_start_stage } else { 0 }
+  min(head_start + @heard.count(sentence => sentence.listener == relative), last_stage)
 }
 
 // Whether a scheme has spread far enough to be in anybody's way.

@@ -6,9 +6,14 @@ import ./outing { Outing }
 import ./plan { Order, Plan, Topic }
 import ./reading { has_one_to_a_topic, understand }
 import ./sentences { Day, Sentence }
+import ./weeks { Week }
 
 // Play keeps to these rules, and a saved game that breaks one can't be read.
-pub type Game { pub readonly sent: List<Letter> = [], pub readonly draft: Letter = Letter() }
+pub type Game {
+  pub readonly week: Week = :first,
+  pub readonly sent: List<Letter> = [],
+  pub readonly draft: Letter = Letter(),
+}
   claim @sent.size <= Day.all.size
   // allow(slow-guard): a week has at most five letters, of four sentences each.
   claim every day, letter in @sent {
@@ -17,6 +22,8 @@ pub type Game { pub readonly sent: List<Letter> = [], pub readonly draft: Letter
   claim may_follow(@sent, @draft)
   // Only posting a letter, or taking one back, changes what has been sent.
   claim every method except [send, take_back] { @sent == old @sent }
+  // Nothing else moves a game to another week.
+  claim every method except [choose] { @week == old @week }
 
 // Whether every sentence of a letter was on offer after these earlier ones.
 fn may_follow(earlier: [Letter], letter: Letter) -> Bool {
@@ -31,7 +38,17 @@ fn is_on_offer(earlier: [Letter], sentence: Sentence) -> Bool {
 
 pub Game is Json
 
-pub fn Game.new() -> Game { Game {} }
+pub fn Game.new(week: Week = :first) -> Game { Game { week } }
+
+// Returns false once a letter has been posted.
+pub fn Game.choose(edit self, week: Week) -> Bool {
+  claim result == @sent.is_empty()
+  claim if result { @week == week and @draft == old @draft } else { identical(self, old self) }
+
+  if not @sent.is_empty() { return false }
+  @week = week
+  true
+}
 
 // This is none on Saturday, when the last letter has gone.
 pub fn Game.today(self) -> Day? {
@@ -65,15 +82,21 @@ fn orders_in(letters: [Letter]) -> List<Order> {
 }
 
 // Where both plots stand once these letters have arrived.
-pub fn outing_after(letters: [Letter]) -> Outing {
+pub fn outing_after(week: Week, letters: [Letter]) -> Outing {
   // Nothing is planned or heard before the first letter. Other claims say what each letter adds.
   claim if letters.is_empty() { result.plan == Plan {} and result.family.heard.is_empty() }
 
-  Outing { plan: Plan.following(orders_in(letters)), family: Family { heard: heard_in(letters) } }
+  Outing {
+    plan: Plan.following(orders_in(letters)),
+    family: Family { week, heard: heard_in(letters) },
+  }
 }
 
+// Where the letters that have been posted leave both plots.
+pub fn Game.outing(self) -> Outing { outing_after(@week, @sent) }
+
 // Where both plots will stand if the draft is sent as it is.
-pub fn Game.forecast(self) -> Outing { outing_after(@sent + [@draft]) }
+pub fn Game.forecast(self) -> Outing { outing_after(@week, @sent + [@draft]) }
 
 // Writes a sentence in the draft, if it is on offer. Another tab may have used it up.
 pub fn Game.add(edit self, sentence: Sentence) {
@@ -102,12 +125,11 @@ pub fn Game.send(edit self) -> Bool {
   claim if result { @draft.lines.is_empty() }
 
   // What you were shown before sending is what happens.
-  claim if result { outing_after(@sent) == old @forecast() }
+  claim if result { @outing() == old @forecast() }
 
   // The family hears every sentence, whether or not Winnie understands a thing.
   claim if result {
-    outing_after(@sent).family.heard
-      == outing_after(old @sent).family.heard + (old @draft).visible()
+    @outing().family.heard == (old @outing()).family.heard + (old @draft).visible()
   }
 
   if @today() is none or @draft.lines.is_empty() { return false }
@@ -128,6 +150,7 @@ pub fn Game.take_back(edit self) {
 
 // The plan takes up every order that she understood in a letter, and keeps its other answers.
 pub proof fn orders_reach_the_plan(
+  week: Week,
   earlier: [Letter],
   letter: Letter,
   letters: [Letter],
@@ -136,13 +159,13 @@ pub proof fn orders_reach_the_plan(
   require letters == earlier + [letter]
 
   spec orders = understand(letter.hidden()).orders()
-  spec answer = outing_after(letters).plan.order_on(topic)
+  spec answer = outing_after(week, letters).plan.order_on(topic)
   claim every order in orders {
     if order.topic() == topic { answer == order }
   }
 
   claim if not orders.any(order => order.topic() == topic) {
-    answer == outing_after(earlier).plan.order_on(topic)
+    answer == outing_after(week, earlier).plan.order_on(topic)
   }
 
   prove orders_in(letters) == orders_in(earlier) + orders
@@ -160,8 +183,8 @@ pub proof fn orders_reach_the_plan(
 }
 
 // However the same sentences are marked, the family does the same.
-pub proof fn family_ignores_marks(letters: [Letter], remarked: [Letter]) {
+pub proof fn family_ignores_marks(week: Week, letters: [Letter], remarked: [Letter]) {
   require letters.size == remarked.size
   require every at in 0..letters.size { letters[at].visible() == remarked[at].visible() }
-  claim outing_after(letters).family == outing_after(remarked).family
+  claim outing_after(week, letters).family == outing_after(week, remarked).family
 }

@@ -10,7 +10,7 @@ fn after_monday() -> Game {
 }
 
 test "one letter moves both plots" {
-  outing = outing_after(after_monday().sent)
+  outing = after_monday().outing()
   expect outing.plan == Plan { meeting: :bridge }
   expect outing.family.heard == [:meet_beast, :bridge]
 }
@@ -50,7 +50,7 @@ test "every site can be dug for four stars, with sentences that are on offer" {
       expect game.send()
     }
 
-    outing = outing_after(game.sent)
+    outing = game.outing()
     expect game.today() is none and outing.plan.site == site and outing.stars() == 4
   }
 }

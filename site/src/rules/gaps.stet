@@ -4,6 +4,7 @@ import ./letter { Letter }
 import ./outing { Merit, Outing }
 import ./plan { Topic }
 import ./sentences { Day }
+import ./weeks { Week }
 import ./worry { worry_about }
 
 // She warns of them in this order.
@@ -14,8 +15,8 @@ pub table Gap     | topic: Topic {
 }
 
 // What the plan lacks once these letters have arrived, if there are no more to come.
-pub fn gaps_after(letters: [Letter]) -> List<Gap> {
-  spec plan = outing_after(letters).plan
+pub fn gaps_after(week: Week, letters: [Letter]) -> List<Gap> {
+  spec plan = outing_after(week, letters).plan
   claim if letters.size != Day.all.size { result.is_empty() }
   claim if letters.size == Day.all.size {
     result.has(:nowhere_to_dig) == (plan.site is none)
@@ -24,7 +25,7 @@ pub fn gaps_after(letters: [Letter]) -> List<Gap> {
   }
 
   if letters.size != Day.all.size { return [] }
-  outing = outing_after(letters)
+  outing = outing_after(week, letters)
   Gap.all.filter(gap => outing.plan.order_on(gap.topic) is none)
 }
 
@@ -32,7 +33,7 @@ pub fn gaps_after(letters: [Letter]) -> List<Gap> {
 pub fn forecast_gaps(game: Game) -> List<Gap> {
   claim if game.today() != :friday { result.is_empty() }
 
-  gaps_after(game.sent + [game.draft])
+  gaps_after(game.week, game.sent + [game.draft])
 }
 
 // The stars that she says a gap will cost.

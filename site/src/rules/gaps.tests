@@ -7,5 +7,5 @@ test "gaps are only counted with the fifth letter, posted or drafted" {
   posted = each(0..=5)
   game = played(letters[..posted])
   expect forecast_gaps(game) == if posted == 4 { all_three } else { [] }
-  expect gaps_after(game.sent) == if posted == 5 { all_three } else { [] }
+  expect gaps_after(game.week, game.sent) == if posted == 5 { all_three } else { [] }
 }

@@ -66,10 +66,12 @@ pub fn Outing.interrupters(self) -> List<Relative> {
     .filter(relative => @plan.ruse != :avoid(relative) and @plan.ruse != :join(relative))
 }
 
-// Nobody is caught by a relative whom they never wrote about, or whom they arranged to avoid.
+// Nobody is caught by a relative whom they arranged to avoid, or by one who had no head start and
+// whom they never wrote about.
 spec fn is_fair_catch(outing: Outing, relative: Relative) -> Bool {
   outing.plan.ruse != :avoid(relative)
-    and outing.family.heard.any(sentence => sentence.listener == relative)
+    and (outing.family.week.head_start == relative
+      or outing.family.heard.any(sentence => sentence.listener == relative))
 }
 
 // Whose crowd digs for the collectors, in the belief that it is part of the scheme.

@@ -2,9 +2,10 @@
 // shows. A step that posts or destroys a letter is therefore told what the player saw.
 import json { Json }
 import ./cabinet { Cabinet }
-import ./game { Game, outing_after }
+import ./game { Game }
 import ./letter { Letter }
 import ./sentences { Sentence }
+import ./weeks { Week }
 
 pub type Saved {
   pub readonly game: Game = Game(),
@@ -28,7 +29,7 @@ pub type Saved {
 fn Saved.has_set_out(self) -> Bool { @game.today() is none and not @is_reading }
 
 spec fn holds_find_of(cabinet: Cabinet, game: Game) -> Bool {
-  saturday = outing_after(game.sent)
+  saturday = game.outing()
   site = saturday.plan.site else return true
   cabinet.best.get(site) is some(kept) and kept >= saturday.stars()
 }
@@ -42,7 +43,11 @@ pub fn read_saved(text: Str) -> Saved? {
   if json.try_decode<Saved>(text) is some(whole) { return whole }
   parts = json.parse(text) catch _ { return none }
   cabinet = Cabinet.salvage(parts.at("cabinet"))
-  game = parts.at("game").decode<Game>() catch _ { return Saved { cabinet, was_damaged: true } }
+  game = parts.at("game").decode<Game>() catch _ {
+    week = json.try_decode<Week>(parts.at("game").at("week").json()) else :first
+    return Saved { game: Game(week: week), cabinet, was_damaged: true }
+  }
+
   Saved { game, is_reading: parts.at("is_reading").as_bool() else true, cabinet, was_damaged: true }
 }
 
@@ -61,6 +66,20 @@ pub fn Saved.toggle(edit self, sentence: Sentence, position: Int) {
 }
 
 pub fn Saved.keep_find(edit self) { @cabinet.keep(@game) }
+
+// Moves to a week and opens its first letter, unless one of ours has been posted.
+pub fn Saved.choose(edit self, week: Week) -> Bool {
+  claim result == (old @game).sent.is_empty()
+  claim if result {
+    @game.week == week and @game.draft == (old @game).draft
+  } else {
+    identical(self, old self)
+  }
+
+  if not @game.choose(week) { return false }
+  @is_reading = true
+  true
+}
 
 // Posts the draft and opens her reply, if this is the game that was previewed.
 pub fn Saved.send(edit self, seen: Game) -> Bool {
@@ -90,17 +109,18 @@ pub fn Saved.take_back(edit self, unwanted: Letter) -> Bool {
   true
 }
 
-// Burns the week, if it is the one that the player saw, and keeps what it found.
+// Burns the week, if it is the one that the player saw, and keeps what it found. The same week
+// then begins again.
 pub fn Saved.begin_again(edit self, seen: Game) -> Bool {
   claim result == (old @game == seen)
-  claim if result { @game == Game() } else { identical(self, old self) }
+  claim if result { @game == Game(week: seen.week) } else { identical(self, old self) }
 
   // A week that is given up before they set out finds nothing.
   claim if not old @has_set_out() { @cabinet == old @cabinet }
 
   if @game != seen { return false }
   if @has_set_out() { @cabinet.keep(@game) }
-  @game = Game()
+  @game = Game(week: seen.week)
   @is_reading = true
   true
 }

@@ -148,7 +148,7 @@ fn homecoming_story(outing: Outing) -> List<Text> {
   var story: List<Text> = [
     "You creep in by the back door, and find the whole family waiting, with your letters.",
   ]
-  story.push(schemers.map(relative => reckoning(outing.family, relative)).join(" "))
+  story.push(Relative.all.filter_map(relative => reckoning(outing.family, relative)).join(" "))
   if outing.plan.site is some(site) {
     story.push(
       "Winnie leans on the light switch, and turns on the lamp. Your find is {site.mineral}, and it glows {glow_of(site)}."
@@ -164,7 +164,8 @@ fn homecoming_story(outing: Outing) -> List<Text> {
   story
 }
 
-fn reckoning(family: Family, relative: Relative) -> Text {
+fn reckoning(family: Family, relative: Relative) -> Text? {
   owed = family.taken_to_heart(relative).map(sentence => Text(promise(sentence)))
+  if owed.is_empty() { return none }
   "You promised {relative.title} to {listed(owed)}."
 }

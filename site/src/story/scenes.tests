@@ -84,3 +84,9 @@ test "the dig's story says whether they were alone, and the find is as big as it
     "You come away with a fine lump of something gray. Only the lamp will tell.",
   ]
 }
+
+test "a relative with a head start admires the find, and is owed nothing" {
+  outing = Outing { plan: caving, family: Family { ..busy, week: :wet } }
+  story = paragraphs(outing, :homecoming).join("\n")
+  expect story.contains("set beautifully") and not story.contains("You promised Granny")
+}

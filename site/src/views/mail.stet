@@ -24,7 +24,8 @@ pub view Mail(is_lamp_on: Bool) {
       } else {
         for paragraph in introduction { <p>{paragraph}</p> }
       }
-      troubles = gaps_after(@sent).map(gap => Text(gap_warning(gap))) + worries(week.outing)
+      troubles =
+        gaps_after(week.game.week, @sent).map(gap => Text(gap_warning(gap))) + worries(week.outing)
       if not troubles.is_empty() {
         <p class="worry">"I don't like how things stand. {troubles.join(" ")}"</p>
       }
@@ -56,7 +57,7 @@ pub view Mail(is_lamp_on: Bool) {
 }
 
 view News(earlier: [Letter], latest: Letter) {
-  for report in breakfast_news(outing_after(earlier).family, latest.visible()) {
+  for report in breakfast_news(outing_after(week.game.week, earlier).family, latest.visible()) {
     <div class="report {report.sentence.listener.name}">
       <Cameo relative={report.sentence.listener}/>
       <q>{report.sentence.text}</q>

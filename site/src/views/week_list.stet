@@ -1,0 +1,29 @@
+// The five weeks, of which any can be chosen until a letter is posted.
+import ../rules/weeks { Week }
+import ../week
+
+pub view WeekList() {
+  live is_settled = not week.game.sent.is_empty()
+
+  <section class="weeks" aria-label="The five weeks">
+    <ul>
+      for choice in Week.all key choice {
+        is_chosen = week.game.week == choice
+        <li>
+          <button
+            id="week-{choice.name}"
+            class="plain"
+            aria-pressed={is_chosen}
+            disabled={@is_settled}
+            on.click={week.choose_week(choice)}
+          >
+            <b>"{choice.title} week"</b>
+          </button>
+        </li>
+      }
+    </ul>
+    <p>
+      if @is_settled { "Start over to choose another week." } else { "Choose your week." }
+    </p>
+  </section>
+}
