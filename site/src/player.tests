@@ -23,9 +23,22 @@ pub fn stages(tab: BrowserTab) -> List<Int> {
   Relative.all.map(relative => tab.count(css(".{relative.name} .reached")))
 }
 
+// What the list says of each week, from the first to the worst.
+pub fn bests(tab: BrowserTab) -> List<Int?> {
+  Week.all.map(week => {
+    best = "#week-{week.name} .best"
+    if tab.count(css(best)) == 0 { return none }
+    stars = tab.count(css("{best} .won"))
+    expect tab.attribute(css(best), "aria-label") == "Best: {stars} of 4 stars"
+    stars
+  })
+}
+
 pub fn copy_out(tab: BrowserTab, letter: Letter) {
   for line in letter.lines {
-    tab.click(css("#offer-{line.sentence.name}"))
+    offer = css("#offer-{line.sentence.name}")
+    if not tab.is_visible(offer) { tab.click(css(".offers summary")) }
+    tab.click(offer)
     for at in line.marks {
       tab.click(css("#line-{line.sentence.name} .word:nth-child({at + 1})"))
     }

@@ -1,21 +1,37 @@
-// The best find from each site, which is kept from one week to the next.
+// The best find from each site, which all the weeks share, and the best that each week has done.
 import json { Json }
 import ./game { Game }
 import ./outing { Stars }
 import ./sentences { Day }
 import ./valley { Site }
+import ./weeks { Week }
 
-pub type Cabinet { pub readonly best: Map<Site, Stars> = Map() }
+pub type Cabinet {
+  pub readonly best: Map<Site, Stars> = Map(),
+  // The most stars that a find from each week has had.
+  pub readonly by_week: Map<Week, Stars> = Map(),
+}
 
 pub Cabinet is Json
 
 pub fn Cabinet.new() -> Cabinet { Cabinet {} }
 
-// The finds that can still be read from a damaged save.
+// All that can be read of a saved cabinet, which may be old or damaged.
 pub fn Cabinet.salvage(saved: json.Node) -> Cabinet {
-  entries = saved.at("best").as_list() else return Cabinet()
-  finds = entries.filter_map(entry => json.try_decode<(Site, Stars)>(entry.json()))
-  Cabinet { best: Map.of(finds, find => find) }
+  best = readable_stars<Site>(saved.at("best"))
+  if saved.get("by_week") is some(by_week) {
+    return Cabinet { best, by_week: readable_stars<Week>(by_week) }
+  }
+
+  // It was filled when the first week was the only one.
+  var cabinet = Cabinet { best }
+  if cabinet.best.values().max() is some(stars) { cabinet.by_week[:first] = stars }
+  cabinet
+}
+
+fn readable_stars<K: Json + Key + Owned + Copy>(saved: json.Node) -> Map<K, Stars> {
+  entries = saved.as_list() else return Map()
+  Map.of(entries.filter_map(entry => json.try_decode<(K, Stars)>(entry.json())), pair => pair)
 }
 
 // Keeps what a week's expedition found. Before Saturday there is nothing to keep.
@@ -32,8 +48,20 @@ pub fn Cabinet.keep(edit self, game: Game) {
     (old @best).get(site) == kept or (dug == site and kept == saturday.stars())
   }
 
+  // The week that was played is credited with the find, and no other.
+  claim every week: Week {
+    spec before = (old @by_week).get(week)
+    @by_week.get(week)
+      == if dug is not none and week == game.week {
+        some(max(before else 0, saturday.stars()))
+      } else {
+        before
+      }
+  }
+
   if game.today() is not none { return }
   outing = game.outing()
   site = outing.plan.site else return
   @best[site] = max(@best.get(site) else 0, outing.stars())
+  @by_week[game.week] = max(@by_week.get(game.week) else 0, outing.stars())
 }

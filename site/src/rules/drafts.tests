@@ -4,6 +4,7 @@ import ./game { Game }
 import ./letter { Letter }
 import ./sentences { Sentence }
 import ./valley { Site }
+import ./weeks { Week }
 
 pub fn position_of(word: Str, sentence: Sentence) -> Int {
   sentence.words().find_where(it => bare(it) == word) else panic("{sentence.name} has no {word}")
@@ -30,8 +31,8 @@ pub fn write_in(edit game: Game, letter: Letter) {
   expect game.draft == letter
 }
 
-pub fn played(letters: [Letter]) -> Game {
-  var game = Game()
+pub fn played(letters: [Letter], week: Week = :first) -> Game {
+  var game = Game(week: week)
   for letter in letters {
     write_in(edit game, letter)
     expect game.send()

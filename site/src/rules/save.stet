@@ -21,6 +21,12 @@ pub type Saved {
       @cabinet.best.get(site) is some(kept) and kept >= stars
     }
   }
+  // Nor does one lower a week's best.
+  claim every method {
+    every week, stars in (old @cabinet).by_week {
+      @cabinet.by_week.get(week) is some(kept) and kept >= stars
+    }
+  }
   // Once they have set out, the week can't be burned without its find going into the cabinet.
   claim every method {
     if old @has_set_out() and @game.sent.is_empty() { holds_find_of(@cabinet, old @game) }
@@ -31,7 +37,10 @@ fn Saved.has_set_out(self) -> Bool { @game.today() is none and not @is_reading }
 spec fn holds_find_of(cabinet: Cabinet, game: Game) -> Bool {
   saturday = game.outing()
   site = saturday.plan.site else return true
-  cabinet.best.get(site) is some(kept) and kept >= saturday.stars()
+  cabinet.best.get(site) is some(kept)
+    and kept >= saturday.stars()
+    and cabinet.by_week.get(game.week) is some(best)
+    and best >= saturday.stars()
 }
 
 pub Saved is Json
@@ -40,9 +49,9 @@ pub fn Saved.new() -> Saved { Saved {} }
 
 // A damaged save loses only the parts that are damaged. This is none if it isn't even JSON.
 pub fn read_saved(text: Str) -> Saved? {
-  if json.try_decode<Saved>(text) is some(whole) { return whole }
   parts = json.parse(text) catch _ { return none }
   cabinet = Cabinet.salvage(parts.at("cabinet"))
+  if json.try_decode<Saved>(text) is some(whole) { return Saved { ..whole, cabinet } }
   game = parts.at("game").decode<Game>() catch _ {
     week = json.try_decode<Week>(parts.at("game").at("week").json()) else :first
     return Saved { game: Game(week: week), cabinet, was_damaged: true }

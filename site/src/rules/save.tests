@@ -53,3 +53,18 @@ test "a save from before damage was recorded is read whole" {
     `{"game":{"sent":[],"draft":{"lines":[]}},"is_reading":false,"cabinet":{"best":[["mine",3]]}}`
   expect read_saved(text) is some(saved) and not saved.was_damaged and not saved.is_reading
 }
+
+test "only a cabinet from before the five weeks is credited to the first, damaged or not" {
+  (cabinet, bests): (Str, List<Int>) = each(
+    (`{"best":[]}`, [-1, -1, -1, -1, -1]),
+    (`{"best":[["mine",3],["cave",9],["falls",1]]}`, [3, -1, -1, -1, -1]),
+    (`{"best":[["mine",4]],"by_week":[["wet",4]]}`, [-1, 4, -1, -1, -1]),
+    (`{"best":[["mine",4]],"by_week":[["wet",5],["dry",1],["bull",2]]}`, [-1, -1, 2, -1, -1]),
+    (`{"best":[["mine",4]],"by_week":null}`, [-1, -1, -1, -1, -1]),
+    (`{"best":7,"by_week":[["well",0]]}`, [-1, -1, -1, 0, -1]),
+  )
+  game = each("\{}", "7")
+  saved = read_saved(`{"game":` + game + `,"cabinet":` + cabinet + "}") else panic("not read")
+  expect Week.all.map(week => saved.cabinet.by_week.get(week) else -1) == bests
+  expect read_saved(json.encode(saved)) == saved
+}

@@ -9,6 +9,11 @@ button:disabled { opacity: 0.7 }
 button[aria-pressed="true"] { background: var(--paper); color: var(--ink); opacity: 1 }
 button[aria-pressed="false"] b { font-weight: 400 }
 
+.best, i { display: flex }
+.best { color: var(--brass); font-size: 0.7rem }
+[aria-pressed="true"] .best { color: var(--secret) }
+.won :global(svg) { fill: currentColor }
+
 @media (max-width: 1050px) {
   p { display: none }
   ul { display: grid; flex: 1; grid-template-columns: repeat(5, minmax(0, 1fr)); gap: 0.2rem }

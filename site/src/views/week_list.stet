@@ -1,4 +1,6 @@
 // The five weeks, of which any can be chosen until a letter is posted.
+import icons { Icon }
+import ../rules/outing { Stars, max_stars }
 import ../rules/weeks { Week }
 import ../week
 
@@ -18,6 +20,7 @@ pub view WeekList() {
             on.click={week.choose_week(choice)}
           >
             <b>"{choice.title} week"</b>
+            if week.cabinet.by_week.get(choice) is some(stars) { <Best stars={stars}/> }
           </button>
         </li>
       }
@@ -26,4 +29,12 @@ pub view WeekList() {
       if @is_settled { "Start over to choose another week." } else { "Choose your week." }
     </p>
   </section>
+}
+
+view Best(stars: Stars) {
+  <span class="best" role="img" aria-label="Best: {stars} of {max_stars} stars">
+    for star in 0..max_stars {
+      <i class.won={star < stars}><Icon name={icons.star}/></i>
+    }
+  </span>
 }

@@ -1,5 +1,8 @@
+import json
 import test_tabs { BrowserTab, css, open_tab, role }
-import ../player { open_desk, open_week, stages, write }
+import ../player { bests, go_home, open_desk, open_week, post_all, stages, write }
+import ../rules/drafts { usual_week, written }
+import ../rules/sentences { Sentence }
 
 with test_tabs
 
@@ -65,4 +68,35 @@ test "damaged letters don't cost the choice of week, and an unknown week gives w
   tab.store(:local, key, `{"game":` + game + "}")
   tab.reload()
   expect chosen(tab) == [Text(title)] and tab.count(role(:alert)) == 1
+}
+
+test "an old save opens in the first week, whose best is the cabinet's best" {
+  tab = open_tab("/")
+  game = `{"sent":` + json.encode(usual_week()[..2]) + `,"draft":{"lines":[]}}`
+  cabinet = `{"best":[["cave",2],["mine",3]]}`
+  tab.store(:local, key, `{"game":` + game + `,"is_reading":true,"cabinet":` + cabinet + "}")
+  for _ in 0..2 {
+    tab.reload()
+    expect chosen(tab) == ["First week"] and bests(tab) == [3, none, none, none, none]
+    expect tab.texts(css(".plan .settled")) == ["meet at the bridge", "dig at the quarry"]
+    expect tab.count(role(:alert)) == 0
+    if tab.is_visible("Write back") { tab.click("Write back") }
+  }
+}
+
+test "a week's best is recorded when its find is kept, for that week alone" {
+  tab = open_week(:wet)
+  post_all(tab, usual_week()[..4] + [written([(:meet_author, "meet"), (:station, "station")])])
+  expect bests(tab) == [none, none, none, none, none]
+  steps: List<Str> = each(["On to the dig", "Carry it home"], ["Start over", "Burn them"])
+  for step in steps { tab.click(step) }
+  tab.reload()
+  expect bests(tab) == [none, 2, none, none, none]
+}
+
+test "gravel is no find, so it isn't a week's best" {
+  tab = open_desk()
+  post_all(tab, [Sentence.bridge, :cave, :spade, :dark, :avoid].map(it => written([(it, "")])))
+  go_home(tab)
+  expect bests(tab) == [none, none, none, none, none]
 }
