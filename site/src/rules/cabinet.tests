@@ -19,6 +19,6 @@ test "the weeks share the cabinet, and each keeps its own best" {
   var cabinet = Cabinet()
   for letters in [perfect_week(:quarry), usual_week()] { cabinet.keep(played(letters)) }
   cabinet.keep(played(usual_week(), week: :wet))
-  expect Week.all.map(week => cabinet.by_week.get(week) else -1) == [4, 3, -1, -1, -1]
+  expect Week.all.map(week => cabinet.by_week.get(week) else -1) == [4, 2, -1, -1, -1]
   expect Site.all.map(site => cabinet.best.get(site) else -1) == [-1, 4, -1, -1]
 }

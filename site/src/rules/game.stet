@@ -2,9 +2,10 @@
 import json { Json }
 import ./family { Family }
 import ./letter { Letter, Line, max_lines }
+import ./mishap { Mishap, mishap_on }
 import ./outing { Outing }
-import ./plan { Order, Plan, Topic }
-import ./reading { has_one_to_a_topic, understand }
+import ./plan { Plan, Topic }
+import ./reading { Reading, consider, has_one_to_a_topic }
 import ./sentences { Day, Sentence }
 import ./weeks { Week }
 
@@ -54,7 +55,11 @@ pub fn Game.choose(edit self, week: Week) -> Bool {
 pub fn Game.today(self) -> Day? {
   claim if result is some(day) { Int(day) == @sent.size } else { @sent.size == Day.all.size }
 
-  if @sent.size < Day.all.size { Day.all[@sent.size] } else { none }
+  day_after(@sent.size)
+}
+
+fn day_after(posted: Size) -> Day? {
+  if posted < Day.all.size { Day.all[posted] } else { none }
 }
 
 // Today's sentences, and those left over from earlier days.
@@ -77,26 +82,37 @@ fn heard_in(letters: [Letter]) -> List<Sentence> {
   letters.flat_map(letter => letter.visible())
 }
 
-fn orders_in(letters: [Letter]) -> List<Order> {
-  letters.flat_map(letter => understand(letter.hidden()).orders())
+// What a letter does to both plots.
+fn on_arrival(before: Outing, letter: Letter) -> Outing {
+  var outing = copy before
+  outing.plan = before.plan.following(consider(letter.hidden(), before.losses).orders())
+  outing.family.heard += letter.visible()
+  outing
 }
 
-// Where both plots stand once these letters have arrived.
+fn in_spite_of(mishap: Mishap?, take outing: Outing) -> Outing {
+  if mishap is some(it) { outing.losses.push(it.strike(edit outing.plan)) }
+  outing
+}
+
+// Where both plots stand when she answers the last of these letters.
 pub fn outing_after(week: Week, letters: [Letter]) -> Outing {
   // Nothing is planned or heard before the first letter. Other claims say what each letter adds.
   claim if letters.is_empty() { result.plan == Plan {} and result.family.heard.is_empty() }
 
-  Outing {
-    plan: Plan.following(orders_in(letters)),
-    family: Family { week, heard: heard_in(letters) },
-  }
+  latest = letters.last() else return Outing { plan: Plan {}, family: Family { week, heard: [] } }
+  before = outing_after(week, letters[..letters.size - 1])
+  in_spite_of(mishap_on(week, day_after(letters.size)), on_arrival(before, latest))
 }
 
 // Where the letters that have been posted leave both plots.
 pub fn Game.outing(self) -> Outing { outing_after(@week, @sent) }
 
-// Where both plots will stand if the draft is sent as it is.
-pub fn Game.forecast(self) -> Outing { outing_after(@week, @sent + [@draft]) }
+// Where both plots will stand if the draft is sent as it is, unless a mishap follows.
+pub fn Game.forecast(self) -> Outing { on_arrival(@outing(), @draft) }
+
+// What she will make of the draft.
+pub fn Game.reading(self) -> Reading { consider(@draft.hidden(), @outing().losses) }
 
 // Writes a sentence in the draft, if it is on offer. Another tab may have used it up.
 pub fn Game.add(edit self, sentence: Sentence) {
@@ -124,8 +140,10 @@ pub fn Game.send(edit self) -> Bool {
   claim if result { @sent == old @sent + [old @draft] } else { identical(self, old self) }
   claim if result { @draft.lines.is_empty() }
 
-  // What you were shown before sending is what happens.
-  claim if result { @outing() == old @forecast() }
+  // What you were shown before sending is what happens, and then any mishap.
+  claim if result {
+    @outing() == in_spite_of(mishap_on(@week, @today()), old @forecast())
+  }
 
   // The family hears every sentence, whether or not Winnie understands a thing.
   claim if result {
@@ -148,30 +166,19 @@ pub fn Game.take_back(edit self) {
   @draft = @sent.pop() else return
 }
 
-// The plan takes up every order that she understood in a letter, and keeps its other answers.
-pub proof fn orders_reach_the_plan(
-  week: Week,
-  earlier: [Letter],
-  letter: Letter,
-  letters: [Letter],
-  topic: Topic,
-) {
-  require letters == earlier + [letter]
-
-  spec orders = understand(letter.hidden()).orders()
-  spec answer = outing_after(week, letters).plan.order_on(topic)
+// The plan takes up every order that she accepted in a letter, and keeps its other answers.
+pub proof fn orders_reach_the_plan(game: Game, topic: Topic) {
+  spec orders = game.reading().orders()
+  spec answer = game.forecast().plan.order_on(topic)
   claim every order in orders {
     if order.topic() == topic { answer == order }
   }
 
   claim if not orders.any(order => order.topic() == topic) {
-    answer == outing_after(week, earlier).plan.order_on(topic)
+    answer == game.outing().plan.order_on(topic)
   }
 
-  prove orders_in(letters) == orders_in(earlier) + orders
   spec on_topic = orders.filter(order => order.topic() == topic)
-  prove orders_in(letters).filter(order => order.topic() == topic)
-    == orders_in(earlier).filter(order => order.topic() == topic) + on_topic
   prove has_one_to_a_topic(orders)
   prove every order in orders {
     if order.topic() == topic { on_topic.has(order) }

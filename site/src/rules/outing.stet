@@ -1,5 +1,6 @@
 // Saturday, when the expedition meets the family's schemes.
 import ./family { Family, rest_hour }
+import ./mishap { Loss }
 import ./plan { Plan }
 import ./sentences { Relative }
 import ./valley { Point }
@@ -16,7 +17,7 @@ pub table Merit | title: Str {
   crowd         | "A crowd to dig for you"
 }
 
-pub data Outing { plan: Plan, family: Family }
+pub data Outing { plan: Plan, family: Family, losses: List<Loss> = [] }
 
 // Whose schemes will be at a place when the collectors are.
 pub fn Outing.met_at(self, place: Point) -> List<Relative> {

@@ -59,13 +59,14 @@ fn Plan.follow(edit self, order: Order) {
   }
 }
 
-pub fn Plan.following(orders: [Order]) -> Plan {
+pub fn Plan.following(self, orders: [Order]) -> Plan {
   // On each question, she goes by the last thing that she was told.
   claim every topic: Topic {
-    result.order_on(topic) == orders.filter(order => order.topic() == topic).last()
+    spec latest = orders.filter(order => order.topic() == topic).last()
+    result.order_on(topic) == if latest is none { @order_on(topic) } else { latest }
   }
 
-  var plan = Plan {}
+  var plan = copy self
   for order in orders { plan.follow(order) }
   plan
 }

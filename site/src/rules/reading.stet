@@ -1,6 +1,7 @@
 // How Winnie reads a glowing message: from left to right, a verb and then what it applies to.
 import ./codebook { Thing, Verb, bare, meaning, order_for }
 import ./letter { Word }
+import ./mishap { Loss }
 import ./plan { Order }
 
 // Why she can't act on a message. Each Text is one of its words.
@@ -13,6 +14,7 @@ pub type Muddle =
   | unfinished(verb: Text)
   | mismatch(verb: Text, thing: Text)
   | torn(Order, Order)
+  | ruled_out(Loss)
 
 pub type Reading = understood(List<Order>) | muddled(Muddle)
 
@@ -142,6 +144,7 @@ spec fn is_fair_complaint(words: [Word], muddle: Muddle) -> Bool {
       and first != second
       and spells_out(words, first)
       and spells_out(words, second)
+    :ruled_out(_) => false
   }
 }
 
@@ -236,6 +239,23 @@ pub fn understand(words: [Word]) -> Reading {
   } else {
     :understood(orders)
   }
+}
+
+// What she makes of a message once these things have been lost.
+pub fn consider(words: [Word], losses: [Loss]) -> Reading {
+  // She refuses just the messages that she understands and that order a lost thing, and names it.
+  spec plain = understand(words)
+  claim if any loss in losses { plain.orders().has(loss.order()) } {
+    result is :muddled(:ruled_out(named))
+      and losses.has(named)
+      and plain.orders().has(named.order())
+  } else {
+    result == plain
+  }
+
+  reading = understand(words)
+  loss = losses.first_where(it => reading.orders().has(it.order())) else return reading
+  :muddled(:ruled_out(loss))
 }
 
 // An earlier order that answers the same question differently.

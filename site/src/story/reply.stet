@@ -1,10 +1,9 @@
 // Winnie's answer to the latest letter.
 import ../rules/family { Family, last_stage }
 import ../rules/gaps { Gap }
-import ../rules/letter { Letter }
 import ../rules/outing { Merit, Outing }
 import ../rules/plan { Order }
-import ../rules/reading { understand }
+import ../rules/reading { Reading }
 import ../rules/sentences { Relative, Sentence }
 import ../rules/worry { Worry, worry_about }
 import ./reactions { progress, reaction }
@@ -29,14 +28,12 @@ pub fn breakfast_news(before: Family, sentences: [Sentence]) -> List<Report> {
 }
 
 // What she does about the glowing message.
-pub fn lamp_news(letter: Letter) -> Text {
+pub fn lamp_news(reading: Reading) -> Text {
   // Whatever her complaint, she repeats it and owns up to doing nothing.
-  spec seen = understand(letter.hidden())
-  claim if seen is :muddled(_) {
-    result.contains(thought(seen)) and result.ends_with("So I have done nothing.")
+  claim if reading is :muddled(_) {
+    result.contains(thought(reading)) and result.ends_with("So I have done nothing.")
   }
 
-  reading = understand(letter.hidden())
   match reading {
     :understood(orders) =>
       orders.map(order => "We {order.phrase()}. {preparation(order)}").join(" ")

@@ -1,4 +1,5 @@
 // What goes through Winnie's head when she holds a letter under the lamp.
+import ../rules/mishap { Loss }
 import ../rules/reading { Muddle, Reading }
 
 pub fn thought(reading: Reading) -> Text {
@@ -22,5 +23,12 @@ fn puzzlement(muddle: Muddle) -> Text {
     :unfinished(verb) => "‘{verb}’… Where? What? Who? Each verb needs a thing of its own after it."
     :mismatch(verb, thing) => "‘{verb}’ and ‘{thing}’? Those don't go together."
     :torn(first, second) => "Do we {first.phrase()} or {second.phrase()}? We can't do both."
+    :ruled_out(loss) => "We can't {loss.order().phrase()}. {objection(loss)}"
   }
+}
+
+table objection(loss: Loss) -> Str {
+  :flooded(_)       => "It is flooded, and I only have my width certificate."
+  :bull_at(_)       => "The bull has it, and he was there first."
+  :down_the_well(_) => "It is down the well, and does not come when called."
 }

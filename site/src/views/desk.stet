@@ -2,7 +2,6 @@
 import icons { Icon }
 import ../rules/gaps { forecast_gaps }
 import ../rules/sentences { Day }
-import ../rules/reading { understand }
 import ../story/questions { advice, question }
 import ../week
 import ./offers { Offers }
@@ -11,7 +10,8 @@ import ./sheet { Sheet }
 
 pub view Desk(today: Day) {
   live draft = week.game.draft
-  live is_muddled = not @draft.lines.is_empty() and understand(@draft.hidden()) is :muddled(_)
+  live reading = week.game.reading()
+  live is_muddled = not @draft.lines.is_empty() and @reading is :muddled(_)
 
   <div class="desk">
     <p class="asked"><strong>"“{question(today)}”"</strong>" {advice(today)}"</p>
@@ -19,7 +19,12 @@ pub view Desk(today: Day) {
     <section class="writing" aria-labelledby="writing-title">
       <h2 id="writing-title">"2. Touch the words that should glow"</h2>
       <Sheet/>
-      <Preview letter={@draft} forecast={week.game.forecast()} gaps={forecast_gaps(week.game)}/>
+      <Preview
+        letter={@draft}
+        reading={@reading}
+        forecast={week.game.forecast()}
+        gaps={forecast_gaps(week.game)}
+      />
       <div class="actions">
         <button class="quiet" on.click={week.read_again()}>"Read her letter again"</button>
         <button class="seal" disabled={@draft.lines.is_empty()} on.click={week.send()}>

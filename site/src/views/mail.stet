@@ -5,6 +5,7 @@ import ../art/people { Cameo }
 import ../rules/game { outing_after }
 import ../rules/gaps { gaps_after }
 import ../rules/letter { Letter }
+import ../rules/reading { consider }
 import ../rules/sentences { Day }
 import ../story/questions { advice, introduction, question, unanswered }
 import ../story/reply { breakfast_news, gap_warning, lamp_news, worries }
@@ -57,12 +58,16 @@ pub view Mail(is_lamp_on: Bool) {
 }
 
 view News(earlier: [Letter], latest: Letter) {
-  for report in breakfast_news(outing_after(week.game.week, earlier).family, latest.visible()) {
+  live before = outing_after(week.game.week, earlier)
+
+  for report in breakfast_news(@before.family, latest.visible()) {
     <div class="report {report.sentence.listener.name}">
       <Cameo relative={report.sentence.listener}/>
       <q>{report.sentence.text}</q>
       <p>{report.text}</p>
     </div>
   }
-  <p class="lamp-news">"Then I got out the lamp. {lamp_news(latest)}"</p>
+  <p class="lamp-news">
+    "Then I got out the lamp. {lamp_news(consider(latest.hidden(), @before.losses))}"
+  </p>
 }

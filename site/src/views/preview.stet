@@ -2,27 +2,21 @@
 import ../rules/gaps { Gap }
 import ../rules/letter { Letter }
 import ../rules/outing { Outing }
-import ../rules/reading { understand }
+import ../rules/reading { Reading }
 import ../story/reply { gap_warning, worries }
 import ../story/thoughts { thought }
 import ./merits { Merits }
 
-pub view Preview(letter: Letter, forecast: Outing, gaps: [Gap]) {
-  live hidden = letter.hidden()
-  live reading = understand(@hidden)
-  live is_understood = @reading is :understood(_)
-
-  <div class="preview" class.understood={@is_understood} role="status">
+pub view Preview(letter: Letter, reading: Reading, forecast: Outing, gaps: [Gap]) {
+  <div class="preview" class.understood={reading is :understood(_)} role="status">
     <div class="glance">
       <h3>"Under her lamp"</h3>
-      <p class="verdict">
-        if @is_understood { "She will understand" } else { "She won't understand" }
-      </p>
-      <p class="message">{@hidden.map(word => without_stop(word.text)).join(" ")}</p>
+      <p class="verdict">{verdict(reading)}</p>
+      <p class="message">{letter.hidden().map(word => without_stop(word.text)).join(" ")}</p>
       <Merits outing={forecast} aria-label="The stars as things stand, if you post this letter"/>
     </div>
     <div class="remarks">
-      <p class="thought">"“{thought(@reading)}”"</p>
+      <p class="thought">"“{thought(reading)}”"</p>
       for gap in gaps key gap { <p class="worry">"“{gap_warning(gap)}”"</p> }
       if not gaps.is_empty() {
         <p class="hint">"“A sentence left over from an earlier day may do.”"</p>
@@ -30,6 +24,12 @@ pub view Preview(letter: Letter, forecast: Outing, gaps: [Gap]) {
       for worry in worries(forecast) { <p class="worry">"“{worry}”"</p> }
     </div>
   </div>
+}
+
+table verdict(reading: Reading) -> Str {
+  :understood(_)          => "She will understand"
+  :muddled(:ruled_out(_)) => "She will refuse"
+  :muddled(_)             => "She won't understand"
 }
 
 // The ink goes on a word, and not on the punctuation after it.
