@@ -86,3 +86,22 @@ pub view SitePicture(site: Site) {
     }
   </g>
 }
+
+// Water up to the eaves of a building.
+pub view Flood() {
+  <g class="building flood">
+    <path d="M-40-2q7-8 13 0t14 0t13 0t13 0t14 0t13 0C44 32-44 32-40-2Z" fill="#6fb1d8"/>
+    <path d="M-24 10q5-5 10 0t10 0M6 14q5-5 10 0t10 0" fill="none" stroke="#fff"/>
+  </g>
+}
+
+pub view Bull() {
+  <g class="building bull">
+    <path d="M-14-14Q-36-14-32-36Q-26-24-10-24ZM14-14Q36-14 32-36Q26-24 10-24Z" fill="#fff6df"/>
+    <path d="M-28-10L-16-16Q-16-27 0-27T16-16L28-10L17-5L13 12H-13L-17-5Z" fill="#6b3f2a"/>
+    <ellipse cy="11" rx="15" ry="10" fill="#e3ad98"/>
+    <path d="M-12-13l8 4M12-13l-8 4" stroke="#fff" stroke-width="3"/>
+    <circle cy="19" r="6" fill="none" stroke="#c9962b" stroke-width="3"/>
+    <path d="M-6 8v3M6 8v3" stroke-width="3"/>
+  </g>
+}

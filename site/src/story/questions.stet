@@ -1,5 +1,6 @@
 // The parts of Winnie's letters that are the same in every game.
-import ../rules/plan { Plan, Topic }
+import ../rules/outing { Outing }
+import ../rules/plan { Topic }
 import ../rules/sentences { Day }
 
 pub const introduction: [Str] = [
@@ -34,7 +35,14 @@ table topic_of(day: Day) -> Topic {
   :friday    => :ruse
 }
 
-// The questions that she asked on these days, and that the plan still doesn't answer.
-pub fn unanswered(days: [Day], plan: Plan) -> List<Text> {
-  days.filter(day => plan.order_on(topic_of(day)) is none).map(day => Text(question(day)))
+// Repeats the questions that she asked on these days, if the plan still doesn't answer them.
+pub fn reminder(days: [Day], outing: Outing) -> Text? {
+  open = days.filter(day => outing.plan.order_on(topic_of(day)) is none)
+  if open.is_empty() { return none }
+
+  // She doesn't blame you for an answer that a mishap may have taken.
+  is_reopened = open.any(day => outing.losses.any(loss => loss.order().topic() == topic_of(day)))
+  lead = if is_reopened { "And I must ask you again" } else { "And you still haven't told me" }
+  questions = open.map(day => Text(question(day))).join(" ")
+  "{lead}: {questions} You may have a sentence left over that would do."
 }

@@ -7,7 +7,8 @@ import ../rules/gaps { gaps_after }
 import ../rules/letter { Letter }
 import ../rules/reading { consider }
 import ../rules/sentences { Day }
-import ../story/questions { advice, introduction, question, unanswered }
+import ../story/mishaps { calamity }
+import ../story/questions { advice, introduction, question, reminder }
 import ../story/reply { breakfast_news, gap_warning, lamp_news, worries }
 import ../week
 import ./postscript { Postscript }
@@ -31,11 +32,8 @@ pub view Mail(is_lamp_on: Bool) {
         <p class="worry">"I don't like how things stand. {troubles.join(" ")}"</p>
       }
       <p><strong>{question(@today)}</strong>" {advice(@today)}"</p>
-      overdue = unanswered(Day.all[..@sent.size], week.outing.plan)
-      if @today is not none and not overdue.is_empty() {
-        <p class="overdue">
-          "And you still haven't told me: {overdue.join(" ")} You may have a sentence left over that would do."
-        </p>
+      if @today is not none and reminder(Day.all[..@sent.size], week.outing) is some(overdue) {
+        <p class="overdue">{overdue}</p>
       }
       <p class="greeting signature">"Yours till the rocks melt, Winnie"</p>
       if @today is some(today) { <Postscript day={today} is_lamp_on={is_lamp_on}/> }
@@ -70,4 +68,7 @@ view News(earlier: [Letter], latest: Letter) {
   <p class="lamp-news">
     "Then I got out the lamp. {lamp_news(consider(latest.hidden(), @before.losses))}"
   </p>
+  for loss in week.outing.losses.filter(it => not @before.losses.has(it)) key loss {
+    <p class="mishap"><strong>"Later."</strong>" {calamity(loss)} So we can't {loss.order().phrase()}."</p>
+  }
 }

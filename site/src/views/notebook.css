@@ -15,3 +15,6 @@ li { margin: 0 }
 .plan li::before { content: "?"; display: inline-block; width: 1.2rem }
 .plan .settled { color: var(--secret); font-style: normal; font-weight: 700 }
 .plan .settled::before { content: "◆" }
+
+.loss { margin: -0.7rem 0 0.7rem; color: var(--alarm); line-height: 1.35 }
+.loss::before { content: "×"; display: inline-block; width: 1.2rem; font-weight: 700 }

@@ -3,6 +3,7 @@ import ../rules/family { last_stage, rest_hour }
 import ../rules/outing { Outing }
 import ../rules/plan { Topic }
 import ../rules/sentences { Relative }
+import ../story/mishaps { loss_note }
 import ../week
 import ./shelf { Shelf }
 import ./valley_map { ValleyMap }
@@ -36,6 +37,7 @@ pub view Notebook(outing: Outing, title: Str) {
             </li>
           }
         </ul>
+        for loss in outing.losses key loss { <p class="loss">{loss_note(loss)}</p> }
       </div>
     </div>
     if not week.cabinet.best.is_empty() { <Shelf/> }

@@ -1,15 +1,16 @@
 // The map, on which the family's schemes spread toward the expedition's route.
 import ../art/people { Head }
-import ../art/scenery { Countryside, House, LandmarkPicture, SitePicture }
+import ../art/scenery { Bull, Countryside, Flood, House, LandmarkPicture, SitePicture }
 import ../rules/family { Family, headquarters }
 import ../rules/outing { Outing }
 import ../rules/plan { Plan }
 import ../rules/sentences { Relative }
 import ../rules/valley { Landmark, Point, Site, winnies_house }
+import ../story/mishaps { loss_note }
 import ../story/wording { listed }
 
 pub view ValleyMap(outing: Outing) {
-  <svg class="map" viewBox="0 0 600 600" role="img" aria-label={description(outing.family)}>
+  <svg class="map" viewBox="0 0 600 600" role="img" aria-label={description(outing)}>
     <g class="daylit"><Countryside/></g>
     for relative in Relative.all key relative {
       center = headquarters(relative)
@@ -29,10 +30,16 @@ pub view ValleyMap(outing: Outing) {
     }
     <Place at={winnies_house} name="Winnie's"><House/></Place>
     for landmark in Landmark.all key landmark {
-      <Place at={landmark.at} name={landmark.name}><LandmarkPicture landmark={landmark}/></Place>
+      <Place at={landmark.at} name={landmark.name}>
+        <LandmarkPicture landmark={landmark}/>
+        if outing.losses.has(:flooded(landmark)) { <Flood/> }
+      </Place>
     }
     for site in Site.all key site {
-      <Place at={site.at} name={site.name}><SitePicture site={site}/></Place>
+      <Place at={site.at} name={site.name}>
+        <SitePicture site={site}/>
+        if outing.losses.has(:bull_at(site)) { <Bull/> }
+      </Place>
     }
     for at, place in Landmark.all.map(it => it.at) + Site.all.map(it => it.at) key at {
       <Flags place={place} family={outing.family}/>
@@ -66,8 +73,9 @@ view Route(plan: Plan) {
   </g>
 }
 
-// Says in words what the circles show.
-fn description(family: Family) -> Text {
+// Says in words what the circles, the flood and the bull show.
+fn description(outing: Outing) -> Text {
+  family = outing.family
   var text = "A map of the valley."
   for relative in Relative.all {
     landmarks = Landmark.all.filter(it => family.covers(relative, it.at)).map(it => "the {it.name}")
@@ -76,6 +84,10 @@ fn description(family: Family) -> Text {
     if not places.is_empty() {
       text += " {relative.subject}'s {relative.scheme} covers {listed(places)}."
     }
+  }
+
+  for loss in outing.losses {
+    if loss is not :down_the_well(_) { text += " {loss_note(loss)}" }
   }
 
   text
