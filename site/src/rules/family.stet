@@ -1,30 +1,102 @@
 // What the family makes of the letters. This file is only ever given sentences, and knows nothing
 // of marks.
-import ./sentences { Relative, Sentence }
+import ./sentences { Day, Relative, Sentence }
 import ./valley { Coordinate, Hour, Point }
 import ./weeks { Week }
 
 pub const last_stage = 5
 const head_start_stage = 2
+const stages_for_silence = 2
 
 // How far out of hand a scheme has got. At 0 it hasn't been thought of.
 pub type Stage = Int where 0 <= it <= last_stage
 
-// `heard` has every sentence that has been read aloud, in order.
-pub data Family { week: Week = :first, heard: List<Sentence> }
+// What a relative may add to Winnie's letter. A tie goes to whoever comes first here.
+pub table Question | day: Day  | asker: Relative {
+  feet             | :tuesday  | :aunt
+  decoy            | :tuesday  | :colonel
+  jar              | :tuesday  | :granny
+  sea              | :tuesday  | :cedric
+  parrot           | :thursday | :aunt
+  bunk             | :thursday | :colonel
+  onions           | :thursday | :granny
+  longship         | :thursday | :cedric
+}
+
+pub fn Question.is_answered_by(self, sentences: [Sentence]) -> Bool {
+  sentences.any(sentence => sentence.listener == @asker)
+}
+
+pub data Family {
+  week: Week = :first,
+  // Every sentence that has been read aloud, in order.
+  heard: List<Sentence>,
+  // The questions to which they have taken silence for yes.
+  unanswered: List<Question> = [],
+}
+
+// What is asked on a morning when things stand like this.
+pub fn Family.question_on(self, day: Day?) -> Question? {
+  claim (result is not none) == (@week != :first and (day == :tuesday or day == :thursday))
+
+  // The scheme at the lowest stage asks. Ties go to Aunt Honoria, the Colonel, Granny and Cedric.
+  spec rank = [Relative.aunt, :colonel, :granny, :cedric]
+  claim if result is some(question) {
+    question.day == day and every at, other in rank {
+      @stage(question.asker) < @stage(other)
+        or (@stage(question.asker) == @stage(other) and rank[..at + 1].has(question.asker))
+    }
+  }
+
+  if not @week.is_harder() { return none }
+  Question.all.filter(question => question.day == day).min_by(question => @stage(question.asker))
+}
+
+// Reads that day's letter aloud.
+pub fn Family.hear(edit self, day: Day?, sentences: [Sentence]) {
+  claim @week == old @week and @heard == old @heard + sentences
+
+  // Silence is only taken for yes by one who asked that day, and got no sentence of their own.
+  claim if old @question_on(day) is some(asked)
+      and every sentence in sentences { sentence.listener != asked.asker } {
+    @unanswered == old @unanswered + [asked]
+  } else {
+    @unanswered == old @unanswered
+  }
+
+  if @question_on(day) is some(question) and not question.is_answered_by(sentences) {
+    @unanswered.push(question)
+  }
+
+  @heard.extend(sentences)
+}
+
+pub fn Family.taken_for_yes(self, relative: Relative) -> List<Question> {
+  @unanswered.filter(question => question.asker == relative)
+}
 
 pub fn Family.taken_to_heart(self, relative: Relative) -> List<Sentence> {
   @heard.filter(sentence => sentence.listener == relative)
 }
 
-// Each sentence grows its listener's scheme by one stage.
+// Each sentence grows its listener's scheme by one stage, and each silence its asker's by two.
 pub fn Family.stage(self, relative: Relative) -> Stage {
   spec start = if @week.head_start == relative { 2 } else { 0 }
-  claim (result > 0) == (start > 0 or any sentence in @heard { sentence.listener == relative })
-  claim result == min(start + @taken_to_heart(relative).size, last_stage)
+  claim (result > 0) == is_encouraged(self, relative)
+  claim result
+    == min(start + @taken_to_heart(relative).size + 2 * @taken_for_yes(relative).size, last_stage)
 
   head_start = if @week.head_start == relative { head_start_stage } else { 0 }
-  min(head_start + @heard.count(sentence => sentence.listener == relative), last_stage)
+  sentences = @heard.count(sentence => sentence.listener == relative)
+  silences = @unanswered.count(question => question.asker == relative)
+  min(head_start + sentences + stages_for_silence * silences, last_stage)
+}
+
+// Whether a relative had a head start, was written about, or was left without an answer.
+pub spec fn is_encouraged(family: Family, relative: Relative) -> Bool {
+  family.week.head_start == relative
+    or family.heard.any(sentence => sentence.listener == relative)
+    or family.unanswered.any(question => question.asker == relative)
 }
 
 // Whether a scheme has spread far enough to be in anybody's way.

@@ -31,3 +31,29 @@ test "two schemes can share a place, and each is away at its own hour" {
   expect family.found_at(Landmark.bridge.at, :dawn) == [:colonel]
   expect family.found_at(Landmark.bridge.at, :lunch) == [:aunt]
 }
+
+test "the scheme at the lowest stage asks, and ties go by seniority" {
+  (heard, asker): (List<Sentence>, Relative) = each(
+    ([], Relative.aunt),
+    ([:bridge], Relative.colonel),
+    ([:bridge, :lock], Relative.cedric),
+    ([:bridge, :lock, :station, :cave, :quarry, :falls], Relative.aunt),
+    ([:bridge, :lock, :station, :cave, :quarry, :falls, :spade, :pack], Relative.granny),
+  )
+  family = Family { week: :wet, heard }
+  expect Day.all.map(day => family.question_on(day)?.asker) == [none, asker, none, asker, none]
+  expect family.question_on(none) is none
+  expect Day.all.all(day => Family { heard }.question_on(day) is none)
+}
+
+test "any sentence of their own answers, and silence grows a scheme by two stages" {
+  (sentences, stage): (List<Sentence>, Int) = each(([:mine, :cave], 1), ([:mine, :falls], 2))
+  var family = Family { week: :wet, heard: [] }
+  family.hear(:tuesday, sentences)
+  expect family.stage(:aunt) == stage and family.unanswered.size == stage - 1
+}
+
+test "silence doesn't grow a scheme past the fifth stage" {
+  family = Family { heard: [:bridge, :cave, :spade, :dark], unanswered: [:parrot] }
+  expect family.stage(:aunt) == 5
+}

@@ -1,6 +1,6 @@
 // A week of letters. Only the letters are kept, and both plots are worked out from them.
 import json { Json }
-import ./family { Family }
+import ./family { Family, Question }
 import ./letter { Letter, Line, max_lines }
 import ./mishap { Mishap, mishap_on }
 import ./outing { Outing }
@@ -82,11 +82,11 @@ fn heard_in(letters: [Letter]) -> List<Sentence> {
   letters.flat_map(letter => letter.visible())
 }
 
-// What a letter does to both plots.
-fn on_arrival(before: Outing, letter: Letter) -> Outing {
+// What that day's letter does to both plots.
+fn on_arrival(before: Outing, day: Day?, letter: Letter) -> Outing {
   var outing = copy before
   outing.plan = before.plan.following(consider(letter.hidden(), before.losses).orders())
-  outing.family.heard += letter.visible()
+  outing.family.hear(day, letter.visible())
   outing
 }
 
@@ -101,15 +101,19 @@ pub fn outing_after(week: Week, letters: [Letter]) -> Outing {
   claim if letters.is_empty() { result.plan == Plan {} and result.family.heard.is_empty() }
 
   latest = letters.last() else return Outing { plan: Plan {}, family: Family { week, heard: [] } }
-  before = outing_after(week, letters[..letters.size - 1])
-  in_spite_of(mishap_on(week, day_after(letters.size)), on_arrival(before, latest))
+  earlier = letters[..letters.size - 1]
+  arrived = on_arrival(outing_after(week, earlier), day_after(earlier.size), latest)
+  in_spite_of(mishap_on(week, day_after(letters.size)), arrived)
 }
 
 // Where the letters that have been posted leave both plots.
 pub fn Game.outing(self) -> Outing { outing_after(@week, @sent) }
 
 // Where both plots will stand if the draft is sent as it is, unless a mishap follows.
-pub fn Game.forecast(self) -> Outing { on_arrival(@outing(), @draft) }
+pub fn Game.forecast(self) -> Outing { on_arrival(@outing(), @today(), @draft) }
+
+// What a relative has added to today's letter from Winnie.
+pub fn Game.question(self) -> Question? { @outing().family.question_on(@today()) }
 
 // What she will make of the draft.
 pub fn Game.reading(self) -> Reading { consider(@draft.hidden(), @outing().losses) }

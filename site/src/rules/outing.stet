@@ -1,5 +1,5 @@
 // Saturday, when the expedition meets the family's schemes.
-import ./family { Family, rest_hour }
+import ./family { Family, is_encouraged, rest_hour }
 import ./mishap { Loss }
 import ./plan { Plan }
 import ./sentences { Relative }
@@ -67,12 +67,9 @@ pub fn Outing.interrupters(self) -> List<Relative> {
     .filter(relative => @plan.ruse != :avoid(relative) and @plan.ruse != :join(relative))
 }
 
-// Nobody is caught by a relative whom they arranged to avoid, or by one who had no head start and
-// whom they never wrote about.
+// Nobody is caught by a relative who had no encouragement, or whom they arranged to avoid.
 spec fn is_fair_catch(outing: Outing, relative: Relative) -> Bool {
-  outing.plan.ruse != :avoid(relative)
-    and (outing.family.week.head_start == relative
-      or outing.family.heard.any(sentence => sentence.listener == relative))
+  outing.plan.ruse != :avoid(relative) and is_encouraged(outing.family, relative)
 }
 
 // Whose crowd digs for the collectors, in the belief that it is part of the scheme.

@@ -12,3 +12,6 @@ pub table Week | title: Str | head_start: Relative? {
 }
 
 pub Week is Json
+
+// Whether the family writes back, and holds you to your promises.
+pub fn Week.is_harder(self) -> Bool { self != :first }
