@@ -23,6 +23,12 @@ pub fn stages(tab: BrowserTab) -> List<Int> {
   Relative.all.map(relative => tab.count(css(".{relative.name} .reached")))
 }
 
+// Who has added a question to today's letter.
+pub fn asker(tab: BrowserTab) -> Relative? {
+  expect tab.count(css(".note")) <= 1
+  Relative.all.first_where(relative => tab.count(css(".note.{relative.name}")) == 1)
+}
+
 // What the list says of each week, from the first to the worst.
 pub fn bests(tab: BrowserTab) -> List<Int?> {
   Week.all.map(week => {

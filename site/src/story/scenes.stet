@@ -5,6 +5,7 @@ import ../rules/sentences { Relative }
 import ../rules/valley { Point, Site }
 import ../rules/worry { worry_about }
 import ./encounters { Encounter, telling, verdict }
+import ./family_notes { silent_promise }
 import ./promises { promise }
 import ./wording { listed }
 
@@ -166,6 +167,7 @@ fn homecoming_story(outing: Outing) -> List<Text> {
 
 fn reckoning(family: Family, relative: Relative) -> Text? {
   owed = family.taken_to_heart(relative).map(sentence => Text(promise(sentence)))
+    + family.taken_for_yes(relative).map(question => Text(silent_promise(question)))
   if owed.is_empty() { return none }
   "You promised {relative.title} to {listed(owed)}."
 }

@@ -90,3 +90,9 @@ test "a relative with a head start admires the find, and is owed nothing" {
   story = paragraphs(outing, :homecoming).join("\n")
   expect story.contains("set beautifully") and not story.contains("You promised Granny")
 }
+
+test "promises made by silence fall due too, even to one who was never written about" {
+  family = Family { week: :wet, heard: [:lock], unanswered: [:sea, :bunk] }
+  expect paragraphs(Outing { plan: caving, family }, :homecoming)[1]
+    == "You promised the Colonel to stand guard over the hens and give the Beast the top bunk. You promised Cedric to play the North Sea."
+}

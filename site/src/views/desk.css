@@ -1,6 +1,9 @@
 .desk { display: grid; grid-template-columns: minmax(0, 5fr) minmax(0, 7fr); align-items: start; gap: 0.8rem 1.5rem }
 .asked { grid-column: 1 / -1; margin: 0; line-height: 1.35 }
 .asked strong { display: block; color: var(--brass); font-size: 1.35rem; font-style: italic; font-weight: 400 }
+.desk :global(.note) { grid-column: 1 / -1 }
+.answer { margin: 0; font-size: 0.9rem }
+.missing b { color: var(--alarm) }
 .writing { position: sticky; top: 0.5rem }
 
 /* Whatever the keyboard moves to has to clear the preview. */
@@ -8,7 +11,7 @@
 
 @media (max-width: 720px) {
   .desk { display: block }
-  .asked, .desk :global(.offers) { margin-bottom: 0.8rem }
+  .asked, .desk :global(:is(.note, .offers)) { margin-bottom: 0.8rem }
 
   /* This lets the preview stay in sight over the sentences as well as the sheet. */
   .writing { display: contents }

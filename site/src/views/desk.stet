@@ -1,9 +1,12 @@
 // The screen on which a letter is written.
 import icons { Icon }
+import ../rules/family { Question }
 import ../rules/gaps { forecast_gaps }
 import ../rules/sentences { Day }
+import ../story/family_notes { silent_promise }
 import ../story/questions { advice, question }
 import ../week
+import ./family_note { FamilyNote }
 import ./offers { Offers }
 import ./preview { Preview }
 import ./sheet { Sheet }
@@ -15,6 +18,7 @@ pub view Desk(today: Day) {
 
   <div class="desk">
     <p class="asked"><strong>"“{question(today)}”"</strong>" {advice(today)}"</p>
+    if week.game.question() is some(asked) { <AwaitedAnswer asked={asked}/> }
     <Offers today={today}/>
     <section class="writing" aria-labelledby="writing-title">
       <h2 id="writing-title">"2. Touch the words that should glow"</h2>
@@ -34,4 +38,19 @@ pub view Desk(today: Day) {
       </div>
     </section>
   </div>
+}
+
+view AwaitedAnswer(asked: Question) {
+  live is_answered = asked.is_answered_by(week.game.draft.visible())
+
+  <FamilyNote question={asked}>
+    <p class="answer" class.missing={not @is_answered} role="status">
+      if @is_answered {
+        <b>"Answered."</b>" Your letter has a sentence for {asked.asker.title}."
+      } else {
+        <b>"Unanswered."</b>
+        " Without a sentence for {asked.asker.title}, you promise to {silent_promise(asked)}."
+      }
+    </p>
+  </FamilyNote>
 }

@@ -7,10 +7,12 @@ import ../rules/gaps { gaps_after }
 import ../rules/letter { Letter }
 import ../rules/reading { consider }
 import ../rules/sentences { Day }
+import ../story/family_notes { asking }
 import ../story/mishaps { calamity }
 import ../story/questions { advice, introduction, question, reminder }
-import ../story/reply { breakfast_news, gap_warning, lamp_news, worries }
+import ../story/reply { breakfast_news, gap_warning, lamp_news, silence_news, worries }
 import ../week
+import ./family_note { FamilyNote }
 import ./postscript { Postscript }
 
 pub view Mail(is_lamp_on: Bool) {
@@ -37,6 +39,11 @@ pub view Mail(is_lamp_on: Bool) {
       }
       <p class="greeting signature">"Yours till the rocks melt, Winnie"</p>
       if @today is some(today) { <Postscript day={today} is_lamp_on={is_lamp_on}/> }
+      if week.game.question() is some(asked) {
+        <FamilyNote question={asked}>
+          <small>"(Put in a sentence for {asked.asker.title}, or silence will be taken for yes. W.)"</small>
+        </FamilyNote>
+      }
     </article>
     <div class="actions">
       if not @sent.is_empty() {
@@ -63,6 +70,14 @@ view News(earlier: [Letter], latest: Letter) {
       <Cameo relative={report.sentence.listener}/>
       <q>{report.sentence.text}</q>
       <p>{report.text}</p>
+    </div>
+  }
+  after = week.outing.family
+  for asked in after.unanswered.filter(it => not @before.family.unanswered.has(it)) key asked {
+    <div class="report silence {asked.asker.name}">
+      <Cameo relative={asked.asker}/>
+      <q>{asking(asked)}</q>
+      <p>{silence_news(asked, @before.family.stage(asked.asker), after.stage(asked.asker))}</p>
     </div>
   }
   <p class="lamp-news">

@@ -1,0 +1,12 @@
+// A relative's question, in their own hand.
+import ../art/people { Cameo }
+import ../rules/family { Question }
+import ../story/family_notes { asking }
+
+pub view FamilyNote(question: Question, children: view()) {
+  <div class="note {question.asker.name}">
+    <Cameo relative={question.asker}/>
+    <p class="hand">{asking(question)}" "<b>"— {question.asker.subject}"</b></p>
+    children()
+  </div>
+}
