@@ -23,6 +23,10 @@ pub fn stages(tab: BrowserTab) -> List<Int> {
   Relative.all.map(relative => tab.count(css(".{relative.name} .reached")))
 }
 
+pub fn promises(tab: BrowserTab) -> List<Int> {
+  tab.texts(css(".promises b")).map(count => count.to_int() else panic("{count} isn't a count"))
+}
+
 // Who has added a question to today's letter.
 pub fn asker(tab: BrowserTab) -> Relative? {
   expect tab.count(css(".note")) <= 1

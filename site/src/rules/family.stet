@@ -7,6 +7,7 @@ import ./weeks { Week }
 pub const last_stage = 5
 const head_start_stage = 2
 const stages_for_silence = 2
+const binding_promises = 3
 
 // How far out of hand a scheme has got. At 0 it hasn't been thought of.
 pub type Stage = Int where 0 <= it <= last_stage
@@ -118,6 +119,22 @@ pub table rest_hour(relative: Relative) -> Hour {
   :granny  => :dark
 }
 
+// Each sentence is one promise to its listener, and each silence one to its asker.
+pub fn Family.promises(self, relative: Relative) -> Int {
+  claim result
+    == @heard.count(sentence => sentence.listener == relative)
+      + @unanswered.count(question => question.asker == relative)
+
+  @taken_to_heart(relative).size + @taken_for_yes(relative).size
+}
+
+// Whether a relative has been promised so much that they go without their rest.
+pub fn Family.waits_up(self, relative: Relative) -> Bool {
+  claim result == (@week != :first and @promises(relative) >= 3)
+
+  @week.is_harder() and @promises(relative) >= binding_promises
+}
+
 // The radius of a scheme on the map.
 pub fn Family.reach(self, relative: Relative) -> Coordinate {
   stage = @stage(relative)
@@ -130,5 +147,6 @@ pub fn Family.covers(self, relative: Relative, place: Point) -> Bool {
 
 // Whose schemes will be at a place on Saturday, at that hour.
 pub fn Family.found_at(self, place: Point, hour: Hour) -> List<Relative> {
-  Relative.all.filter(relative => @covers(relative, place) and rest_hour(relative) != hour)
+  present = Relative.all.filter(relative => @covers(relative, place))
+  present.filter(relative => rest_hour(relative) != hour or @waits_up(relative))
 }

@@ -57,3 +57,11 @@ test "silence doesn't grow a scheme past the fifth stage" {
   family = Family { heard: [:bridge, :cave, :spade, :dark], unanswered: [:parrot] }
   expect family.stage(:aunt) == 5
 }
+
+test "three promises keep a relative up in a harder week, and a head start is none" {
+  two = Family { week: :wet, heard: [:wait, :mill] }
+  expect two.promises(:granny) == 2 and two.found_at(Landmark.mill.at, :dark) == []
+  three = each(Family { ..two, heard: [:wait, :mill, :mine] }, Family { ..two, unanswered: [:jar] })
+  expect three.promises(:granny) == 3 and three.found_at(Landmark.mill.at, :dark) == [:granny]
+  expect Family { ..three, week: :first }.found_at(Landmark.mill.at, :dark) == []
+}

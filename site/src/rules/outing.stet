@@ -26,7 +26,13 @@ pub fn Outing.met_at(self, place: Point) -> List<Relative> {
 
 // Whether a relative's scheme has reached a place, and isn't resting when the collectors come.
 pub spec fn is_waiting_at(outing: Outing, relative: Relative, place: Point) -> Bool {
-  outing.family.covers(relative, place) and rest_hour(relative) != (outing.plan.hour else :tea)
+  outing.family.covers(relative, place)
+    and (rest_hour(relative) != (outing.plan.hour else :tea) or outing.family.waits_up(relative))
+}
+
+// Whether a relative would be resting when the collectors come, but for what they were promised.
+pub fn Outing.is_kept_up(self, relative: Relative) -> Bool {
+  rest_hour(relative) == @plan.starting_hour() and @family.waits_up(relative)
 }
 
 pub spec fn blocks(outing: Outing, relative: Relative) -> Bool {

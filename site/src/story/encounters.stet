@@ -30,6 +30,14 @@ pub table telling(relative: Relative, encounter: Encounter) -> Str {
   :cedric  | :helping      => "Cedric sees your armbands and gasps. “A burial mound! For me!” Sixty Vikings dig with their helmets, singing."
 }
 
+// Why a relative is there at the hour when they usually rest.
+pub table vigil(relative: Relative) -> Str {
+  :aunt    => "Aunt Honoria has waited up all night for you, in her hat. She has now seen a dawn, and thinks it overdone."
+  :colonel => "The Colonel has gone without lunch to wait for you. A promise is a promise, and he has eaten the bait."
+  :granny  => "Granny has waited up for you, in her nightcap. You did promise, dear, and she has counted."
+  :cedric  => "Cedric has given up his tea to wait for you. He is not resting his voice, as they can tell in the next county."
+}
+
 // What a relative takes the glowing stone to be.
 pub table verdict(relative: Relative) -> Str {
   :aunt    => "Aunt Honoria says that it is a most suitable trophy, and that she has won it."

@@ -2,6 +2,7 @@
 import ../rules/outing { Outing }
 import ../rules/plan { Topic }
 import ../rules/sentences { Day }
+import ../rules/weeks { Week }
 
 pub const introduction: [Str] = [
   "The expedition is on for Saturday! But there is a horrid new rule that all post is read aloud at breakfast, and I am forbidden rocks since the business with the piano.",
@@ -18,7 +19,13 @@ pub table question(day: Day?) -> Str {
   none             => "It's today!"
 }
 
-pub table advice(day: Day?) -> Str {
+pub fn advice(week: Week, day: Day?) -> Text {
+  is_hour_unsafe = week.is_harder() and day == :thursday
+  usual_advice(day)
+    + if is_hour_unsafe { " But whoever has had three promises will wait up." } else { "" }
+}
+
+table usual_advice(day: Day?) -> Str {
   some(:monday)    => "It could be the bridge, the lock, the mill or the station. Give me a verb and then the place, like MEET BRIDGE."
   some(:tuesday)   => "There is calcite in the cave, fluorite in the quarry, willemite down the mine and sodalite below the falls. All of them glow."
   some(:wednesday) => "I can smuggle out one tool. The cave needs a rope, the quarry a hammer, the mine a pick and the falls a spade."

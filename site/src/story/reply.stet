@@ -28,7 +28,8 @@ pub fn breakfast_news(before: Family, sentences: [Sentence]) -> List<Report> {
   reports
 }
 
-// What comes of leaving a question unanswered, as the asker's scheme grows from one stage to another.
+// What comes of leaving a question unanswered, as the asker's scheme grows from one stage to
+// another.
 pub fn silence_news(question: Question, from: Stage, to: Stage) -> Text {
   var news = "You didn't answer, so you have promised to {silent_promise(question)}."
   news += " {reaction_to_silence(question)}"
@@ -82,15 +83,14 @@ pub table gap_warning(gap: Gap) -> Str {
 pub fn worries(outing: Outing) -> List<Text> {
   claim result.size == Merit.all.count(merit => worry_about(outing, merit) is not none)
 
-  Merit.all.filter_map(merit => worry_about(outing, merit)).map(warning)
+  Merit.all.filter_map(merit => worry_about(outing, merit)).map(worry => warning(worry, outing))
 }
 
-fn warning(worry: Worry) -> Text {
+fn warning(worry: Worry, outing: Outing) -> Text {
   match worry {
     :held_up(landmark, relatives) =>
-      "At the {landmark.name} we shall run into {schemes(relatives)}."
-    :interrupted(site, relatives) =>
-      "At the {site.name} we shall be interrupted by {schemes(relatives)}."
+      "At the {landmark.name} we shall run into {schemes(relatives)}.{vigils(relatives, outing)}"
+    :interrupted(site, relatives) => "At the {site.name} we shall be interrupted by {schemes(relatives)}.{vigils(relatives, outing)}"
     :wrong_tool(tool, site) =>
       "A {tool.name} is no use at the {site.name}, where we need a {site.tool.name}."
     :no_crowd(relative) =>
@@ -100,4 +100,10 @@ fn warning(worry: Worry) -> Text {
 
 fn schemes(relatives: [Relative]) -> Text {
   listed(relatives.map(relative => "{relative.title}'s {relative.scheme}"))
+}
+
+// Explains why the hour won't get them past one of these relatives.
+fn vigils(relatives: [Relative], outing: Outing) -> Text {
+  relative = relatives.first_where(it => outing.is_kept_up(it)) else return ""
+  " {relative.subject} has had so many promises as to wait up for us."
 }

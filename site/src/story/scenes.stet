@@ -4,7 +4,7 @@ import ../rules/outing { Outing, Stars, helps }
 import ../rules/sentences { Relative }
 import ../rules/valley { Point, Site }
 import ../rules/worry { worry_about }
-import ./encounters { Encounter, telling, verdict }
+import ./encounters { Encounter, telling, verdict, vigil }
 import ./family_notes { silent_promise }
 import ./promises { promise }
 import ./wording { listed }
@@ -42,10 +42,12 @@ pub fn cast(outing: Outing, scene: Scene) -> List<(Relative, Encounter)> {
     result.has((relative, :helping)) == (scene == :dig and helps(outing, relative))
   }
 
-  // Nobody is slipped past without a disguise, or found resting outside their hour.
+  // Nobody is slipped past without a disguise, and people rest at their hour unless they wait up.
   claim every (relative, encounter) in result {
     (encounter != :avoided or outing.plan.ruse == :avoid(relative))
-      and (encounter == :resting) == (rest_hour(relative) == outing.plan.starting_hour())
+      and (encounter == :resting)
+        == (rest_hour(relative) == outing.plan.starting_hour()
+          and not outing.family.waits_up(relative))
   }
 
   place = place_of(outing, scene) else return []
@@ -69,7 +71,12 @@ fn encounter_with(relative: Relative, outing: Outing, scene: Scene, place: Point
 }
 
 pub fn paragraphs(outing: Outing, scene: Scene) -> List<Text> {
-  events = cast(outing, scene).map(((relative, encounter)) => Text(telling(relative, encounter)))
+  var events = List<Text>()
+  for (relative, encounter) in cast(outing, scene) {
+    if outing.is_kept_up(relative) { events.push(vigil(relative)) }
+    events.push(telling(relative, encounter))
+  }
+
   match scene {
     :meeting => meeting_story(outing, events)
     :dig => dig_story(outing, events)

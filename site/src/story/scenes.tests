@@ -1,5 +1,6 @@
-import ../rules/plan { Plan }
+import ../rules/plan { Plan, Ruse }
 import ../rules/sentences { Sentence }
+import ../rules/weeks { Week }
 import ./reply { worries }
 
 // The card party covers the bridge and the cave, and the hunt has reached the bridge too.
@@ -45,20 +46,21 @@ test "with nowhere to dig, a meeting that nobody hinders loses no time" {
 // A day on which each relative has heard the given number of sentences.
 type Count = Int where 0 <= it <= 6
 
-fn day_after(plan: Plan, counts: (Count, Count, Count, Count)) -> Outing {
+fn day_after(week: Week, plan: Plan, counts: (Count, Count, Count, Count)) -> Outing {
   var heard = List<Sentence>()
   for at, count in [counts.0, counts.1, counts.2, counts.3] {
     heard.extend(Sentence.all.filter(sentence => sentence.listener == Relative.all[at])[..count])
   }
 
-  Outing { plan, family: Family { heard } }
+  Outing { plan, family: Family { week, heard } }
 }
 
 test "the story tells of the trouble that her warnings named, and of no other" (
+  week: Week,
   plan: Plan,
   counts: (Count, Count, Count, Count),
 ) {
-  outing = day_after(plan, counts)
+  outing = day_after(week, plan, counts)
   warnings = worries(outing)
   held_up = warnings.first_where(it => it.contains("run into")) else ""
   interrupted = warnings.first_where(it => it.contains("interrupted by")) else ""
@@ -95,4 +97,21 @@ test "promises made by silence fall due too, even to one who was never written a
   family = Family { week: :wet, heard: [:lock], unanswered: [:sea, :bunk] }
   expect paragraphs(Outing { plan: caving, family }, :homecoming)[1]
     == "You promised the Colonel to stand guard over the hens and give the Beast the top bunk. You promised Cedric to play the North Sea."
+}
+
+test "one who waits up is met at their hour, and can still be joined or avoided" {
+  family = Family { ..busy, week: :wet }
+  (ruse, encounter): (Ruse?, Encounter) = each(
+    (none, Encounter.interrupting),
+    (Ruse.join(:aunt), Encounter.helping),
+    (Ruse.avoid(:aunt), Encounter.avoided),
+  )
+  plan = Plan { ..caving, hour: :dawn, ruse }
+  expect cast(day(plan), :dig) == [(:aunt, :resting)]
+  expect paragraphs(Outing { plan, family }, :dig)[1..3]
+    == [Text(vigil(:aunt)), Text(telling(:aunt, encounter))]
+
+  // At any other hour there is nothing to explain.
+  later = Outing { plan: Plan { ..plan, hour: :dark }, family }
+  expect paragraphs(later, :dig)[1] == telling(:aunt, encounter)
 }

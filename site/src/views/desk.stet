@@ -17,7 +17,7 @@ pub view Desk(today: Day) {
   live is_muddled = not @draft.lines.is_empty() and @reading is :muddled(_)
 
   <div class="desk">
-    <p class="asked"><strong>"“{question(today)}”"</strong>" {advice(today)}"</p>
+    <p class="asked"><strong>"“{question(today)}”"</strong>" {advice(week.game.week, today)}"</p>
     if week.game.question() is some(asked) { <AwaitedAnswer asked={asked}/> }
     <Offers today={today}/>
     <section class="writing" aria-labelledby="writing-title">

@@ -33,7 +33,7 @@ pub view Mail(is_lamp_on: Bool) {
       if not troubles.is_empty() {
         <p class="worry">"I don't like how things stand. {troubles.join(" ")}"</p>
       }
-      <p><strong>{question(@today)}</strong>" {advice(@today)}"</p>
+      <p><strong>{question(@today)}</strong>" {advice(week.game.week, @today)}"</p>
       if @today is not none and reminder(Day.all[..@sent.size], week.outing) is some(overdue) {
         <p class="overdue">{overdue}</p>
       }
@@ -41,7 +41,9 @@ pub view Mail(is_lamp_on: Bool) {
       if @today is some(today) { <Postscript day={today} is_lamp_on={is_lamp_on}/> }
       if week.game.question() is some(asked) {
         <FamilyNote question={asked}>
-          <small>"(Put in a sentence for {asked.asker.title}, or silence will be taken for yes. W.)"</small>
+          <small>
+            "(Put in a sentence for {asked.asker.title}, or silence will be taken for yes. W.)"
+          </small>
         </FamilyNote>
       }
     </article>
@@ -72,7 +74,9 @@ view News(earlier: [Letter], latest: Letter) {
       <p>{report.text}</p>
     </div>
   }
+
   after = week.outing.family
+
   for asked in after.unanswered.filter(it => not @before.family.unanswered.has(it)) key asked {
     <div class="report silence {asked.asker.name}">
       <Cameo relative={asked.asker}/>
@@ -84,6 +88,8 @@ view News(earlier: [Letter], latest: Letter) {
     "Then I got out the lamp. {lamp_news(consider(latest.hidden(), @before.losses))}"
   </p>
   for loss in week.outing.losses.filter(it => not @before.losses.has(it)) key loss {
-    <p class="mishap"><strong>"Later."</strong>" {calamity(loss)} So we can't {loss.order().phrase()}."</p>
+    <p class="mishap">
+      <strong>"Later."</strong>" {calamity(loss)} So we can't {loss.order().phrase()}."
+    </p>
   }
 }

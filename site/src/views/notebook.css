@@ -10,6 +10,13 @@ li { margin: 0 }
 .pips { display: flex; gap: 2px }
 .pips i { width: 0.6rem; height: 0.6rem; border: 1px solid; border-radius: 50%; transition: background 0.4s }
 .pips .reached { background: currentColor }
+.schemes .waiting-up { color: var(--alarm); font-weight: 700 }
+
+h3 small { font-size: 0.85rem; font-style: italic; font-weight: 400; letter-spacing: 0; text-transform: none }
+.promises { display: grid; grid-template-columns: 1fr 1fr; column-gap: 1.2rem }
+.promises li { display: flex; justify-content: space-between; color: var(--who) }
+.promises b { width: 1.35rem; border-radius: 50%; text-align: center }
+.promises .waiting-up b { background: var(--who); color: var(--paper) }
 
 .plan li { color: var(--faint-ink); font-style: italic }
 .plan li::before { content: "?"; display: inline-block; width: 1.2rem }

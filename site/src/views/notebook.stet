@@ -1,5 +1,5 @@
 // Both plots at a glance: the map, the size of each scheme, and the plan.
-import ../rules/family { last_stage, rest_hour }
+import ../rules/family { Family, last_stage, rest_hour }
 import ../rules/outing { Outing }
 import ../rules/plan { Topic }
 import ../rules/sentences { Relative }
@@ -25,9 +25,10 @@ pub view Notebook(outing: Outing, title: Str) {
         <h3>"The family's Saturday"</h3>
         <ul class="schemes">
           for relative in Relative.all key relative {
-            <Scheme relative={relative} stage={outing.family.stage(relative)}/>
+            <Scheme relative={relative} family={outing.family}/>
           }
         </ul>
+        if outing.family.week.is_harder() { <Promises family={outing.family}/> }
         <h3>"Our Saturday"</h3>
         <ul class="plan">
           for topic in Topic.all key topic {
@@ -44,12 +45,29 @@ pub view Notebook(outing: Outing, title: Str) {
   </aside>
 }
 
-view Scheme(relative: Relative, stage: Int) {
+view Scheme(relative: Relative, family: Family) {
+  stage = family.stage(relative)
+
   <li class={relative.name}>
     <span class="pips" role="img" aria-label="Stage {stage} of {last_stage}">
       for pip in 0..last_stage { <i class.reached={pip < stage}></i> }
     </span>
     <b>{relative.scheme}</b>
-    <small>"off {rest_hour(relative).phrase}"</small>
+    if family.waits_up(relative) {
+      <small class="waiting-up">"won't rest"</small>
+    } else {
+      <small>"off {rest_hour(relative).phrase}"</small>
+    }
   </li>
+}
+
+view Promises(family: Family) {
+  <h3>"Promises "<small>"(at three, they wait up)"</small></h3>
+  <ul class="promises">
+    for relative in Relative.all key relative {
+      <li class={relative.name} class.waiting-up={family.waits_up(relative)}>
+        "{relative.subject} "<b>{family.promises(relative)}</b>
+      </li>
+    }
+  </ul>
 }

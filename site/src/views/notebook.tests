@@ -1,5 +1,5 @@
-import test_tabs { BrowserTab, css }
-import ../player { open_desk, write }
+import test_tabs { BrowserTab, css, open_tab }
+import ../player { open_desk, open_week, promises, write }
 
 with test_tabs
 
@@ -44,4 +44,18 @@ test "each scheme is listed with its hour off, and drawn around its owner" {
     == ["off at dawn", "off at lunchtime", "off after dark", "off at teatime"]
   expect tab.attribute(css(".scheme.colonel"), "cx") == "430"
   expect tab.attribute(css(".scheme.colonel"), "cy") == "170"
+}
+
+test "a harder week's desk counts each relative's promises, and says who won't rest" {
+  tab = open_week(:bull)
+  write(tab, [(:meet_beast, ""), (:lock, ""), (:wait, "")])
+  expect tab.texts(css(".promises li"))
+    == ["Aunt Honoria 0", "The Colonel 2", "Granny 1", "Cedric 0"]
+  expect tab.count(css(".waiting-up")) == 0
+  for step in ["Post it anyway", "Write back"] { tab.click(step) }
+  write(tab, [(:quarry, "")])
+  expect promises(tab) == [1, 3, 1, 0]
+  expect tab.texts(css(".schemes small"))
+    == ["off at dawn", "won't rest", "off after dark", "off at teatime"]
+  expect promises(open_tab("/", browser: "newcomer")) == []
 }
