@@ -1,14 +1,8 @@
-// The parts of Winnie's letters that are the same in every game.
+// The parts of Winnie's letters that ask about the plan.
 import ../rules/outing { Outing }
 import ../rules/plan { Topic }
 import ../rules/sentences { Day }
 import ../rules/weeks { Week }
-
-pub const introduction: [Str] = [
-  "The expedition is on for Saturday! But there is a horrid new rule that all post is read aloud at breakfast, and I am forbidden rocks since the business with the piano.",
-  "So write me something innocent, and paint the words that matter with your invisible ink. I shall read those under my ultraviolet lamp. Only do be careful what you say with the rest.",
-  "Aunt Honoria is short of card players, the Colonel thinks he has seen a Beast, Granny has jam on her mind, and Cousin Cedric has written a pageant. None of them must be encouraged.",
-]
 
 pub table question(day: Day?) -> Str {
   some(:monday)    => "Where shall we meet?"

@@ -9,7 +9,8 @@ import ../rules/reading { consider }
 import ../rules/sentences { Day }
 import ../story/family_notes { asking }
 import ../story/mishaps { calamity }
-import ../story/questions { advice, introduction, question, reminder }
+import ../story/openings { opening }
+import ../story/questions { advice, question, reminder }
 import ../story/reply { breakfast_news, gap_warning, lamp_news, silence_news, worries }
 import ../week
 import ./family_note { FamilyNote }
@@ -26,7 +27,7 @@ pub view Mail(is_lamp_on: Bool) {
       if @sent.last() is some(latest) {
         <News earlier={@sent[..@sent.size - 1]} latest={latest}/>
       } else {
-        for paragraph in introduction { <p>{paragraph}</p> }
+        for paragraph in opening(week.game.week) { <p>{paragraph}</p> }
       }
       troubles =
         gaps_after(week.game.week, @sent).map(gap => Text(gap_warning(gap))) + worries(week.outing)
