@@ -85,3 +85,35 @@ pub fn usual_week() -> List<Letter> {
     written([(:duck, "duck"), (:help_hunt, "him")]),
   ]
 }
+
+// Letters that earn every star in a week.
+pub fn winning(week: Week) -> List<Letter> {
+  match week {
+    :first => perfect_week(:quarry)
+    :wet => usual_week()[..3] + [
+      written([(:meet_author, "meet"), (:mill, "mill"), (:start, "start"), (:dark, "dark")]),
+      written([(:help_hunt, "help him")]),
+    ]
+    :bull => [
+      written([(:meet_beast, "meet"), (:mill, "mill")]),
+      written([(:dig_tables, "dig"), (:cave, "cave")]),
+      written([(:dig_helmet, "dig"), (:quarry, "quarry"), (:pack, "pack"), (:hammer, "hammer")]),
+      written([(:leave, "leave"), (:dark, "dark")]),
+      written([(:help_hunt, "help him")]),
+    ]
+    :well => [
+      written([(:wait, "wait"), (:station, "station")]),
+      written([(:search, "search"), (:cave, "cave")]),
+      written([(:take_tricks, "take"), (:rope, "rope")]),
+      written([(:dig_helmet, "dig"), (:mine, "mine"), (:leave, "leave"), (:tea, "tea")]),
+      written([(:pack, "pack"), (:pick, "pick"), (:help_stir, "help"), (:dodge, "granny")]),
+    ]
+    :worst => [
+      written([(:wait, "wait"), (:lock, "lock")]),
+      written([(:dig_tables, "dig"), (:falls, "falls")]),
+      written([(:dig_helmet, "dig"), (:mine, "mine"), (:bring, "bring"), (:pick, "pick")]),
+      written([(:meet_author, "meet"), (:bridge, "bridge"), (:leave, "leave"), (:dawn, "dawn")]),
+      written([(:join_chorus, "join"), (:help_stir, "granny")]),
+    ]
+  }
+}
