@@ -90,7 +90,11 @@ pub view SitePicture(site: Site) {
 // Water up to the eaves of a building.
 pub view Flood() {
   <g class="building flood">
-    <path d="M-40-2q7-8 13 0t14 0t13 0t13 0t14 0t13 0C44 32-44 32-40-2Z" fill="#6fb1d8"/>
+    <path
+      d="M-40-2q7-8 13 0t14 0t13 0t13 0t14 0t13 0q22 8 10 20T0 30T-50 18T-40-2Z"
+      fill="#5aa5d6"
+      stroke="#2f7bb0"
+    />
     <path d="M-24 10q5-5 10 0t10 0M6 14q5-5 10 0t10 0" fill="none" stroke="#fff"/>
   </g>
 }

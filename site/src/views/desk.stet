@@ -46,7 +46,8 @@ view AwaitedAnswer(asked: Question) {
   <FamilyNote question={asked}>
     <p class="answer" class.missing={not @is_answered} role="status">
       if @is_answered {
-        <b>"Answered."</b>" Your letter has a sentence for {asked.asker.title}."
+        <b>"Answered."</b>
+        " With a sentence for {asked.asker.title}, you don't promise to {silent_promise(asked)}."
       } else {
         <b>"Unanswered."</b>
         " Without a sentence for {asked.asker.title}, you promise to {silent_promise(asked)}."

@@ -27,7 +27,8 @@ test "the desk says whether the draft answers the question, and its forecast cou
     == ["Unanswered. Without a sentence for Cedric, you promise to play the North Sea."]
   expect stages(tab) == [3, 2, 1, 2]
   write(tab, [(:falls, "")])
-  expect tab.texts(css(".answer")) == ["Answered. Your letter has a sentence for Cedric."]
+  expect tab.texts(css(".answer"))
+    == ["Answered. With a sentence for Cedric, you don't promise to play the North Sea."]
   expect stages(tab) == [3, 2, 1, 1]
   tab.click("Read her letter again")
   expect tab.texts(css(".reply .hand")) == ["{cedrics_question} — Cedric"]
