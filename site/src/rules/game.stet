@@ -95,10 +95,32 @@ fn in_spite_of(mishap: Mishap?, take outing: Outing) -> Outing {
   outing
 }
 
+// What a mishap has ruled out is never in the plan.
+spec fn keeps_clear_of_losses(outing: Outing) -> Bool {
+  every loss in outing.losses { outing.plan.order_on(loss.order().topic()) != loss.order() }
+}
+
 // Where both plots stand when she answers the last of these letters.
 pub fn outing_after(week: Week, letters: [Letter]) -> Outing {
-  // Nothing is planned or heard before the first letter. Other claims say what each letter adds.
-  claim if letters.is_empty() { result.plan == Plan {} and result.family.heard.is_empty() }
+  // Nothing is planned, heard or lost before the first letter. Other claims say what each adds.
+  claim if letters.last() is some(last) {
+    spec before = outing_after(week, letters[..letters.size - 1])
+    result == in_spite_of(
+      mishap_on(week, day_after(letters.size)),
+      on_arrival(before, day_after(letters.size - 1), last),
+    )
+  } else {
+    result
+      == Outing { plan: Plan {}, family: Family { week, heard: [], unanswered: [] }, losses: [] }
+  }
+
+  claim result.family.week == week
+  claim keeps_clear_of_losses(result)
+
+  // The first week has no mishap, and no question to leave unanswered.
+  claim if week == :first {
+    result.losses.is_empty() and result.family.unanswered.is_empty()
+  }
 
   latest = letters.last() else return Outing { plan: Plan {}, family: Family { week, heard: [] } }
   earlier = letters[..letters.size - 1]
@@ -110,7 +132,19 @@ pub fn outing_after(week: Week, letters: [Letter]) -> Outing {
 pub fn Game.outing(self) -> Outing { outing_after(@week, @sent) }
 
 // Where both plots will stand if the draft is sent as it is, unless a mishap follows.
-pub fn Game.forecast(self) -> Outing { on_arrival(@outing(), @today(), @draft) }
+pub fn Game.forecast(self) -> Outing {
+  // It neither gives a mishap away nor forgets one.
+  claim result.losses == @outing().losses and keeps_clear_of_losses(result)
+
+  // It counts a silence just when the draft doesn't answer the question that was asked today.
+  claim if @question() is some(asked) and not asked.is_answered_by(@draft.visible()) {
+    result.family.unanswered == @outing().family.unanswered + [asked]
+  } else {
+    result.family.unanswered == @outing().family.unanswered
+  }
+
+  on_arrival(@outing(), @today(), @draft)
+}
 
 // What a relative has added to today's letter from Winnie.
 pub fn Game.question(self) -> Question? { @outing().family.question_on(@today()) }
@@ -147,6 +181,26 @@ pub fn Game.send(edit self) -> Bool {
   // What you were shown before sending is what happens, and then any mishap.
   claim if result {
     @outing() == in_spite_of(mishap_on(@week, @today()), old @forecast())
+  }
+
+  claim if result { @outing().family == (old @forecast()).family }
+  claim if result {
+    spec struck = if mishap_on(@week, @today()) is none { none } else { @outing().losses.last() }
+    every topic: Topic {
+      spec is_reopened = struck is some(loss) and loss.order().topic() == topic
+      @outing().plan.order_on(topic)
+        == if is_reopened { none } else { (old @forecast()).plan.order_on(topic) }
+    }
+  }
+
+  // Saturday is just as Friday's desk showed it, and so has the same stars.
+  claim if old @today() == :friday and result { @outing() == old @forecast() }
+
+  // What is lost stays lost, and only a mishap that was due adds to it.
+  claim every loss in (old @outing()).losses { @outing().losses.has(loss) }
+  claim if result {
+    spec mishaps = if mishap_on(@week, @today()) is none { 0 } else { 1 }
+    @outing().losses.size == (old @outing()).losses.size + mishaps
   }
 
   // The family hears every sentence, whether or not Winnie understands a thing.
@@ -193,9 +247,16 @@ pub proof fn orders_reach_the_plan(game: Game, topic: Topic) {
   }
 }
 
-// However the same sentences are marked, the family does the same.
+// However the same sentences are marked, the family does the same, and asks the same questions.
 pub proof fn family_ignores_marks(week: Week, letters: [Letter], remarked: [Letter]) {
   require letters.size == remarked.size
   require every at in 0..letters.size { letters[at].visible() == remarked[at].visible() }
-  claim outing_after(week, letters).family == outing_after(week, remarked).family
+
+  spec (family, other) = (outing_after(week, letters).family, outing_after(week, remarked).family)
+  claim family == other
+  claim every day: Day { family.question_on(day) == other.question_on(day) }
+
+  if not letters.is_empty() {
+    family_ignores_marks(week, letters[..letters.size - 1], remarked[..letters.size - 1])
+  }
 }
