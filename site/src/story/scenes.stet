@@ -85,9 +85,12 @@ pub fn paragraphs(outing: Outing, scene: Scene) -> List<Text> {
 }
 
 fn meeting_story(outing: Outing, events: [Text]) -> List<Text> {
-  meeting = outing.plan.meeting else return [
-    "You never told Winnie where to meet. You each go round the valley twice, in the same direction, before one of you thinks of standing still.",
-  ]
+  meeting = outing.plan.meeting else {
+    since = if outing.losses.any(loss => loss is :flooded(_)) { " after the flood" } else { "" }
+    return [
+      "You never told Winnie where to meet{since}. You each go round the valley twice, in the same direction, before one of you thinks of standing still.",
+    ]
+  }
 
   var story: List<Text> = ["Winnie is at the {meeting.name} before you, clanking slightly."]
   story.extend(events)

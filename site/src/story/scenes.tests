@@ -115,3 +115,10 @@ test "one who waits up is met at their hour, and can still be joined or avoided"
   later = Outing { plan: Plan { ..plan, hour: :dark }, family }
   expect paragraphs(later, :dig)[1] == telling(:aunt, encounter)
 }
+
+test "a meeting place that the flood took isn't said never to have been named" {
+  unplanned = day(Plan {})
+  expect paragraphs(unplanned, :meeting)[0].starts_with("You never told Winnie where to meet. You")
+  flooded = Outing { ..unplanned, losses: [:flooded(:mill)] }
+  expect paragraphs(flooded, :meeting)[0].contains("where to meet after the flood. You")
+}
