@@ -34,7 +34,7 @@ pub table telling(relative: Relative, encounter: Encounter) -> Str {
 pub table vigil(relative: Relative) -> Str {
   :aunt    => "Aunt Honoria has waited up all night for you, in her hat. She has now seen a dawn, and thinks it overdone."
   :colonel => "The Colonel has gone without lunch to wait for you. A promise is a promise, and he has eaten the bait."
-  :granny  => "Granny has waited up for you, in her nightcap. You did promise, dear, and she has counted."
+  :granny  => "Granny has waited up for you, with a candle in a jam jar. She is not tired, dear, only disappointed."
   :cedric  => "Cedric has given up his tea to wait for you. He is not resting his voice, as they can tell in the next county."
 }
 

@@ -1,7 +1,7 @@
 import test_tabs { BrowserTab, css }
-import ../player { copy_out, go_home, open_desk, post_all, write }
+import ../player { copy_out, go_home, open_desk, open_week, post_all, write }
 import ../rules/drafts { usual_week, written }
-import ../rules/sentences { Day }
+import ../rules/sentences { Day, Sentence }
 
 with test_tabs
 
@@ -170,4 +170,18 @@ test "on a phone, the message, her verdict and the stars stay in sight while cho
   }
 
   expect tab.texts(css(".message")) == ["wait"]
+}
+
+test "on a small phone, even the longest message leaves most of the screen for choosing" {
+  tab = open_week(:worst)
+  tab.resize(320, 568)
+  var letter = Letter()
+  for sentence in [Sentence.meet_beast, :lock, :meet_author, :bridge] {
+    letter.add(sentence)
+    for at in 0..sentence.words().size { letter.toggle(sentence, at) }
+  }
+
+  copy_out(tab, letter)
+  expect is_in_sight(tab, ".glance", 568) and tab.bounding_box(css(".glance")).height < 568 / 2
+  expect not tab.overflows_horizontally(css("html"))
 }

@@ -17,5 +17,9 @@ button[aria-pressed="false"] b { font-weight: 400 }
 @media (max-width: 1050px) {
   p { display: none }
   ul { display: grid; flex: 1; grid-template-columns: repeat(5, minmax(0, 1fr)); gap: 0.2rem }
-  button { flex-direction: column; justify-content: center; padding: 0.25rem 0; font-size: 0.8rem; line-height: 1.15; text-align: center; white-space: normal }
+  button { flex-direction: column; justify-content: start; padding: 0.25rem 0; font-size: 0.8rem; line-height: 1.15; text-align: center; white-space: normal }
+}
+
+@media (max-width: 480px) {
+  b { width: min-content }
 }
