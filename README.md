@@ -21,7 +21,8 @@ It is written in Stet, whose pages are experimental, and has only been tried in 
    right tool, and getting a relative's whole crowd to dig for you.
 
 Unused sentences stay on offer, so a later letter can change the plan, and a posted letter can be
-taken back. The browser saves the week, and your best find of each of the four minerals.
+taken back. The browser saves the week, your best find of each of the four minerals, and your best
+stars in each of the five weeks.
 
 ## The harder weeks
 
@@ -59,7 +60,8 @@ gives just those that Friday's desk showed. Every week can be played for four st
 The proofs are about the rules and stop at the page. That a click or a drag makes the right edit to
 the draft, and that the page shows and saves what the rules work out, are only tested. Those tests
 drag by mouse, finger and keyboard, play long sessions in two tabs beside a plain model, and press
-the buttons of a tab that has fallen behind the saved week.
+the buttons of a tab that has fallen behind the saved week. Another plain model, of the harder weeks'
+rules, is compared with 400 random games of each week.
 
 **The hidden message is exactly the marked words, in their written order.** This is proved. So is
 what each edit does to a letter: marking changes that one word and leaves the visible letter alone, a
@@ -67,33 +69,48 @@ moved sentence lands where it was put with its marks, and adding or striking out
 no other. Splitting a sentence into words is only tested.
 
 **The family responds only to the visible letter.** It is proved that they hear every sentence that
-is posted, that each grows its listener's scheme by one stage up to the fifth, and that the schemes
-are the same however those sentences are marked. Which places a scheme covers at each stage, when it
-rests, and what the replies say of it are only tested.
+is posted, that each grows its listener's scheme by one stage up to the fifth, and that only a head
+start or a silence grows it otherwise. It is also proved that who asks, and every stage and promise,
+are the same in a given week however those sentences are marked. Who has the head start, which places
+a scheme covers at each stage, its hour of rest, and what the replies say of it are only tested.
+
+**Silence is yes, and promises bind.** It is proved that a question comes just on a harder week's
+Tuesday and Thursday, from the lowest scheme with ties in the order above, and that it counts as two
+stages and one promise just when that day's letter has no sentence for the asker. It is proved that a
+relative's promises are their sentences and silences, and that they wait up just when they hold three
+or more in a harder week. The wording, and the homecoming's list of promises, are only tested.
+
+**What a mishap has ruled out never gets back into the plan,** or into the desk's forecast. This is
+proved. So is that a mishap takes the plan's answer, or else the bridge, the quarry or the hammer, and
+reopens that question and no other; that the forecast has only the losses so far; and that the first
+week has none. Which mishap comes on which day of the other weeks is only tested.
 
 **Winnie knows both.** It is proved that she understands a message just when she knows all its words,
 it has a verb, every verb is followed by a thing, every thing suits the nearest verb before it, and
-no two orders disagree. She then takes all of those orders and no others, and otherwise none, and
-the fault that she complains of is really there, in the words that she names. On each question she
-follows the latest order. These proofs take the codebook on trust. What each thing's name means,
-which verbs suit which things, and whom a marked "him" or "her" means are only tested, for every word
-on offer. It is proved that her words in the preview open with "Right!" just when she understands,
-and that otherwise her reply repeats the complaint and says that she has done nothing. The wording of
-each kind of complaint is only tested, in the preview and in her reply.
+no two orders disagree. She refuses such a message just when it orders a lost thing, which she names.
+Otherwise she takes all of its orders and no others. From any other message she takes none, and the
+fault that she complains of is really there, in the words that she names. On each question she
+follows the latest order, until a mishap takes it. These proofs take the codebook on trust. What each
+thing's name means, which verbs suit which things, and whom a marked "him" or "her" means are only
+tested, for every word on offer. It is proved that her words in the preview open with "Right!" just
+when she will act, and that otherwise her reply repeats the complaint and says that she has done
+nothing. The wording of each kind of complaint is only tested, in the preview and in her reply.
 
 **Before sending, you see how she will understand it, or that she won't.** It is proved that posting
-a letter gives the plan and the schemes that were forecast for it, and that the plan takes up every
-order that she understood and keeps its other answers.
+a letter gives the plan and the schemes that were forecast for it, but for what a mishap then takes,
+and that the forecast takes up every order that she accepts and keeps the plan's other answers. It is
+proved that Saturday is just as Friday's forecast had it, and so has the same stars. That the desk
+draws those stars, and keeps them in sight on a phone, is only tested.
 
 **A tab never posts or throws away a letter that it didn't show.** It is proved that posting and
 starting over do nothing unless the saved week is the one that they are told the player saw, and that
 taking a letter back costs no draft but the one agreed to. That the page tells them truly, and then
 says that another tab has changed the week, is only tested.
 
-**Her warnings come true,** unless a later letter changes things. It is proved that the relatives who
-hold you up or interrupt you in Saturday's scenes are just those that she named, that each warning
-costs its star, and that no star that the plan tries for is lost without one. The wording of the
-warnings and the story is only tested.
+**Her warnings come true,** unless a later letter or a mishap changes things. It is proved that the
+relatives who hold you up or interrupt you in Saturday's scenes are just those that she named, that
+each warning costs its star, and that no star that the plan tries for is lost without one. The
+wording of the warnings and the story is only tested.
 
 **On Friday she says what is still missing.** Before her other warnings, Friday's preview warns of
 nowhere to dig, nowhere to meet and no tool, in that order and each with its cost, and says once that
@@ -110,20 +127,23 @@ that capitals, stops and a possessive make no difference, are only tested.
 
 **Saturday is fair.** It is proved that you are held up or interrupted by just those whose schemes
 cover the place and aren't resting, unless you avoid them, or join them at the dig. So it is never by
-a relative whom you didn't write about. What earns each star is proved too. That each site can be dug
-for four stars is only tested.
+a relative whom you didn't write about, unless they had a head start or you left them unanswered. What
+earns each star is proved too. That each site can be dug for four stars in the first week, and that
+every week can be played for four, are only tested.
 
 **The cabinet has your best finds.** It is proved that keeping a find records the site that a
-finished week dug, with the stars that it earned, unless a better one is there, and changes nothing
-else. It is also proved that no step of play loses or worsens a find, and that a week can't be burned
-after setting out without its find being kept. That the page keeps it at the homecoming is only tested.
+finished week dug, with the stars that it earned, unless a better one is there, does the same for
+that week's best, and changes nothing else. It is also proved that no step of play loses or worsens a
+find or a week's best, and that a week can't be burned after setting out without its find being kept.
+That the page keeps it at the homecoming, and how an old save is read, are only tested.
 
 **A game keeps to the rules of play.** It has at most five posted letters, none of them empty, and at
 most four sentences to a sheet. No sentence is used twice or before its day, or written on Saturday.
 It is proved that play keeps to this, that every other sentence is on offer, and that taking a letter
-back makes it the draft again as it was. A saved game is checked against the same rules whenever it
-is read. A saved cabinet is only checked for real sites and 0 to 4 stars, since the weeks that filled
-it are gone.
+back makes it the draft again as it was. It is also proved that a week can be chosen just while no
+letter is posted, that choosing keeps the draft, and that starting over keeps the choice. A saved
+game is checked against the same rules whenever it is read. A saved cabinet is only checked for real
+sites and weeks and 0 to 4 stars, since the letters that filled it are gone.
 
 ## Where the brief was silent
 
@@ -134,11 +154,20 @@ it are gone.
   Saturday the relatives react to whoever they see there, without learning of the message.
 - Sentences are matched with their reactions by hand, so the family doesn't parse anything.
 - A damaged save loses only its damaged parts, and a notice says so until it is dismissed. A week that
-  breaks the rules of play gives way to a fresh Monday, a find that can't be read is dropped, and text
-  that isn't JSON loses both. This is only tested. A saved mark that is on no word is ignored.
+  breaks the rules of play gives way to a fresh Monday, of the same week if that can be read. A find or
+  a week's best that can't be read is dropped, and text that isn't JSON loses everything.
+  This is only tested. A saved mark that is on no word is ignored.
 - Starting over after setting out on Saturday keeps that day's find. Before that, there is none.
 - A reload on Saturday starts that day's three scenes again.
 - The homecoming is at night, with breakfast cleared away. With no dig, the find is a heap of gravel.
+  That isn't kept, so it doesn't count as a week's best.
+- Choosing a week opens its first letter. The list stays in sight once a letter is posted, but is
+  switched off.
+- The preview's verdict on a message that orders a lost thing is "She will refuse". If it orders two,
+  she names the one that was lost first.
+- A silence that takes a scheme from the fourth stage has only the fifth for her to tell of.
+- Her warnings and Saturday's scenes mention that a relative has waited up only when the collectors
+  come at that relative's hour. The first week's desk doesn't count promises, since none binds.
 
 ## Limits
 
@@ -153,5 +182,7 @@ and week.stet keeps that in the browser.
 
 The page uses Stet's look, icons, dialog, toasts and extra/sortable. It leaves out extra/data_table,
 since the codebook is a six-entry glossary with nothing to sort; extra/zoomable, since the whole map
-has to stay in sight; and extra/undo, since the list of posted letters is already the history. The
-notice of a damaged save isn't a toast, since it has to outlast a reload.
+has to stay in sight; extra/undo, since the list of posted letters is already the history; and tabs
+and menus for the list of weeks, since a choice changes the saved game rather than the view, and the
+best stars should show without opening anything. The notice of a damaged save isn't a toast, since it
+has to outlast a reload.
