@@ -1,9 +1,11 @@
 // Winnie's answer to the latest letter.
 import ../rules/family { Family, Question, Stage, last_stage }
 import ../rules/gaps { Gap }
+import ../rules/letter { Letter }
+import ../rules/mishap { Loss }
 import ../rules/outing { Merit, Outing }
 import ../rules/plan { Order }
-import ../rules/reading { Reading }
+import ../rules/reading { consider }
 import ../rules/sentences { Relative, Sentence }
 import ../rules/worry { Worry, worry_about }
 import ./family_notes { reaction_to_silence, silent_promise }
@@ -38,12 +40,14 @@ pub fn silence_news(question: Question, from: Stage, to: Stage) -> Text {
 }
 
 // What she does about the glowing message.
-pub fn lamp_news(reading: Reading) -> Text {
+pub fn lamp_news(letter: Letter, losses: [Loss]) -> Text {
   // Whatever her complaint, she repeats it and owns up to doing nothing.
-  claim if reading is :muddled(_) {
-    result.contains(thought(reading)) and result.ends_with("So I have done nothing.")
+  spec seen = consider(letter.hidden(), losses)
+  claim if seen is :muddled(_) {
+    result.contains(thought(seen)) and result.ends_with("So I have done nothing.")
   }
 
+  reading = consider(letter.hidden(), losses)
   match reading {
     :understood(orders) =>
       orders.map(order => "We {order.phrase()}. {preparation(order)}").join(" ")

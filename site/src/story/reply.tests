@@ -1,6 +1,5 @@
 import ../rules/drafts { written }
 import ../rules/plan { Plan }
-import ../rules/reading { understand }
 import ../rules/valley { Landmark, Site }
 
 test "the news names each place in the sentence that brings a scheme to it" {
@@ -35,6 +34,6 @@ test "she worries about everything that will go wrong, and nothing else" {
 
 test "she reports on every order in a message" {
   letter = written([(:wait, "wait"), (:lock, "lock"), (:pack, "pack"), (:hammer, "hammer")])
-  expect lamp_news(understand(letter.hidden()))
+  expect lamp_news(letter, [])
     == "We meet at the lock. I have bought the lock-keeper's silence with a fossil. We bring the hammer. It is in my violin case. My practice is said to have improved."
 }

@@ -5,7 +5,6 @@ import ../art/people { Cameo }
 import ../rules/game { outing_after }
 import ../rules/gaps { gaps_after }
 import ../rules/letter { Letter }
-import ../rules/reading { consider }
 import ../rules/sentences { Day }
 import ../story/family_notes { asking }
 import ../story/mishaps { calamity }
@@ -85,9 +84,7 @@ view News(earlier: [Letter], latest: Letter) {
       <p>{silence_news(asked, @before.family.stage(asked.asker), after.stage(asked.asker))}</p>
     </div>
   }
-  <p class="lamp-news">
-    "Then I got out the lamp. {lamp_news(consider(latest.hidden(), @before.losses))}"
-  </p>
+  <p class="lamp-news">"Then I got out the lamp. {lamp_news(latest, @before.losses)}"</p>
   for loss in week.outing.losses.filter(it => not @before.losses.has(it)) key loss {
     <p class="mishap">
       <strong>"Later."</strong>" {calamity(loss)} So we can't {loss.order().phrase()}."
