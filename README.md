@@ -24,6 +24,20 @@ Unused sentences stay on offer, so a later letter can change the plan, and a pos
 taken back. The browser saves the week, your best find of each of the four minerals, and your best
 stars in each of the five weeks.
 
+## Taking a letter back
+
+Taking a letter back asks nothing, and puts the draft aside for its own day, unless the sheet is
+empty. The row of days flags each day that has such a letter. When posting brings that day round
+again, the letter is the draft once more, marks and all, and is no longer put aside. Until then it
+counts for nothing with Winnie, her family or the forecast, and only you ever post it.
+
+These letters outlast a reload and a change of week. Starting over burns them, and says so when it
+asks. It is offered whenever a letter is posted or put aside.
+
+No sentence is used twice, and that outranks "marks and all". A letter that is put aside doesn't
+reserve its sentences, so an earlier letter may use one. If that has been posted when the later
+letter's day comes, the later one comes back without that sentence, and a notice says so.
+
 ## The harder weeks
 
 Newcomers begin in the first week. Any week can be chosen while no letter is posted, which keeps the
