@@ -91,18 +91,15 @@ test "marking the same letter differently changes her answer, but not the family
   expect tab.has_text(css(".lamp-news"), "So I have done nothing.")
 }
 
-test "taking a letter back asks before it throws a new draft away" {
+test "taking a letter back asks nothing, and the new draft is waiting on its day" {
   tab = open_desk()
   write(tab, [(:wait, "wait"), (:bridge, "bridge")])
   for step in ["Post the letter", "Write back"] { tab.click(step) }
   write(tab, [(:search, "search")])
-  for step in ["Read her letter again", "Take my letter back", "Cancel", "Write back"] {
-    tab.click(step)
-  }
-
+  for step in ["Read her letter again", "Take my letter back"] { tab.click(step) }
+  expect tab.count(css("dialog")) == 0 and tab.texts(css(".message")) == ["wait bridge"]
+  for step in ["Post the letter", "Write back"] { tab.click(step) }
   expect tab.texts(css(".message")) == ["search"]
-  for step in ["Read her letter again", "Take my letter back", "Take it back"] { tab.click(step) }
-  expect tab.texts(css(".message")) == ["wait bridge"]
 }
 
 test "the breakfast table fills up with the things of whoever was written about" {

@@ -22,15 +22,17 @@ fn miss(tab: BrowserTab, game: Game) {
 
 fn today(tab: BrowserTab) -> Text { tab.texts(css("[aria-current=step]")).join("") }
 
-test "a yes to throwing one draft away doesn't throw away another" {
+test "two tabs that each take a letter back throw neither draft away" {
   first = open_desk()
   second = open_tab("/")
   post_all(first, perfect_week(:quarry)[..2])
   write(first, [(:pack, "pack")])
   for label in ["Read her letter again", "Take my letter back"] { first.click(label) }
-  for label in ["Take my letter back", "Take it back"] { second.click(label) }
-  first.click("Take it back")
-  expect today(first) == "Tue" and first.texts(css(".message")) == ["dig quarry"]
+  for label in ["Read her letter again", "Take my letter back"] { second.click(label) }
+  for message in ["wait station", "dig quarry", "pack"] {
+    expect first.texts(css(".message")) == [Text(message)]
+    for _ in 0..2 { first.click(css(".seal")) }
+  }
 }
 
 test "a letter isn't posted from a tab that was previewing a different one" {
@@ -72,7 +74,12 @@ fn drafting(sent: [Letter], draft: Letter) -> Game {
   game
 }
 
-// Weeks that differ in their drafts, their marks, their days and their posted letters.
+fn taken_back(take game: Game) -> Game {
+  game.take_back()
+  game
+}
+
+// Weeks that differ in their drafts, marks and days, and in the letters posted or put aside.
 fn some_weeks() -> List<Game> {
   (quarry, mine) = (perfect_week(:quarry), perfect_week(:mine))
   [
@@ -81,6 +88,7 @@ fn some_weeks() -> List<Game> {
     drafting(quarry[..1], quarry[1]),
     drafting(quarry[..1], written([(:dig_tables, "dig"), (:quarry, "")])),
     drafting(mine[..1], quarry[1]),
+    taken_back(drafting(quarry[..1], quarry[1])),
     played(quarry),
     played(mine),
   ]
@@ -102,13 +110,13 @@ fn press(tab: BrowserTab, label: Str) {
 }
 
 fn writing_in(game: Game) -> List<Letter> {
-  (game.sent + [game.draft]).filter(letter => not letter.lines.is_empty())
+  (game.sent + [game.draft] + game.aside.values()).filter(letter => not letter.lines.is_empty())
 }
 
 test "no button posts or destroys a letter that its tab hasn't shown" {
   set_time_limit(120s)
   weeks = some_weeks()
-  (shown, is_reading) = (weeks[each(0..7)], each(false, true))
+  (shown, is_reading) = (weeks[each(0..8)], each(false, true))
   tab = open_tab("/")
   show(tab, shown, is_reading)
   for label in tab.texts(css(".actions button:enabled, header button")) {

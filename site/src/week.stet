@@ -63,19 +63,7 @@ pub fn read_again() {
   turn_page()
 }
 
-pub action take_back() {
-  skip if running
-
-  unwanted = @game.draft
-  if not unwanted.lines.is_empty() {
-    detail = "The new letter that you have begun will be thrown away."
-    if not await dialog.confirm("Take your last letter back?", detail, accept: "Take it back") {
-      return
-    }
-  }
-
-  show_outcome(@saved.change(it => it.take_back(unwanted)))
-}
+pub fn take_back() { show_outcome(@saved.change(it => it.take_back())) }
 
 pub fn keep_find() { @saved.change(it => it.keep_find()) }
 

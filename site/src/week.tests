@@ -31,7 +31,13 @@ fn draw_step(edit rng: random.Rng) -> Step {
 }
 
 data ModelLine { sentence: Sentence, is_marked: List<Bool> }
-data Model { sent: List<List<ModelLine>> = [], draft: List<ModelLine> = [] }
+
+data Model {
+  sent: List<List<ModelLine>> = [],
+  draft: List<ModelLine> = [],
+  // What is put aside for each day, from Monday to Friday.
+  aside: List<List<ModelLine>> = [[], [], [], [], []],
+}
 
 fn Model.heard(self) -> List<Sentence> {
   @sent.flat_map(letter => letter.map(line => line.sentence))
@@ -90,11 +96,13 @@ fn take_step(tab: BrowserTab, edit model: Model, step: Step) {
       expect tab.texts(css(".report q")) == model.draft.map(line => Text(line.sentence.text))
       expect tab.texts(css(".plan li")) == forecast
       model.sent.push(replace(edit model.draft, []))
+      waiting = replace(edit model.aside[model.sent.size], [])
+      model.draft = waiting.filter(line => not model.heard().has(line.sentence))
       tab.click("Write back")
     }
     :take_back if not model.sent.is_empty() => {
       for label in ["Read her letter again", "Take my letter back"] { tab.click(label) }
-      if not model.draft.is_empty() { tab.click("Take it back") }
+      model.aside[model.sent.size] = model.draft
       model.draft = model.sent.pop() else panic("nothing was sent")
     }
     :reload => tab.reload()
@@ -131,15 +139,15 @@ test "two tabs that take turns at the desk both agree with a plain model" {
   }
 }
 
-test "a letter that one tab posts while another is asking about it is not lost" {
+test "a letter that one tab posts just before another takes a letter back is not lost" {
   first = open_desk()
   second = open_tab("/")
   write(first, [(:wait, "wait"), (:lock, "lock")])
   for label in ["Post the letter", "Write back"] { first.click(label) }
   write(first, [(:search, "search"), (:cave, "cave")])
-  for label in ["Read her letter again", "Take my letter back"] { first.click(label) }
+  first.click("Read her letter again")
   for label in ["Write back", "Post the letter"] { second.click(label) }
-  first.click("Take it back")
+  first.click("Take my letter back")
   for tab in [first, second] {
     expect tab.texts(css("[aria-current=step]")) == ["Tue"]
     expect tab.texts(css(".message")) == ["search cave"]

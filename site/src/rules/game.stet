@@ -14,6 +14,8 @@ pub type Game {
   pub readonly week: Week = :first,
   pub readonly sent: List<Letter> = [],
   pub readonly draft: Letter = Letter(),
+  // The drafts that were on the desk when an earlier letter was taken back, each under its own day.
+  pub readonly aside: Map<Day, Letter> = Map(),
 }
   claim @sent.size <= Day.all.size
   // allow(slow-guard): a week has at most five letters, of four sentences each.
@@ -21,6 +23,8 @@ pub type Game {
     not letter.lines.is_empty() and may_follow(@sent[..day], letter)
   }
   claim may_follow(@sent, @draft)
+  // allow(slow-guard): at most four letters are put aside.
+  claim every day, letter in @aside { may_wait(@sent.size, day, letter) }
   // Only posting a letter, or taking one back, changes what has been sent.
   claim every method except [send, take_back] { @sent == old @sent }
   // Nothing else moves a game to another week.
@@ -35,6 +39,14 @@ fn may_follow(earlier: [Letter], letter: Letter) -> Bool {
 fn is_on_offer(earlier: [Letter], sentence: Sentence) -> Bool {
   Int(sentence.day) <= earlier.size < Day.all.size
     and earlier.all(letter => letter.lines.all(line => line.sentence != sentence))
+}
+
+// Whether a letter could have been put aside for that day, which is still to come. An earlier
+// letter may have used one of its sentences since.
+fn may_wait(posted: Size, day: Day, letter: Letter) -> Bool {
+  posted < Int(day)
+    and not letter.lines.is_empty()
+    and letter.lines.all(line => Int(line.sentence.day) <= Int(day))
 }
 
 pub Game is Json
@@ -172,11 +184,27 @@ pub fn Game.toggle(edit self, sentence: Sentence, position: Int) {
   @draft.toggle(sentence, position)
 }
 
-// Returns false if the sheet is empty or the week is over.
+// Posts the draft, and puts on the desk any letter that was put aside for the next day. Returns
+// false if the sheet is empty or the week is over.
 pub fn Game.send(edit self) -> Bool {
   claim result == (old @today() is not none and not (old @draft).lines.is_empty())
   claim if result { @sent == old @sent + [old @draft] } else { identical(self, old self) }
-  claim if result { @draft.lines.is_empty() }
+
+  // The new draft is what was put aside for its day, but for any sentence that has been posted
+  // since.
+  claim if result {
+    spec waiting = if @today() is some(day) { (old @aside).get(day) } else { none }
+    if waiting is some(letter) {
+      @draft.lines == letter.lines.filter(line => not heard_in(@sent).has(line.sentence))
+    } else {
+      @draft.lines.is_empty()
+    }
+  }
+
+  // That letter is no longer put aside, and the others still are.
+  claim every day: Day {
+    @aside.get(day) == if @today() == day { none } else { (old @aside).get(day) }
+  }
 
   // What you were shown before sending is what happens, and then any mishap.
   claim if result {
@@ -210,10 +238,14 @@ pub fn Game.send(edit self) -> Bool {
 
   if @today() is none or @draft.lines.is_empty() { return false }
   @sent.push(replace(edit @draft, Letter()))
+  if day_after(@sent.size) is some(day) and @aside.swap_remove(day) is some(waiting) {
+    @draft = waiting.except_for(heard_in(@sent))
+  }
+
   true
 }
 
-// The last letter becomes the draft again.
+// The last letter becomes the draft again, and the draft is put aside for its own day.
 pub fn Game.take_back(edit self) {
   claim if (old @sent).is_empty() {
     identical(self, old self)
@@ -221,7 +253,17 @@ pub fn Game.take_back(edit self) {
     @sent + [@draft] == old @sent
   }
 
-  @draft = @sent.pop() else return
+  // An empty sheet isn't put aside, and the other days' letters are left alone.
+  claim every day: Day {
+    spec is_put_aside =
+      old @today() == day and not (old @sent).is_empty() and not (old @draft).lines.is_empty()
+    @aside.get(day) == if is_put_aside { some(old @draft) } else { (old @aside).get(day) }
+  }
+
+  today = @today()
+  latest = @sent.pop() else return
+  begun = replace(edit @draft, latest)
+  if today is some(day) and not begun.lines.is_empty() { @aside[day] = begun }
 }
 
 // The plan takes up every order that she accepted in a letter, and keeps its other answers.

@@ -104,3 +104,53 @@ test "on every day, the draft is edited just as a loose letter would be" {
   letter.remove(first)
   expect game.draft == letter
 }
+
+test "going back puts aside a letter for each day, and posting brings each back in its turn" {
+  week = perfect_week(:mine)
+  var game = played(week)
+  for _ in 0..5 { game.take_back() }
+  expect Day.all.map(day => copy game.aside.get(day)) == [none, week[1], week[2], week[3], week[4]]
+  for day, letter in week {
+    expect game.draft == letter and game.aside.size == 4 - day and game.send()
+  }
+
+  expect game == played(week)
+}
+
+test "a letter comes back without the sentences that were posted while it was put aside" {
+  (is_posted, left): (Bool, List<(Sentence, Str)>) = each(
+    (false, [(:wait, "wait"), (:mill, "mill"), (:lock, "lock")]),
+    (true, [(:wait, "wait"), (:lock, "lock")]),
+  )
+  var game = after_monday()
+  write_in(edit game, written([(:wait, "wait"), (:mill, "mill"), (:lock, "lock")]))
+  game.take_back()
+
+  // Writing a sentence and striking it out again costs nothing.
+  game.add(:mill)
+  if not is_posted { game.remove(:mill) }
+  expect game.send() and game.draft == written(left) and game.aside.is_empty()
+}
+
+test "a letter whose every sentence has been posted comes back as an empty sheet" {
+  var game = after_monday()
+  write_in(edit game, written([(:wait, "wait")]))
+  game.take_back()
+  game.add(:wait)
+  expect game.send() and game.draft == Letter() and game.aside.is_empty()
+}
+
+test "a saved letter loads only if it could have been put aside" {
+  (day, names, is_sound): (Str, Str, Bool) = each(
+    ("wednesday", "pick mill", true),
+    ("friday", "wait", true),
+    ("monday", "mill", false),
+    ("tuesday", "mill", false),
+    ("saturday", "mill", false),
+    ("wednesday", "", false),
+    ("wednesday", "hide", false),
+  )
+  text =
+    `{"sent":[` + saved_letter("wait") + `],"aside":[["` + day + `",` + saved_letter(names) + "]]}"
+  expect (json.try_decode<Game>(text) is not none) == is_sound
+}

@@ -75,6 +75,13 @@ pub fn Letter.remove(edit self, sentence: Sentence) {
   @lines.retain(line => line.sentence != sentence)
 }
 
+// This letter with those sentences struck out.
+pub fn Letter.except_for(self, sentences: [Sentence]) -> Letter {
+  claim result.lines == @lines.filter(line => not sentences.has(line.sentence))
+
+  Letter { lines: @lines.filter(line => not sentences.has(line.sentence)) }
+}
+
 // The other sentences, in their order and with their marks.
 pub spec fn without(lines: [Line], sentence: Sentence) -> [Line] {
   lines.filter(line => line.sentence != sentence)

@@ -3,7 +3,6 @@
 import json { Json }
 import ./cabinet { Cabinet }
 import ./game { Game }
-import ./letter { Letter }
 import ./sentences { Sentence }
 import ./weeks { Week }
 
@@ -100,11 +99,9 @@ pub fn Saved.send(edit self, seen: Game) -> Bool {
   true
 }
 
-// Puts the last letter back on the desk, unless that would cost a draft other than `unwanted`.
-pub fn Saved.take_back(edit self, unwanted: Letter) -> Bool {
-  spec draft = (old @game).draft
-  claim result
-    == (not (old @game).sent.is_empty() and (draft.lines.is_empty() or draft == unwanted))
+// Puts the last letter back on the desk. That destroys nothing, whatever the player saw.
+pub fn Saved.take_back(edit self) -> Bool {
+  claim result == not (old @game).sent.is_empty()
   claim if result {
     @game.sent + [@game.draft] == (old @game).sent
   } else {
@@ -112,7 +109,6 @@ pub fn Saved.take_back(edit self, unwanted: Letter) -> Bool {
   }
 
   if @game.sent.is_empty() { return false }
-  if not @game.draft.lines.is_empty() and @game.draft != unwanted { return false }
   @game.take_back()
   @is_reading = false
   true

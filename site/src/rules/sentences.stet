@@ -17,6 +17,8 @@ pub table Day | title: Str {
   friday      | "Friday"
 }
 
+pub Day is Json
+
 // A sentence is first offered on its `day`, and its `listener` is the one who takes it to heart.
 pub table Sentence | day: Day   | listener: Relative | text: Str {
   meet_beast       | :monday    | :colonel           | "I should hate to meet the Beast that the Colonel saw on the moor."
