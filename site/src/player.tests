@@ -1,8 +1,8 @@
 // What a player does, for the page tests.
-import test_tabs { BrowserTab, css, open_tab }
+import test_tabs { BrowserTab, css, open_tab, role }
 import ./rules/drafts { written }
 import ./rules/letter { Letter }
-import ./rules/sentences { Relative, Sentence }
+import ./rules/sentences { Day, Relative, Sentence }
 import ./rules/weeks { Week }
 
 pub fn open_desk() -> BrowserTab {
@@ -44,6 +44,15 @@ pub fn bests(tab: BrowserTab) -> List<Int?> {
   })
 }
 
+// The days that the row at the top flags, each of which has to tell a screen reader so too.
+pub fn flagged(tab: BrowserTab) -> List<Day> {
+  days = Day.all.filter(day => tab.count(css("header li:nth-child({Int(day) + 1}) .put-aside")) == 1)
+  expect tab.count(css(".put-aside")) == days.size
+  for day in days { expect tab.is_visible(role(:img, "A letter is put aside for {day.title}")) }
+
+  days
+}
+
 pub fn copy_out(tab: BrowserTab, letter: Letter) {
   for line in letter.lines {
     offer = css("#offer-{line.sentence.name}")
@@ -64,6 +73,14 @@ pub fn post_all(tab: BrowserTab, letters: [Letter]) {
     copy_out(tab, letter)
     tab.click(css(".desk .seal"))
     tab.click(css(".mail .seal"))
+  }
+}
+
+// Starts and ends at the desk.
+pub fn take_back(tab: BrowserTab, letters: Int = 1) {
+  for _ in 0..letters {
+    tab.click("Read her letter again")
+    tab.click("Take my letter back")
   }
 }
 

@@ -1,7 +1,7 @@
 // A tab can be behind the saved week, because it was frozen or was waiting for an answer.
 import json
 import test_tabs { BrowserTab, css, open_tab }
-import ./player { go_home, open_desk, post_all, write }
+import ./player { flagged, go_home, open_desk, post_all, write }
 import ./rules/drafts { perfect_week, played, write_in, written }
 import ./rules/game { Game }
 import ./rules/letter { Letter }
@@ -66,6 +66,18 @@ test "a find that a tab shows on catching up with another Saturday is kept" {
   expect tab.is_visible("You found a whole barrowload of willemite: 4 of 4 stars")
   tab.click("Begin another week")
   expect tab.is_visible("4 of 4 stars") and not tab.is_visible("at the mine")
+}
+
+test "a yes to starting over doesn't burn a letter that another tab has put aside since" {
+  tab = open_desk()
+  week = perfect_week(:quarry)
+  post_all(tab, week[..1])
+  tab.click("Start over")
+  var elsewhere = taken_back(drafting(week[..2], week[2]))
+  for sentence in week[1].visible() { elsewhere.remove(sentence) }
+  miss(tab, elsewhere)
+  tab.click("Burn them")
+  expect flagged(tab) == [:wednesday] and tab.has_text(css(".toast"), "Another tab")
 }
 
 fn drafting(sent: [Letter], draft: Letter) -> Game {

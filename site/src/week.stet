@@ -71,7 +71,8 @@ pub action ask_to_begin_again() {
   skip if running
 
   seen = @game
-  detail = "This week's letters will be burned, and it will be Monday again."
+  also = if seen.aside.is_empty() { "" } else { " along with all that you have put aside" }
+  detail = "This week's letters will be burned{also}, and it will be Monday again."
   if await dialog.confirm("Start over?", detail, accept: "Burn them", is_destructive: true) {
     burn(seen)
   }

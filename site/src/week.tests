@@ -1,8 +1,8 @@
 // Long sessions on the page, beside a plain model that uses none of the rules' code.
 import random
 import test_tabs { BrowserTab, css, open_tab }
-import ./player { open_desk, write }
-import ./rules/sentences { Relative }
+import ./player { flagged, open_desk, write }
+import ./rules/sentences { Day, Relative }
 
 with test_tabs
 
@@ -113,6 +113,7 @@ fn take_step(tab: BrowserTab, edit model: Model, step: Step) {
 fn expect_to_show(tab: BrowserTab, model: Model) {
   expect tab.texts(css("[aria-current=step]"))
     == [["Mon", "Tue", "Wed", "Thu", "Fri"][model.sent.size]]
+  expect flagged(tab) == Day.all.filter(day => not model.aside[Int(day)].is_empty())
   expect tab.count(css(".slip")) == model.tray().size
   expect model.tray().all(sentence => tab.count(css("#offer-{sentence.name}")) == 1)
   expect tab.texts(css(".word")).join(" ")

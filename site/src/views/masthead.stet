@@ -13,6 +13,7 @@ pub view Masthead(edit is_lamp_on: Bool) {
       for day in Day.all key day {
         <li aria-current={if @today == day { "step" } else { "false" }}>
           {day.title.first_bytes(3)}
+          if week.game.aside.has(day) { <Flag day={day}/> }
         </li>
       }
       <li aria-current={if @today is none { "step" } else { "false" }}>
@@ -20,7 +21,7 @@ pub view Masthead(edit is_lamp_on: Bool) {
       </li>
     </ol>
     <div class="row">
-      if not week.game.sent.is_empty() {
+      if not week.game.sent.is_empty() or not week.game.aside.is_empty() {
         <button class="quiet" on.click={week.ask_to_begin_again()}>"Start over"</button>
       }
       <CodebookButton/>
@@ -33,4 +34,10 @@ pub view Masthead(edit is_lamp_on: Bool) {
       </button>
     </div>
   </header>
+}
+
+view Flag(day: Day) {
+  label = "A letter is put aside for {day.title}"
+
+  <span class="put-aside" role="img" aria-label={label} title={label}><Icon name={icons.mail}/></span>
 }
