@@ -1,5 +1,5 @@
 // Letters that are put aside when an earlier one is taken back, played on the page.
-import test_tabs { BrowserTab, css }
+import test_tabs { BrowserTab, css, role }
 import ./player { copy_out, flagged, open_desk, post_all, take_back, write }
 import ./rules/drafts { usual_week }
 
@@ -31,7 +31,7 @@ test "a draft is put aside without a question, counts for nothing, and is waitin
   expect tab.count(css("dialog")) == 0 and message(tab) == "pack hammer"
   expect flagged(tab) == [:thursday] and tab.is_visible("no hour fixed, so teatime")
   post(tab)
-  expect message(tab) == "leave dawn" and flagged(tab) == []
+  expect message(tab) == "leave dawn" and flagged(tab) == [] and tab.count(css(".toast")) == 0
 }
 
 test "an empty sheet isn't put aside, and leaves the other days' letters alone" {
@@ -75,4 +75,21 @@ test "the row of days fits a small phone with every flag showing" {
   expect flagged(tab).size == 4 and not tab.overflows_horizontally(css("html"))
   flagged_row = tab.bounding_box(css("header ol"))
   expect (flagged_row.width, flagged_row.height) == (row.width, row.height)
+}
+
+test "a sentence that an earlier letter has used doesn't come back, and the player is told" {
+  tab = open_desk()
+  post_all(tab, usual_week()[..3])
+  write(tab, [(:meet_author, "meet"), (:mill, "mill"), (:start, "start"), (:dark, "dark")])
+  take_back(tab, letters: 2)
+  write(tab, [(:meet_author, "meet"), (:mill, "mill")])
+  post(tab)
+  expect tab.count(css(".toast")) == 0
+  post(tab)
+  expect tab.has_text(
+    css(".toast"),
+    "Thursday's letter comes back without 2 sentences that you have since posted.",
+  )
+  tab.reload()
+  expect message(tab) == "start dark" and tab.count(role(:alert)) == 0
 }
