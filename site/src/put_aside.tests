@@ -1,11 +1,19 @@
 // Letters that are put aside when an earlier one is taken back, played on the page.
 import test_tabs { BrowserTab, css, role }
-import ./player { copy_out, flagged, open_desk, post_all, take_back, write }
-import ./rules/drafts { usual_week }
+import ./player { bests, copy_out, flagged, go_home, open_desk, open_week, post_all, stages }
+import ./player { take_back, write }
+import ./rules/drafts { usual_week, written }
+import ./rules/sentences { Sentence }
 
 with test_tabs
 
 fn message(tab: BrowserTab) -> Text { tab.texts(css(".message")).join("") }
+
+fn stars(tab: BrowserTab) -> Int { tab.count(css(".earned")) }
+
+fn strike_out(tab: BrowserTab, sentences: [Sentence]) {
+  for sentence in sentences { tab.click("Strike out: {sentence.text}") }
+}
 
 fn has_empty_sheet(tab: BrowserTab) -> Bool { tab.is_visible("0 of 4 sentences") }
 
@@ -34,9 +42,71 @@ test "a draft is put aside without a question, counts for nothing, and is waitin
   expect message(tab) == "leave dawn" and flagged(tab) == [] and tab.count(css(".toast")) == 0
 }
 
+// Monday's desk, after a three-star first week has been taken back from its homecoming.
+fn back_from_homecoming() -> BrowserTab {
+  tab = open_desk()
+  post_all(tab, usual_week())
+  go_home(tab)
+  expect stars(tab) == 3
+  tab.click("Rewrite Friday's letter")
+  take_back(tab, letters: 4)
+  tab
+}
+
+test "a whole week that is taken back outlasts a reload, and earns the same stars again" {
+  tab = back_from_homecoming()
+  tab.reload()
+  expect message(tab) == "wait bridge"
+  expect flagged(tab) == [:tuesday, :wednesday, :thursday, :friday]
+  expect stages(tab) == [1, 0, 1, 0] and tab.texts(css(".plan .settled")) == ["meet at the bridge"]
+  expect tab.texts(css(".shelf small"))[1] == "3 of 4 stars" and bests(tab)[0] == 3
+  post(tab, letters: 5)
+  go_home(tab)
+  expect stars(tab) == 3
+}
+
+test "the same letters can be tried in another week" {
+  tab = back_from_homecoming()
+  tab.click(css("#week-wet"))
+  expect flagged(tab) == [:tuesday, :wednesday, :thursday, :friday]
+  tab.click("Write back")
+  post(tab, letters: 5)
+  go_home(tab)
+  expect tab.texts(css(".loss")) == ["The bridge is flooded."]
+  expect stages(tab) == [2, 4, 4, 2] and stars(tab) == 2
+}
+
+test "mending Thursday's letter wins Friday's a fourth star" {
+  tab = open_week(:wet)
+  thursday = written([(:meet_author, "meet"), (:mill, "mill"), (:leave, "leave"), (:dark, "dark")])
+  post_all(tab, usual_week()[..3] + [thursday, written([(:help_hunt, "help him")])])
+  go_home(tab)
+  expect stars(tab) == 3
+  tab.click("Rewrite Friday's letter")
+  take_back(tab)
+  strike_out(tab, [:leave, :dark])
+  write(tab, [(:start, "start"), (:dark, "dark")])
+  post(tab)
+  expect message(tab) == "help him" and stars(tab) == 4
+}
+
+test "a letter that comes back is read as things stand now, and may be refused" {
+  tab = open_week(:well)
+  post_all(tab, usual_week()[..2] + [written([(:pack, "pack"), (:pick, "pick")])])
+  expect tab.texts(css(".loss")) == ["The pick is down the well."]
+  write(tab, [(:bring, "bring"), (:hammer, "hammer")])
+  expect tab.is_visible("She will understand")
+  take_back(tab)
+  strike_out(tab, [:pack, :pick])
+  write(tab, [(:pack, "")])
+  post(tab)
+  expect tab.texts(css(".loss")) == ["The hammer is down the well."]
+  expect message(tab) == "bring hammer" and tab.is_visible("She will refuse")
+}
+
 test "an empty sheet isn't put aside, and leaves the other days' letters alone" {
   tab = back_from_thursday()
-  for sentence in usual_week()[2].visible() { tab.click("Strike out: {sentence.text}") }
+  strike_out(tab, [:pack, :hammer])
   take_back(tab)
   expect flagged(tab) == [:thursday]
   post(tab)
