@@ -53,6 +53,14 @@ pub Game is Json
 
 pub fn Game.new(week: Week = :first) -> Game { Game { week } }
 
+// Takes from a damaged save those of its letters that could have been put aside in this game.
+pub fn Game.salvage_aside(edit self, saved: json.Node) {
+  entries = saved.as_list() else return
+  for (day, letter) in entries.filter_map(entry => json.try_decode<(Day, Letter)>(entry.json())) {
+    if may_wait(@sent.size, day, letter) { @aside[day] = letter }
+  }
+}
+
 // Returns false once a letter has been posted.
 pub fn Game.choose(edit self, week: Week) -> Bool {
   claim result == @sent.is_empty()

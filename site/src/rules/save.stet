@@ -51,12 +51,18 @@ pub fn read_saved(text: Str) -> Saved? {
   parts = json.parse(text) catch _ { return none }
   cabinet = Cabinet.salvage(parts.at("cabinet"))
   if json.try_decode<Saved>(text) is some(whole) { return Saved { ..whole, cabinet } }
-  game = parts.at("game").decode<Game>() catch _ {
-    week = json.try_decode<Week>(parts.at("game").at("week").json()) else :first
-    return Saved { game: Game(week: week), cabinet, was_damaged: true }
-  }
+  played = read_without_aside(parts.at("game"))
+  is_reading = played is none or (parts.at("is_reading").as_bool() else true)
+  week = json.try_decode<Week>(parts.at("game").at("week").json()) else :first
+  var game = played else Game(week: week)
+  game.salvage_aside(parts.at("game").at("aside"))
+  Saved { game, is_reading, cabinet, was_damaged: true }
+}
 
-  Saved { game, is_reading: parts.at("is_reading").as_bool() else true, cabinet, was_damaged: true }
+fn read_without_aside(saved: json.Node) -> Game? {
+  var members = saved.tree() catch _ { return none }
+  _ = members.remove("aside")
+  json.try_decode<Game>(members.json())
 }
 
 pub fn Saved.set_damaged(edit self, was_damaged: Bool) { @was_damaged = was_damaged }

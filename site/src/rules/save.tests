@@ -1,5 +1,6 @@
 import ./drafts { perfect_week, played }
 import ./outing { Stars }
+import ./sentences { Day }
 import ./valley { Site }
 
 // Each spoils the part of a save that it is put in place of.
@@ -46,6 +47,46 @@ test "whichever parts of a save are damaged, all the others are read as they wer
     expect saved.cabinet.best.get(place)
       == if finds.get(place) is some(find) and find.damage is none { find.stars } else { none }
   }
+}
+
+test "damage to the posted letters, or to one that is put aside, spares the others" (
+  site: Site,
+  sent_damage: Damage?,
+  damages: [Damage?; 3],
+) {
+  week = perfect_week(site)
+  days = [Day.wednesday, :thursday, :friday]
+  aside = List.filled_by(3, at => part(json.encode((days[at], week[at + 2])), damages[at]))
+
+  // A null is read as an empty list, so the damage goes inside this one.
+  sent = "[{part(json.encode(week[0]), sent_damage)}]"
+  game = `{"week":"wet","sent":` + sent + `,"aside":[` + aside.join(",") + "]}"
+  saved = read_saved(`{"is_reading":false,"game":` + game + "}") else panic("nothing was read")
+  expect saved.was_damaged == (sent_damage is not none or damages.any(it => it is not none))
+  expect saved.game.week == :wet and saved.is_reading == (sent_damage is not none)
+  expect saved.game.sent == week[..if sent_damage is none { 1 } else { 0 }]
+  for at, day in days {
+    expect saved.game.aside.get(day) == if damages[at] is none { some(week[at + 2]) } else { none }
+  }
+}
+
+test "a letter that couldn't have been put aside is dropped, and costs nothing else" {
+  aside = each(
+    "7",
+    `[["tuesday",{"lines":[{"sentence":"mill"}]}]]`,
+    `[["thursday",{"lines":[{"sentence":"hide"}]}]]`,
+    `[["friday",{"lines":[]}]]`,
+  )
+  game = played(perfect_week(:mine)[..1])
+  text = `{"game":{"sent":` + json.encode(game.sent) + `,"aside":` + aside + "}}"
+  expect read_saved(text) is some(saved) and saved.was_damaged and saved.game == game
+}
+
+test "a save from before letters were put aside has none" {
+  text = `{"game":{"week":"wet","sent":[{"lines":[{"sentence":"wait","marks":[3]}]}],"draft":{"lines":[{"sentence":"mine","marks":[]}]}},"is_reading":false,"cabinet":{"best":[],"by_week":[]},"was_damaged":false}`
+  saved = read_saved(text) else panic("nothing was read")
+  expect not saved.was_damaged and saved.game.aside.is_empty()
+  expect saved.game.sent.size == 1 and saved.game.draft.visible() == [:mine]
 }
 
 test "a save from before damage was recorded is read whole" {
