@@ -46,9 +46,12 @@ pub fn bests(tab: BrowserTab) -> List<Int?> {
 
 // The days that the row at the top flags, each of which has to tell a screen reader so too.
 pub fn flagged(tab: BrowserTab) -> List<Day> {
-  days = Day.all.filter(day => tab.count(css("header li:nth-child({Int(day) + 1}) .put-aside")) == 1)
+  days =
+    Day.all.filter(day => tab.count(css("header li:nth-child({Int(day) + 1}) .put-aside")) == 1)
   expect tab.count(css(".put-aside")) == days.size
-  for day in days { expect tab.is_visible(role(:img, "A letter is put aside for {day.title}")) }
+  for day in days {
+    expect tab.is_visible(role(:img, "A letter is put aside for {day.title}"))
+  }
 
   days
 }

@@ -1,6 +1,8 @@
 // Letters that are put aside when an earlier one is taken back, played on the page.
 import test_tabs { BrowserTab, css, role }
-import ./player { bests, copy_out, flagged, go_home, open_desk, open_week, post_all, stages, take_back, write }
+import ./player {
+  bests, copy_out, flagged, go_home, open_desk, open_week, post_all, stages, take_back, write,
+}
 import ./rules/drafts { usual_week, written }
 import ./rules/sentences { Sentence }
 

@@ -27,6 +27,8 @@ pub type Game {
   claim every day, letter in @aside { may_wait(@sent.size, day, letter) }
   // Only posting a letter, or taking one back, changes what has been sent.
   claim every method except [send, take_back] { @sent == old @sent }
+  // In play, nothing else touches the letters that are put aside.
+  claim every method except [send, take_back, salvage_aside] { @aside == old @aside }
   // Nothing else moves a game to another week.
   claim every method except [choose] { @week == old @week }
 
@@ -253,6 +255,13 @@ pub fn Game.send(edit self) -> Bool {
   true
 }
 
+// What the player has written for a day, whether it is posted, on the desk or put aside.
+pub spec fn writing_for(game: Game, day: Day) -> [Line] {
+  if Int(day) < game.sent.size { return game.sent[Int(day)].lines }
+  if Int(day) == game.sent.size { return game.draft.lines }
+  if game.aside.get(day) is some(letter) { letter.lines } else { [] }
+}
+
 // The last letter becomes the draft again, and the draft is put aside for its own day.
 pub fn Game.take_back(edit self) {
   claim if (old @sent).is_empty() {
@@ -268,10 +277,39 @@ pub fn Game.take_back(edit self) {
     @aside.get(day) == if is_put_aside { some(old @draft) } else { (old @aside).get(day) }
   }
 
+  // No writing is thrown away, or moved to another day.
+  claim every day: Day { writing_for(self, day) == writing_for(old self, day) }
+
   today = @today()
   latest = @sent.pop() else return
   begun = replace(edit @draft, latest)
   if today is some(day) and not begun.lines.is_empty() { @aside[day] = begun }
+}
+
+// Taking back any number of letters, and posting as many untouched, leaves the game as it was. This
+// is here for its claim, and the page doesn't call it.
+pub fn take_back_and_post_again(edit game: Game, letters: Size) {
+  require letters <= game.sent.size
+
+  claim game == old game
+
+  if letters == 0 { return }
+  game.take_back()
+  take_back_and_post_again(edit game, letters - 1)
+  _ = game.send()
+  prove game.sent == (old game).sent
+  prove every line in (old game).draft.lines { not heard_in(game.sent).has(line.sentence) }
+  prove game.draft.lines == (old game).draft.lines
+  prove every day: Day { game.aside.get(day) == (old game).aside.get(day) }
+}
+
+// Whatever is put aside, the same things have happened, are on offer and are forecast.
+pub proof fn aside_counts_for_nothing(game: Game, other: Game) {
+  require game.week == other.week and game.sent == other.sent and game.draft == other.draft
+
+  claim game.outing() == other.outing() and game.question() == other.question()
+  claim game.forecast() == other.forecast() and game.reading() == other.reading()
+  claim game.offered() == other.offered()
 }
 
 // The plan takes up every order that she accepted in a letter, and keeps its other answers.

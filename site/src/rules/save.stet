@@ -2,8 +2,8 @@
 // shows. A step that posts or destroys a letter is therefore told what the player saw.
 import json { Json }
 import ./cabinet { Cabinet }
-import ./game { Game }
-import ./sentences { Sentence }
+import ./game { Game, writing_for }
+import ./sentences { Day, Sentence }
 import ./weeks { Week }
 
 pub type Saved {
@@ -26,6 +26,12 @@ pub type Saved {
       @cabinet.by_week.get(week) is some(kept) and kept >= stars
     }
   }
+  // Only the player's own step posts a letter, and that is the draft that they saw.
+  claim every method except [send] {
+    @game.sent.size <= (old @game).sent.size and @game.sent == (old @game).sent[..@game.sent.size]
+  }
+  // The letters that are put aside stay through every other step, such as choosing a week.
+  claim every method except [send, take_back, begin_again] { @game.aside == (old @game).aside }
   // Once they have set out, the week can't be burned without its find going into the cabinet.
   claim every method {
     if old @has_set_out() and @game.sent.is_empty() { holds_find_of(@cabinet, old @game) }
@@ -114,6 +120,8 @@ pub fn Saved.take_back(edit self) -> Bool {
     identical(self, old self)
   }
 
+  claim every day: Day { writing_for(@game, day) == writing_for(old @game, day) }
+
   if @game.sent.is_empty() { return false }
   @game.take_back()
   @is_reading = false
@@ -125,6 +133,8 @@ pub fn Saved.take_back(edit self) -> Bool {
 pub fn Saved.begin_again(edit self, seen: Game) -> Bool {
   claim result == (old @game == seen)
   claim if result { @game == Game(week: seen.week) } else { identical(self, old self) }
+
+  claim if result { @game.aside.is_empty() }
 
   // A week that is given up before they set out finds nothing.
   claim if not old @has_set_out() { @cabinet == old @cabinet }
