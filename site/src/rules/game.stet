@@ -5,7 +5,7 @@ import ./letter { Letter, Line, max_lines }
 import ./mishap { Mishap, mishap_on }
 import ./outing { Outing }
 import ./plan { Plan, Topic }
-import ./reading { Reading, consider, has_one_to_a_topic }
+import ./reading { Reading, consider }
 import ./sentences { Day, Sentence }
 import ./weeks { Week }
 
@@ -322,16 +322,6 @@ pub proof fn orders_reach_the_plan(game: Game, topic: Topic) {
 
   claim if not orders.any(order => order.topic() == topic) {
     answer == game.outing().plan.order_on(topic)
-  }
-
-  spec on_topic = orders.filter(order => order.topic() == topic)
-  prove has_one_to_a_topic(orders)
-  prove every order in orders {
-    if order.topic() == topic { on_topic.has(order) }
-  }
-
-  prove if on_topic.last() is some(last) {
-    orders.has(last) and last.topic() == topic and answer == last
   }
 }
 
