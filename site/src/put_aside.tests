@@ -1,5 +1,5 @@
 // Letters that are put aside when an earlier one is taken back, played on the page.
-import test_tabs { BrowserTab, css, role }
+import test_tabs { BrowserTab, css, role, wait }
 import ./player {
   bests, copy_out, flagged, go_home, open_desk, open_week, post_all, stages, take_back, write,
 }
@@ -134,6 +134,13 @@ test "starting over is offered for a letter that is put aside, says that it burn
   write(tab, [(:wait, "wait"), (:mill, "mill")])
   post(tab)
   expect has_empty_sheet(tab)
+}
+
+test "a flag says what it means when the pointer rests on it" {
+  tab = back_from_thursday()
+  tab.hover(css(".put-aside"))
+  wait(1s)
+  expect tab.texts(role(:tooltip)) == ["A letter is put aside for Thursday"]
 }
 
 test "the row of days fits a small phone with every flag showing" {

@@ -39,7 +39,7 @@ pub view Masthead(edit is_lamp_on: Bool) {
 view Flag(day: Day) {
   label = "A letter is put aside for {day.title}"
 
-  <span class="put-aside" role="img" aria-label={label} title={label}>
+  <span class="put-aside" role="img" aria-label={label} data-tip={label}>
     <Icon name={icons.mail}/>
   </span>
 }
