@@ -106,6 +106,11 @@ pub fn Saved.send(edit self, seen: Game) -> Bool {
   claim result == (old @game == seen and not seen.draft.lines.is_empty())
   claim if result { @game.sent == seen.sent + [seen.draft] } else { identical(self, old self) }
 
+  // Only the letter that comes back to the desk can lose anything.
+  claim every day: Day {
+    @game.today() == day or writing_for(@game, day) == writing_for(old @game, day)
+  }
+
   if @game != seen or not @game.send() { return false }
   @is_reading = true
   true
