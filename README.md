@@ -21,8 +21,8 @@ It is written in Stet, whose pages are experimental, and has only been tried in 
    right tool, and getting a relative's whole crowd to dig for you.
 
 Unused sentences stay on offer, so a later letter can change the plan, and a posted letter can be
-taken back. The browser saves the week, your best find of each of the four minerals, and your best
-stars in each of the five weeks.
+taken back. The browser saves the week, any letters that are put aside, your best find of each of the
+four minerals, and your best stars in each of the five weeks.
 
 ## Taking a letter back
 
@@ -31,8 +31,8 @@ empty. The row of days flags each day that has such a letter. When posting bring
 again, the letter is the draft once more, marks and all, and is no longer put aside. Until then it
 counts for nothing with Winnie, her family or the forecast, and only you ever post it.
 
-These letters outlast a reload and a change of week. Starting over burns them, and says so when it
-asks. It is offered whenever a letter is posted or put aside.
+These letters outlast a reload and a change of week. An older save has none. Starting over burns
+them, and says so when it asks. It is offered whenever a letter is posted or put aside.
 
 No sentence is used twice, and that outranks "marks and all". A letter that is put aside doesn't
 reserve its sentences, so an earlier letter may use one. If that has been posted when the later
@@ -117,9 +117,22 @@ proved that Saturday is just as Friday's forecast had it, and so has the same st
 draws those stars, and keeps them in sight on a phone, is only tested.
 
 **A tab never posts or throws away a letter that it didn't show.** It is proved that posting and
-starting over do nothing unless the saved week is the one that they are told the player saw, and that
-taking a letter back costs no draft but the one agreed to. That the page tells them truly, and then
-says that another tab has changed the week, is only tested.
+starting over do nothing unless the saved week is the one that they are told the player saw, down to
+the letters that are put aside. Taking a letter back throws nothing away, so it isn't told. That the
+page tells them truly, and then says that another tab has changed the week, is only tested.
+
+**Taking a letter back throws none of your writing away.** It is proved that every day keeps what was
+written for it, marks and all, and that the draft is put aside just when it isn't empty. It is proved
+that posting makes the next day's letter the draft, less just the sentences that have been posted
+since, and that choosing a week or editing the draft leaves those that are put aside alone. So is that
+taking back any number of letters, and posting them again untouched, gives the same posted letters,
+draft and letters put aside. The flags, the notice of a used sentence, the offer to start over and its
+wording, and that these letters outlast a reload, are only tested.
+
+**A letter that is put aside counts for nothing.** It is proved that the plan, the schemes, the
+family's question, her reading of the draft, the forecast and the sentences on offer are the same
+whatever is put aside. It is proved that no step but posting sends a letter, and that it sends only the
+draft. That the page posts only at your click is only tested.
 
 **Her warnings come true,** unless a later letter or a mishap changes things. It is proved that the
 relatives who hold you up or interrupt you in Saturday's scenes are just those that she named, that
@@ -152,12 +165,13 @@ find or a week's best, and that a week can't be burned after setting out without
 That the page keeps it at the homecoming, and how an old save is read, are only tested.
 
 **A game keeps to the rules of play.** It has at most five posted letters, none of them empty, and at
-most four sentences to a sheet. No sentence is used twice or before its day, or written on Saturday.
-It is proved that play keeps to this, that every other sentence is on offer, and that taking a letter
-back makes it the draft again as it was. It is also proved that a week can be chosen just while no
-letter is posted, that choosing keeps the draft, and that starting over keeps the choice. A saved
-game is checked against the same rules whenever it is read. A saved cabinet is only checked for real
-sites and weeks and 0 to 4 stars, since the letters that filled it are gone.
+most four sentences to a sheet. No sentence is used twice or before its day, or written on Saturday. A
+letter is only put aside for a day that is still to come, and may share a sentence until then. It is
+proved that play keeps to this, that every other sentence is on offer, and that taking a letter back
+makes it the draft again as it was. It is also proved that a week can be chosen just while no letter
+is posted, that choosing keeps the draft, and that starting over keeps the choice. A saved game is
+checked against the same rules whenever it is read. A saved cabinet is only checked for real sites and
+weeks and 0 to 4 stars, since the letters that filled it are gone.
 
 ## Where the brief was silent
 
@@ -168,9 +182,10 @@ sites and weeks and 0 to 4 stars, since the letters that filled it are gone.
   Saturday the relatives react to whoever they see there, without learning of the message.
 - Sentences are matched with their reactions by hand, so the family doesn't parse anything.
 - A damaged save loses only its damaged parts, and a notice says so until it is dismissed. A week that
-  breaks the rules of play gives way to a fresh Monday, of the same week if that can be read. A find or
-  a week's best that can't be read is dropped, and text that isn't JSON loses everything.
-  This is only tested. A saved mark that is on no word is ignored.
+  breaks the rules of play gives way to a fresh Monday, of the same week if that can be read. A find, a
+  week's best or a letter put aside that can't be read is dropped, and the others stay even if the week
+  gives way. Text that isn't JSON loses everything. This is only tested. A saved mark that is on no
+  word is ignored.
 - Starting over after setting out on Saturday keeps that day's find. Before that, there is none.
 - A reload on Saturday starts that day's three scenes again.
 - The homecoming is at night, with breakfast cleared away. With no dig, the find is a heap of gravel.
@@ -186,6 +201,7 @@ sites and weeks and 0 to 4 stars, since the letters that filled it are gone.
 ## Limits
 
 - A browser that is killed may lose its last minute or so. Closing or reloading the tab loses nothing.
+- An earlier build of the page doesn't know of letters that are put aside, and drops them if it saves.
 - Two tabs that save in the same instant may lose one of the two changes, as the browser has no lock.
 
 ## The code
@@ -194,9 +210,9 @@ In site/src, rules/ has the game and its claims, story/ the prose and the claims
 art/ the SVG and views/ the screens. rules/save.stet says what is saved and how it may change,
 and week.stet keeps that in the browser.
 
-The page uses Stet's look, icons, dialog, toasts and extra/sortable. It leaves out extra/data_table,
-since the codebook is a six-entry glossary with nothing to sort; extra/zoomable, since the whole map
-has to stay in sight; extra/undo, since the list of posted letters is already the history; and tabs
-and menus for the list of weeks, since a choice changes the saved game rather than the view, and the
-best stars should show without opening anything. The notice of a damaged save isn't a toast, since it
-has to outlast a reload.
+The page uses Stet's look, icons, dialog, toasts, tooltips and extra/sortable. It leaves out
+extra/data_table, since the codebook is a six-entry glossary with nothing to sort; extra/zoomable,
+since the whole map has to stay in sight; extra/undo, since the list of posted letters is already the
+history; and tabs and menus for the list of weeks, since a choice changes the saved game rather than
+the view, and the best stars should show without opening anything. The notice of a damaged save isn't
+a toast, since it has to outlast a reload.
