@@ -36,7 +36,8 @@ them, and says so when it asks. It is offered whenever a letter is posted or put
 
 No sentence is used twice, and that outranks "marks and all". A letter that is put aside doesn't
 reserve its sentences, so an earlier letter may use one. If that has been posted when the later
-letter's day comes, the later one comes back without that sentence, and a notice says so.
+letter's day comes, the later one comes back without that sentence, and a notice says so. Taking
+the earlier letter back again doesn't restore it.
 
 ## The harder weeks
 
@@ -71,86 +72,82 @@ gives just those that Friday's desk showed. Every week can be played for four st
 
 ## Its rules
 
-The proofs are about the rules and stop at the page. That a click or a drag makes the right edit to
-the draft, and that the page shows and saves what the rules work out, are only tested. Those tests
-drag by mouse, finger and keyboard, play long sessions in two tabs beside a plain model, and press
-the buttons of a tab that has fallen behind the saved week. Another plain model, of the harder weeks'
-rules, is compared with 400 random games of each week.
+Each rule below says what is proved of it. Three things are only tested, for all of them:
+
+- **The page:** that a click or a drag takes the right step, and that the page shows and saves what
+  the rules work out.
+- **The wording** of her replies, complaints and warnings, of the notices and of Saturday's story.
+- **The game's facts,** which the proofs take on trust: how a sentence splits into words, and who takes
+  it to heart; what each word means, which verbs suit which things, and whom "him" or "her" means; the
+  places that a scheme covers at each stage, and its hour of rest; the tool that each site needs; and
+  each harder week's head start and mishaps.
+
+The tests drag by mouse, finger and keyboard, play long sessions in two tabs beside a plain model, and
+press the buttons of a tab that has fallen behind the saved week. Another plain model, of the harder
+weeks' rules, is compared with 400 random games of each week.
 
 **The hidden message is exactly the marked words, in their written order.** This is proved. So is
 what each edit does to a letter: marking changes that one word and leaves the visible letter alone, a
 moved sentence lands where it was put with its marks, and adding or striking out a sentence disturbs
-no other. Splitting a sentence into words is only tested.
+no other.
 
 **The family responds only to the visible letter.** It is proved that they hear every sentence that
-is posted, that each grows its listener's scheme by one stage up to the fifth, and that only a head
-start or a silence grows it otherwise. It is also proved that who asks, and every stage and promise,
-are the same in a given week however those sentences are marked. Who has the head start, which places
-a scheme covers at each stage, its hour of rest, and what the replies say of it are only tested.
+is posted, and that each grows its listener's scheme by one stage, up to the fifth. Nothing else grows
+a scheme but a head start or a silence. Marking the same sentences differently changes no stage,
+promise or question.
 
-**Silence is yes, and promises bind.** It is proved that a question comes just on a harder week's
-Tuesday and Thursday, from the lowest scheme with ties in the order above, and that it counts as two
-stages and one promise just when that day's letter has no sentence for the asker. It is proved that a
-relative's promises are their sentences and silences, and that they wait up just when they hold three
-or more in a harder week. The wording, and the homecoming's list of promises, are only tested.
+**Silence is yes, and promises bind.** It is proved that the family asks just on a harder week's
+Tuesday and Thursday, and that the relative with the lowest scheme asks, with ties in the order above.
+The question counts as two stages and one promise just when that day's letter has no sentence for
+them. A relative's promises are their sentences and silences, and they wait up just when they hold
+three or more in a harder week.
 
 **What a mishap has ruled out never gets back into the plan,** or into the desk's forecast. This is
 proved. So is that a mishap takes the plan's answer, or else the bridge, the quarry or the hammer, and
-reopens that question and no other; that the forecast has only the losses so far; and that the first
-week has none. Which mishap comes on which day of the other weeks is only tested.
+reopens only that question. The forecast never gives a mishap away, and the first week has none.
 
 **Winnie knows both.** It is proved that she understands a message just when she knows all its words,
 it has a verb, every verb is followed by a thing, every thing suits the nearest verb before it, and
-no two orders disagree. She refuses such a message just when it orders a lost thing, which she names.
-Otherwise she takes all of its orders and no others. From any other message she takes none, and the
-fault that she complains of is really there, in the words that she names. On each question she
-follows the latest order, until a mishap takes it. These proofs take the codebook on trust. What each
-thing's name means, which verbs suit which things, and whom a marked "him" or "her" means are only
-tested, for every word on offer. It is proved that her words in the preview open with "Right!" just
-when she will act, and that otherwise her reply repeats the complaint and says that she has done
-nothing. The wording of each kind of complaint is only tested, in the preview and in her reply.
+no two orders disagree. If it orders a lost thing, she refuses it all and names the thing. Otherwise
+she takes all of its orders and no others. On each question she follows the latest order, until a
+mishap takes it. From a message that she doesn't understand she takes no order, and the fault that she
+complains of is really there, in the words that she names.
 
-**Before sending, you see how she will understand it, or that she won't.** It is proved that posting
-a letter gives the plan and the schemes that were forecast for it, but for what a mishap then takes,
-and that the forecast takes up every order that she accepts and keeps the plan's other answers. It is
-proved that Saturday is just as Friday's forecast had it, and so has the same stars. That the desk
-draws those stars, and keeps them in sight on a phone, is only tested.
+**Before sending, you see how she will understand it, or that she won't.** It is proved that her
+words in the preview open with "Right!" just when she will act. Otherwise her reply repeats the
+complaint, and says that she has done nothing. The forecast takes up every order that she accepts, and
+keeps the plan's other answers. Posting gives the plan and the schemes that were forecast, apart from
+what a mishap then takes. Saturday is just as Friday's forecast had it, and so has the same stars.
 
 **A tab never posts or throws away a letter that it didn't show.** It is proved that posting and
-starting over do nothing unless the saved week is the one that they are told the player saw, down to
-the letters that are put aside. Taking a letter back throws nothing away, so it isn't told. That the
-page tells them truly, and then says that another tab has changed the week, is only tested.
+starting over do nothing unless the saved week is the one that the tab says it showed, including the
+letters that are put aside. The page then says that another tab has changed the week. Taking a letter
+back and editing the draft have no such check, and act on the newest save.
 
 **Taking a letter back throws none of your writing away.** It is proved that every day keeps what was
-written for it, marks and all, and that the draft is put aside just when it isn't empty. It is proved
-that posting makes the next day's letter the draft, less just the sentences that have been posted
-since, and that choosing a week or editing the draft leaves those that are put aside alone. So is that
-taking back any number of letters, and posting them again untouched, gives the same posted letters,
-draft and letters put aside. The flags, the notice of a used sentence, the offer to start over and its
-wording, and that these letters outlast a reload, are only tested.
+written for it, marks and all, and that the draft is put aside just when it isn't empty. Choosing a
+week or editing the draft leaves those letters alone. Posting makes the next day's letter the draft,
+less only the sentences that have been posted since. Taking back any number of letters, and posting
+them again untouched in the same week, leaves every letter as it was.
 
 **A letter that is put aside counts for nothing.** It is proved that the plan, the schemes, the
 family's question, her reading of the draft, the forecast and the sentences on offer are the same
-whatever is put aside. It is proved that no step but posting sends a letter, and that it sends only the
-draft. That the page posts only at your click is only tested.
+whatever is put aside. No step but posting sends a letter, and it sends only the draft.
 
 **Her warnings come true,** unless a later letter or a mishap changes things. It is proved that the
-relatives who hold you up or interrupt you in Saturday's scenes are just those that she named, that
-each warning costs its star, and that no star that the plan tries for is lost without one. The
-wording of the warnings and the story is only tested.
+relatives who hold you up or interrupt you in Saturday's scenes are just those that she named, and
+that each warning costs its star. She warns of every star that will be lost, unless it is lost because
+the plan has no dig, no meeting place, no tool or nobody to join.
 
 **On Friday she says what is still missing.** Before her other warnings, Friday's preview warns of
 nowhere to dig, nowhere to meet and no tool, in that order and each with its cost, and says once that
 a leftover sentence may do. Her Saturday letter repeats those that still apply, without that hint. A
 missing hour or disguise gets no warning. It is proved that she finds just those gaps, and only with
-the fifth letter. It is also proved that on Friday no star for the getaway, the undisturbed dig or the
-tool is lost without a warning that accounts for it, and that every star she warns of is really lost.
-The order and wording, and that the preview and her letter show each warning, are only tested, for
-every mix of the three.
+the fifth letter. On Friday, every star that she warns of is really lost, and only the crowd's can be
+lost without a warning. The order of the warnings is only tested.
 
-**Winnie knows a word just when the Codebook lists it.** This is proved of the Codebook's lists of
-verbs, things and little words, for any word at all. That the dialog shows those lists in full, and
-that capitals, stops and a possessive make no difference, are only tested.
+**Winnie knows a word just when the Codebook lists it.** This is proved for any word at all. That
+capitals, stops and a possessive make no difference is only tested.
 
 **Saturday is fair.** It is proved that you are held up or interrupted by just those whose schemes
 cover the place and aren't resting, unless you avoid them, or join them at the dig. So it is never by
@@ -158,20 +155,20 @@ a relative whom you didn't write about, unless they had a head start or you left
 earns each star is proved too. That each site can be dug for four stars in the first week, and that
 every week can be played for four, are only tested.
 
-**The cabinet has your best finds.** It is proved that keeping a find records the site that a
-finished week dug, with the stars that it earned, unless a better one is there, does the same for
-that week's best, and changes nothing else. It is also proved that no step of play loses or worsens a
-find or a week's best, and that a week can't be burned after setting out without its find being kept.
-That the page keeps it at the homecoming, and how an old save is read, are only tested.
+**The cabinet has your best finds.** It is proved that keeping a find records Saturday's stars for
+that site and that week, where they are better, and changes nothing else. No step of play loses or
+worsens a find that has been kept, or a week's best. Starting over during Saturday's scenes keeps that
+day's find, but taking Friday's letter back before the homecoming doesn't. That the homecoming keeps
+the find, and how an old save is read, are only tested.
 
 **A game keeps to the rules of play.** It has at most five posted letters, none of them empty, and at
 most four sentences to a sheet. No sentence is used twice or before its day, or written on Saturday. A
-letter is only put aside for a day that is still to come, and may share a sentence until then. It is
-proved that play keeps to this, that every other sentence is on offer, and that taking a letter back
-makes it the draft again as it was. It is also proved that a week can be chosen just while no letter
-is posted, that choosing keeps the draft, and that starting over keeps the choice. A saved game is
-checked against the same rules whenever it is read. A saved cabinet is only checked for real sites and
-weeks and 0 to 4 stars, since the letters that filled it are gone.
+letter is only put aside for a day that is still to come, and until then another letter may have the
+same sentence. It is proved that play keeps to this, that every sentence which these rules allow is on
+offer, and that taking a letter back makes it the draft again as it was. It is also proved that a week
+can be chosen just while no letter is posted, that choosing keeps the draft, and that starting over
+keeps the choice. A saved game is checked against the same rules whenever it is read. A saved cabinet
+is only checked for real sites and weeks and 0 to 4 stars, since the letters that filled it are gone.
 
 ## Where the brief was silent
 
@@ -186,7 +183,8 @@ weeks and 0 to 4 stars, since the letters that filled it are gone.
   week's best or a letter put aside that can't be read is dropped, and the others stay even if the week
   gives way. Text that isn't JSON loses everything. This is only tested. A saved mark that is on no
   word is ignored.
-- Starting over after setting out on Saturday keeps that day's find. Before that, there is none.
+- Starting over during Saturday's scenes keeps that day's find. Before setting out, or once Friday's
+  letter is taken back, there is none to keep.
 - A reload on Saturday starts that day's three scenes again.
 - The homecoming is at night, with breakfast cleared away. With no dig, the find is a heap of gravel.
   That isn't kept, so it doesn't count as a week's best.
@@ -200,7 +198,8 @@ weeks and 0 to 4 stars, since the letters that filled it are gone.
 
 ## Limits
 
-- A browser that is killed may lose its last minute or so. Closing or reloading the tab loses nothing.
+- A browser that is killed may lose its last minute or so. Closing or reloading the tab loses nothing,
+  unless the page has said that it couldn't save.
 - An earlier build of the page doesn't know of letters that are put aside, and drops them if it saves.
 - Two tabs that save in the same instant may lose one of the two changes, as the browser has no lock.
 
