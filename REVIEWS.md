@@ -51,3 +51,57 @@ These look deliberate, but each can cost a player something.
    Friday's letter", and start over. The cabinet is empty, though starting over at the dig keeps that
    find. README.md said that no week could be burned after setting out without its find being kept, and
    now gives this exception. Should taking the letter back keep the find too?
+
+## 2027-01-09, second review, at 7fcdd98
+
+Two small bugs, both in how the page looks under a browser's accessibility settings. None was found in
+the rules, the story or the saves. The bug and the questions above are still open.
+
+Tried on the built page, in Chromium, where the first review hadn't looked:
+
+- 89 whole games of 3 or 4 stars, in all five weeks and at all four sites, beside a separate model that
+  takes each scheme's places from Winnie's replies and not from the map. Friday's stars, her warnings of
+  being held up or interrupted, the final stages, Saturday's stars and the cabinet always agreed.
+- The keyboard: tabbing both ways at seven window sizes, holding Enter down, the focus after a dialog or
+  a strike-out, and posting while a sentence is lifted. Also the pictures' names for a screen reader.
+- A finger: drags from end to end of a full sheet on upright and sideways phones, moving a sentence by
+  two taps, and swiping over words.
+- Double clicks or taps, at nine window sizes, on posting, "Read her letter again", Saturday's four
+  buttons, striking out, "Start over" and "Burn them". None took a second step.
+- Storage that is blocked or cleared, the Back button, a frozen tab, and the build from before the ticket
+  (25cf1f1). Its save opens unharmed, and a tab still running it says that it can't save, and spoils nothing.
+- Dark mode, forced colors, the lamp with a dialog open, and default font sizes of 20 and 24 px.
+
+### Bugs
+
+**1. With large text, an ordinary message buries the sheet.** This is the first review's bug, but it
+takes only seven words, in a message that she understands. Nothing is lost.
+
+- Input: the browser's font size at 24 px ("Very large"), in a window of 1093 by 530. In the wet week,
+  after the usual start, write MEET (playwright) BESIDE THE MILL START AT DARK.
+- Right answer: every word can be reached, since marking words is how the game is played.
+- What happened: "Under her lamp" is 559 px tall, and covers the sheet however the page is scrolled. None
+  of the 51 words, the drag handles or the strike-out buttons can be clicked. With MEET MILL START DARK
+  it takes 449 of the 530 px. Everything was in reach at 20 px, and at 24 px in a window of 1280 by 560.
+
+**2. With forced colors, every scheme is shown at stage 0.** That is the mode that Windows's contrast
+themes turn on. It was tried by Chromium's emulation of it.
+
+- Input: `forced-colors: active`, light or dark. In the wet week, after the usual start, write MEET
+  (playwright) MILL START DARK, and look at "The family's Saturday".
+- Right answer: 3, 3, 4 and 2 filled dots, as without that setting. The stages decide who asks a question.
+- What happened: all twenty dots are empty. The map's circles are still right. Also, in the dark theme
+  the dots that the sheet says to drag can hardly be seen. In the light theme a chosen sentence in the
+  tray is cream on pale gray, and can hardly be read.
+
+### For the owner to decide
+
+Both follow from what README.md says, and are numbered on from the first review's.
+
+4. **The notice of a lost sentence is likely to be gone before the letter is seen.** In question 1's
+   steps, "Thursday's letter comes back without 2 sentences" shows for 15 seconds, over a reply of about
+   360 words. It doesn't name the sentences. Whoever reads the reply and then writes back finds just START
+   DARK, with nothing on the desk to say why. Should the desk say it?
+5. **Putting the earlier build back loses the letters that are put aside.** Put Wednesday's and
+   Thursday's aside, serve 25cf1f1 at the same address, reload, and mark one word. Both are gone from the
+   save. README.md gives this as a limit, and it matters only if a release is rolled back. Is that acceptable?
