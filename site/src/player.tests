@@ -56,6 +56,37 @@ pub fn flagged(tab: BrowserTab) -> List<Day> {
   days
 }
 
+// The sentences that the desk says each day's letter will lose, from Monday to Friday.
+pub fn warned(tab: BrowserTab) -> List<(Day, List<Sentence>)> {
+  warnings = Day.all
+    .map(day => (day, quoted(tab, "#at-stake-{day.name}")))
+    .filter(((_, sentences)) => not sentences.is_empty())
+  expect tab.count(css(".at-stake")) == warnings.size
+  for (day, _) in warnings {
+    expect tab.has_text(css("#at-stake-{day.name}"), "{day.title}'s letter will lose")
+  }
+
+  warnings
+}
+
+// The sentences that the desk says today's letter has come back without.
+pub fn missing(tab: BrowserTab) -> List<Sentence> {
+  sentences = quoted(tab, ".shortfall")
+  if sentences.is_empty() {
+    expect tab.count(css(".shortfall")) == 0
+  } else {
+    expect tab.has_text(css(".shortfall"), "already posted")
+  }
+
+  sentences
+}
+
+fn quoted(tab: BrowserTab, within: Str) -> List<Sentence> {
+  tab.texts(css("{within} q")).map(text => {
+    Sentence.all.first_where(it => it.text == text) else panic("{text} isn't a sentence")
+  })
+}
+
 pub fn copy_out(tab: BrowserTab, letter: Letter) {
   for line in letter.lines {
     offer = css("#offer-{line.sentence.name}")

@@ -1,7 +1,8 @@
 // Letters that are put aside when an earlier one is taken back, played on the page.
 import test_tabs { BrowserTab, css, role, wait }
 import ./player {
-  bests, copy_out, flagged, go_home, open_desk, open_week, post_all, stages, take_back, write,
+  bests, copy_out, flagged, go_home, missing, open_desk, open_week, post_all, stages, take_back,
+  warned, write,
 }
 import ./rules/drafts { usual_week, written }
 import ./rules/sentences { Sentence }
@@ -170,4 +171,57 @@ test "a sentence that an earlier letter has used doesn't come back, and the play
   )
   tab.reload()
   expect message(tab) == "start dark" and tab.count(role(:alert)) == 0
+}
+
+// Wednesday's desk in the wet week, with MEET MILL START DARK put aside for Thursday.
+fn back_from_wet_thursday() -> BrowserTab {
+  tab = open_week(:wet)
+  post_all(tab, usual_week()[..3])
+  write(tab, [(:meet_author, "meet"), (:mill, "mill"), (:start, "start"), (:dark, "dark")])
+  take_back(tab)
+  tab
+}
+
+test "the desk warns of each sentence that a later letter would lose, until it is struck out" {
+  tab = back_from_wet_thursday()
+  expect warned(tab) == []
+  write(tab, [(:meet_author, ""), (:mill, "")])
+  expect warned(tab) == [(:thursday, [:meet_author, :mill])]
+  strike_out(tab, [:mill])
+  expect warned(tab) == [(:thursday, [:meet_author])]
+  strike_out(tab, [:meet_author])
+  expect warned(tab) == []
+  post(tab)
+  expect message(tab) == "meet mill start dark" and missing(tab) == []
+}
+
+test "the desk names what a letter came back without, however long her reply took to read" {
+  tab = back_from_wet_thursday()
+  write(tab, [(:meet_author, ""), (:mill, "")])
+  tab.click("Post the letter")
+  wait(1m)
+  tab.click("Write back")
+  expect message(tab) == "start dark" and missing(tab) == [:meet_author, :mill]
+  for step in ["howl", "howl", "Read her letter again", "Write back"] { tab.click(step) }
+  expect missing(tab) == [:meet_author, :mill]
+  steps: List<Str> = each(
+    ["Post the letter", "Write back"],
+    ["Read her letter again", "Take my letter back"],
+    ["Start over", "Burn them", "Write back"],
+  )
+  for step in steps { tab.click(step) }
+  expect tab.is_visible(css(".sheet")) and missing(tab) == []
+}
+
+test "a letter two days ahead is warned of, and its own desk names what it lost" {
+  tab = open_desk()
+  post_all(tab, usual_week()[..2])
+  write(tab, [(:meet_beast, "meet"), (:mill, "mill")])
+  take_back(tab, letters: 2)
+  write(tab, [(:meet_beast, ""), (:mill, "")])
+  expect warned(tab) == [(:wednesday, [:meet_beast, :mill])]
+  post(tab)
+  expect message(tab) == "dig quarry" and warned(tab) == [] and missing(tab) == []
+  post(tab)
+  expect has_empty_sheet(tab) and missing(tab) == [:meet_beast, :mill]
 }
