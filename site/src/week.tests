@@ -1,7 +1,7 @@
 // Long sessions on the page, beside a plain model that uses none of the rules' code.
 import random
 import test_tabs { BrowserTab, css, open_tab }
-import ./player { flagged, open_desk, write }
+import ./player { flagged, missing, open_desk, warned, write }
 import ./rules/sentences { Day, Relative }
 
 with test_tabs
@@ -9,6 +9,7 @@ with test_tabs
 // A number picks one of the things that are there to be picked.
 type Step =
   | choose(offer: u8)
+  | borrow(line: u8)
   | touch(line: u8, word: u8)
   | strike_out(line: u8)
   | post
@@ -30,6 +31,19 @@ fn draw_step(edit rng: random.Rng) -> Step {
   }
 }
 
+// Goes back and forth through the week, reusing the sentences of the letters that are put aside.
+fn draw_rewriting_step(edit rng: random.Rng) -> Step {
+  pick = u8(rng.below(256))
+  match rng.below(20) {
+    0..=2 => :choose(pick)
+    3..=7 => :borrow(pick)
+    8 => :strike_out(pick)
+    9..=13 => :post
+    14..=18 => :take_back
+    else => :change_tab
+  }
+}
+
 data ModelLine { sentence: Sentence, is_marked: List<Bool> }
 
 data Model {
@@ -37,6 +51,8 @@ data Model {
   draft: List<ModelLine> = [],
   // What is put aside for each day, from Monday to Friday.
   aside: List<List<ModelLine>> = [[], [], [], [], []],
+  // What today's letter had when it was put aside, and didn't come back with.
+  missing: List<Sentence> = [],
 }
 
 fn Model.heard(self) -> List<Sentence> {
@@ -47,6 +63,19 @@ fn Model.heard(self) -> List<Sentence> {
 fn Model.tray(self) -> List<Sentence> {
   Sentence.all.filter(it => Int(it.day) == @sent.size)
     + Sentence.all.filter(it => Int(it.day) < @sent.size and not @heard().has(it))
+}
+
+// The sentences that a day's letter would come back with, as things stand.
+fn Model.in_store(self, day: Day) -> List<Sentence> {
+  @aside[Int(day)].map(line => line.sentence).filter(sentence => not @heard().has(sentence))
+}
+
+// What each day's letter would lose by posting, which is found by trying it.
+fn Model.cost_of_posting(self) -> List<(Day, List<Sentence>)> {
+  posted = Model { ..self, sent: @sent + [@draft] }
+  Day.all
+    .map(day => (day, @in_store(day).filter(sentence => not posted.in_store(day).has(sentence))))
+    .filter(((_, lost)) => not lost.is_empty())
 }
 
 fn Model.glowing(self) -> List<Text> {
@@ -80,6 +109,12 @@ fn choose(tab: BrowserTab, edit model: Model, sentence: Sentence) {
 fn take_step(tab: BrowserTab, edit model: Model, step: Step) {
   match step {
     :choose(offer) => choose(tab, edit model, copy model.tray()[Int(offer) % model.tray().size])
+    :borrow(which) => {
+      reserved = model.tray().filter(it => Day.all.any(day => model.in_store(day).has(it)))
+      if not reserved.is_empty() {
+        choose(tab, edit model, reserved[Int(which) % reserved.size])
+      }
+    }
     :touch(which, word) if not model.draft.is_empty() => {
       edit line = model.draft[Int(which) % model.draft.size]
       at = Int(word) % line.is_marked.size
@@ -98,12 +133,14 @@ fn take_step(tab: BrowserTab, edit model: Model, step: Step) {
       model.sent.push(replace(edit model.draft, []))
       waiting = replace(edit model.aside[model.sent.size], [])
       model.draft = waiting.filter(line => not model.heard().has(line.sentence))
+      model.missing = waiting.filter(line => not model.draft.has(line)).map(line => line.sentence)
       tab.click("Write back")
     }
     :take_back if not model.sent.is_empty() => {
       for label in ["Read her letter again", "Take my letter back"] { tab.click(label) }
       model.aside[model.sent.size] = model.draft
       model.draft = model.sent.pop() else panic("nothing was sent")
+      model.missing = []
     }
     :reload => tab.reload()
     else => {}
@@ -114,6 +151,7 @@ fn expect_to_show(tab: BrowserTab, model: Model) {
   expect tab.texts(css("[aria-current=step]"))
     == [["Mon", "Tue", "Wed", "Thu", "Fri"][model.sent.size]]
   expect flagged(tab) == Day.all.filter(day => not model.aside[Int(day)].is_empty())
+  expect warned(tab) == model.cost_of_posting() and missing(tab) == model.missing
   expect tab.count(css(".slip")) == model.tray().size
   expect model.tray().all(sentence => tab.count(css("#offer-{sentence.name}")) == 1)
   expect tab.texts(css(".word")).join(" ")
@@ -138,6 +176,30 @@ test "two tabs that take turns at the desk both agree with a plain model" {
     take_step(tabs[turn], edit model, step)
     for tab in tabs { expect_to_show(tab, model) }
   }
+}
+
+test "however a week is rewritten, both tabs warn of just what posting costs, and name what it cost" {
+  set_time_limit(120s)
+  tabs = [open_desk(), open_tab("/")]
+  var model = Model {}, turn = 0, rng = random.new(each(1, 2, 3))
+
+  // Monday's sentences are on offer all week, so any letter can borrow these from any later one.
+  for sentence in model.tray()[..5] {
+    choose(tabs[turn], edit model, sentence)
+    take_step(tabs[turn], edit model, :post)
+  }
+
+  var has_warned = false, has_lost = false
+  for _ in 0..80 {
+    step = draw_rewriting_step(edit rng)
+    if step == :change_tab { turn = 1 - turn }
+    take_step(tabs[turn], edit model, step)
+    for tab in tabs { expect_to_show(tab, model) }
+    if not model.cost_of_posting().is_empty() { has_warned = true }
+    if not model.missing.is_empty() { has_lost = true }
+  }
+
+  expect has_warned and has_lost
 }
 
 test "a letter that one tab posts just before another takes a letter back is not lost" {
