@@ -35,9 +35,11 @@ These letters outlast a reload and a change of week. An older save has none. Sta
 them, and says so when it asks. It is offered whenever a letter is posted or put aside.
 
 No sentence is used twice, and that outranks "marks and all". A letter that is put aside doesn't
-reserve its sentences, so an earlier letter may use one. If that has been posted when the later
-letter's day comes, the later one comes back without that sentence, and a notice says so. Taking
-the earlier letter back again doesn't restore it.
+reserve its sentences, so an earlier letter may use one. While the draft does, the desk warns of it
+just above the button that posts, and names the day and the sentence. If that has been posted when
+the later letter's day comes, the later one comes back without it, and taking the earlier letter back
+then doesn't restore it. Its desk says which sentences are missing and why, in every tab, until a
+letter is posted or taken back, or you start over.
 
 ## The harder weeks
 
@@ -129,6 +131,11 @@ written for it, marks and all, and that the draft is put aside just when it isn'
 week or editing the draft leaves those letters alone. Posting makes the next day's letter the draft,
 less only the sentences that have been posted since. Taking back any number of letters, and posting
 them again untouched in the same week, leaves every letter as it was.
+
+**Posting never costs another day's letter a sentence that the desk didn't warn of,** and the desk
+warns of no other. This is proved. So is that the sentences named as missing are just those that the
+letter came back without, that each has been posted, and that only posting, taking a letter back or
+starting over changes that list.
 
 **A letter that is put aside counts for nothing.** It is proved that the plan, the schemes, the
 family's question, her reading of the draft, the forecast and the sentences on offer are the same

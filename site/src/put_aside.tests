@@ -163,14 +163,14 @@ test "a sentence that an earlier letter has used doesn't come back, and the play
   take_back(tab, letters: 2)
   write(tab, [(:meet_author, "meet"), (:mill, "mill")])
   post(tab)
-  expect tab.count(css(".toast")) == 0
+  expect missing(tab) == []
   post(tab)
-  expect tab.has_text(
-    css(".toast"),
-    "Thursday's letter comes back without 2 sentences that you have since posted.",
-  )
+  expect tab.texts(css(".shortfall p")) == [
+    "Thursday's letter has come back short. No sentence is used twice, and you have already posted:",
+  ]
   tab.reload()
   expect message(tab) == "start dark" and tab.count(role(:alert)) == 0
+  expect missing(tab) == [:meet_author, :mill]
 }
 
 // Wednesday's desk in the wet week, with MEET MILL START DARK put aside for Thursday.

@@ -18,6 +18,9 @@ pub live outing = @game.outing()
 // Whether Winnie's letter is open.
 pub live is_reading = @saved.value.is_reading
 
+// The sentences that today's letter came back without.
+pub live missing = @saved.value.missing
+
 // Whether some or all of what was saved had to be given up.
 pub live was_damaged = @saved.value.was_damaged
 
@@ -50,22 +53,7 @@ pub fn choose_week(week: Week) {
 
 pub fn send() {
   seen = @game
-  was_sent = @saved.change(it => it.send(seen))
-  if was_sent { tell_of_used_sentences(seen) }
-  show_outcome(was_sent)
-}
-
-// No sentence is posted twice, so a letter may come back shorter than it was put aside.
-fn tell_of_used_sentences(before: Game) {
-  day = @game.today() else return
-  waiting = before.aside.get(day) else return
-  used = waiting.lines.size - @game.draft.lines.size
-  if used == 0 { return }
-  sentences = used.with_noun("sentence", "sentences")
-  toasts.show(
-    "{day.title}'s letter comes back without {sentences} that you have since posted.",
-    duration: 15s,
-  )
+  show_outcome(@saved.change(it => it.send(seen)))
 }
 
 pub fn finish_reading() {

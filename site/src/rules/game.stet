@@ -104,6 +104,8 @@ fn heard_in(letters: [Letter]) -> List<Sentence> {
   letters.flat_map(letter => letter.visible())
 }
 
+pub fn Game.has_posted(self, sentence: Sentence) -> Bool { heard_in(@sent).has(sentence) }
+
 // What that day's letter does to both plots.
 fn on_arrival(before: Outing, day: Day?, letter: Letter) -> Outing {
   var outing = copy before
@@ -173,6 +175,21 @@ pub fn Game.question(self) -> Question? { @outing().family.question_on(@today())
 
 // What she will make of the draft.
 pub fn Game.reading(self) -> Reading { consider(@draft.hidden(), @outing().losses) }
+
+// The sentences that the letter put aside for a day will lose if the draft is posted.
+pub fn Game.at_stake(self, day: Day) -> List<Sentence> {
+  claim every sentence: Sentence {
+    result.has(sentence)
+      == (@draft.visible().has(sentence)
+        and @aside.get(day) is some(letter)
+        and letter.visible().has(sentence))
+  }
+
+  claim if Int(day) <= @sent.size { result.is_empty() }
+
+  waiting = @aside.get(day) else return []
+  waiting.visible().filter(sentence => @draft.visible().has(sentence))
+}
 
 // Writes a sentence in the draft, if it is on offer. Another tab may have used it up.
 pub fn Game.add(edit self, sentence: Sentence) {

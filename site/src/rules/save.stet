@@ -13,7 +13,11 @@ pub type Saved {
   pub readonly cabinet: Cabinet = Cabinet(),
   // Whether something couldn't be read, and the player has yet to dismiss the notice of it.
   pub readonly was_damaged: Bool = false,
+  // The sentences that today's letter came back without.
+  pub readonly missing: List<Sentence> = [],
 }
+  // The desk names what is missing for as long as that letter is today's.
+  claim every method except [send, take_back, begin_again] { @missing == old @missing }
   // No step costs the collectors a specimen.
   claim every method {
     every site, stars in (old @cabinet).best {
@@ -48,6 +52,21 @@ spec fn holds_find_of(cabinet: Cabinet, game: Game) -> Bool {
     and best >= saturday.stars()
 }
 
+// Whether a day's letter has a sentence that it can still post.
+spec fn can_post(game: Game, day: Day, sentence: Sentence) -> Bool {
+  is_written(game, day, sentence) and not is_posted(game, sentence)
+}
+
+spec fn is_posted(game: Game, sentence: Sentence) -> Bool {
+  any letter in game.sent {
+    any line in letter.lines { line.sentence == sentence }
+  }
+}
+
+spec fn is_written(game: Game, day: Day, sentence: Sentence) -> Bool {
+  any line in writing_for(game, day) { line.sentence == sentence }
+}
+
 pub Saved is Json
 
 pub fn Saved.new() -> Saved { Saved {} }
@@ -62,7 +81,9 @@ pub fn read_saved(text: Str) -> Saved? {
   week = json.try_decode<Week>(parts.at("game").at("week").json()) else :first
   var game = played else Game(week: week)
   game.salvage_aside(parts.at("game").at("aside"))
-  Saved { game, is_reading, cabinet, was_damaged: true }
+  named = json.try_decode<List<Sentence>>(parts.at("missing").json()) else []
+  missing = if played is none { [] } else { named }
+  Saved { game, is_reading, cabinet, was_damaged: true, missing }
 }
 
 fn read_without_aside(saved: json.Node) -> Game? {
@@ -111,7 +132,63 @@ pub fn Saved.send(edit self, seen: Game) -> Bool {
     @game.today() == day or writing_for(@game, day) == writing_for(old @game, day)
   }
 
+  // Posting costs another day's letter the sentences that the desk warned of, and no others.
+  claim every day: Day {
+    every sentence: Sentence {
+      spec is_lost = can_post(seen, day, sentence) and not can_post(@game, day, sentence)
+      if result {
+        seen.at_stake(day).has(sentence) == (is_lost and seen.today() != day)
+      }
+    }
+  }
+
+  // The next desk names just the sentences that were written for it and aren't on its sheet.
+  claim every sentence: Sentence {
+    spec is_gone = @game.today() is some(day)
+      and is_written(seen, day, sentence)
+      and not is_written(@game, day, sentence)
+    if result { @missing.has(sentence) == is_gone }
+  }
+
+  // The reason that it gives is true.
+  claim if result {
+    every sentence in @missing { is_posted(@game, sentence) }
+  }
+
   if @game != seen or not @game.send() { return false }
+  prove every sentence: Sentence {
+    is_posted(@game, sentence) == (is_posted(seen, sentence) or seen.draft.visible().has(sentence))
+  }
+
+  prove every day: Day {
+    if seen.today() == day { seen.at_stake(day).is_empty() }
+  }
+
+  prove every sentence in seen.draft.visible() { not is_posted(seen, sentence) }
+  prove every day: Day {
+    every sentence: Sentence {
+      if Int(day) > seen.sent.size {
+        is_written(seen, day, sentence)
+          == (seen.aside.get(day) is some(letter) and letter.visible().has(sentence))
+      }
+    }
+  }
+
+  prove every day: Day {
+    every sentence: Sentence {
+      if @game.today() == day {
+        is_written(@game, day, sentence)
+          == (is_written(seen, day, sentence) and not is_posted(@game, sentence))
+      }
+    }
+  }
+
+  @missing = if @game.today() is some(day) and seen.aside.get(day) is some(waiting) {
+    waiting.visible().filter(sentence => @game.has_posted(sentence))
+  } else {
+    []
+  }
+
   @is_reading = true
   true
 }
@@ -120,7 +197,7 @@ pub fn Saved.send(edit self, seen: Game) -> Bool {
 pub fn Saved.take_back(edit self) -> Bool {
   claim result == not (old @game).sent.is_empty()
   claim if result {
-    @game.sent + [@game.draft] == (old @game).sent
+    @game.sent + [@game.draft] == (old @game).sent and @missing.is_empty()
   } else {
     identical(self, old self)
   }
@@ -129,6 +206,7 @@ pub fn Saved.take_back(edit self) -> Bool {
 
   if @game.sent.is_empty() { return false }
   @game.take_back()
+  @missing = []
   @is_reading = false
   true
 }
@@ -139,7 +217,7 @@ pub fn Saved.begin_again(edit self, seen: Game) -> Bool {
   claim result == (old @game == seen)
   claim if result { @game == Game(week: seen.week) } else { identical(self, old self) }
 
-  claim if result { @game.aside.is_empty() }
+  claim if result { @game.aside.is_empty() and @missing.is_empty() }
 
   // A week that is given up before they set out finds nothing.
   claim if not old @has_set_out() { @cabinet == old @cabinet }
@@ -147,6 +225,7 @@ pub fn Saved.begin_again(edit self, seen: Game) -> Bool {
   if @game != seen { return false }
   if @has_set_out() { @cabinet.keep(@game) }
   @game = Game(week: seen.week)
+  @missing = []
   @is_reading = true
   true
 }

@@ -82,10 +82,26 @@ test "a letter that couldn't have been put aside is dropped, and costs nothing e
   expect read_saved(text) is some(saved) and saved.was_damaged and saved.game == game
 }
 
+test "the missing sentences are given up only if they or their week are damaged" (
+  week_damage: Damage?,
+  reading_damage: Damage?,
+  missing_damage: Damage?,
+) {
+  game = played(perfect_week(:quarry)[..1])
+  members = [
+    `"game":` + part(json.encode(game), week_damage),
+    `"is_reading":` + part("false", reading_damage),
+    `"missing":[` + part(`"wait"`, missing_damage) + "]",
+  ]
+  saved = read_saved("\{{members.join(",")}}") else panic("nothing was read")
+  expect saved.game == if week_damage is none { game } else { Game() }
+  expect saved.missing == if week_damage is none and missing_damage is none { [:wait] } else { [] }
+}
+
 test "a save from before letters were put aside has none" {
   text = `{"game":{"week":"wet","sent":[{"lines":[{"sentence":"wait","marks":[3]}]}],"draft":{"lines":[{"sentence":"mine","marks":[]}]}},"is_reading":false,"cabinet":{"best":[],"by_week":[]},"was_damaged":false}`
   saved = read_saved(text) else panic("nothing was read")
-  expect not saved.was_damaged and saved.game.aside.is_empty()
+  expect not saved.was_damaged and saved.game.aside.is_empty() and saved.missing.is_empty()
   expect saved.game.sent.size == 1 and saved.game.draft.visible() == [:mine]
 }
 

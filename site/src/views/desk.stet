@@ -2,7 +2,7 @@
 import icons { Icon }
 import ../rules/family { Question }
 import ../rules/gaps { forecast_gaps }
-import ../rules/sentences { Day }
+import ../rules/sentences { Day, Sentence }
 import ../story/family_notes { silent_promise }
 import ../story/questions { advice, question }
 import ../week
@@ -18,6 +18,12 @@ pub view Desk(today: Day) {
 
   <div class="desk">
     <p class="asked"><strong>"“{question(today)}”"</strong>" {advice(week.game.week, today)}"</p>
+    if not week.missing.is_empty() {
+      <Caution class="shortfall" sentences={week.missing}>
+        <b>"{today.title}'s letter has come back short."</b>
+        " No sentence is used twice, and you have already posted:"
+      </Caution>
+    }
     if week.game.question() is some(asked) { <AwaitedAnswer asked={asked}/> }
     <Offers today={today}/>
     <section class="writing" aria-labelledby="writing-title">
@@ -29,6 +35,15 @@ pub view Desk(today: Day) {
         forecast={week.game.forecast()}
         gaps={forecast_gaps(week.game)}
       />
+      <div role="status">
+        for day in Day.all key day {
+          sentences = week.game.at_stake(day)
+          if sentences.is_empty() { continue }
+          <Caution id="at-stake-{day.name}" class="at-stake" sentences={sentences}>
+            "No sentence is used twice. If you post this, "<b>"{day.title}'s letter will lose:"</b>
+          </Caution>
+        }
+      </div>
       <div class="actions">
         <button class="quiet" on.click={week.read_again()}>"Read her letter again"</button>
         <button class="seal" disabled={@draft.lines.is_empty()} on.click={week.send()}>
@@ -37,6 +52,15 @@ pub view Desk(today: Day) {
         </button>
       </div>
     </section>
+  </div>
+}
+
+view Caution(sentences: [Sentence], children: view(), ...div) {
+  <div class="paper caution" ...>
+    <p>children()</p>
+    <ul>
+      for sentence in sentences key sentence { <li><q>{sentence.text}</q></li> }
+    </ul>
   </div>
 }
 
