@@ -1,5 +1,5 @@
 import test_tabs { BrowserTab, css }
-import ../player { copy_out, go_home, open_desk, post_all }
+import ../player { copy_out, flagged, go_home, open_desk, post_all }
 import ../rules/drafts { perfect_week, usual_week, written }
 import ../rules/letter { Letter }
 import ../rules/sentences { Sentence }
@@ -159,4 +159,21 @@ test "a find that was dug but not yet carried home outlasts starting over" {
   expect tab.has_text(css("article"), "You come away with a whole barrowload")
   for step in ["Start over", "Burn them"] { tab.click(step) }
   expect tab.is_visible("4 of 4 stars")
+}
+
+test "beginning another week asks first, and says how to keep the letters" {
+  tab = open_desk()
+  post_all(tab, usual_week())
+  go_home(tab)
+  tab.click("Begin another week")
+  expect tab.texts(css("dialog :is(h2, p)")) == [
+    "Begin another week?",
+    "This week's letters will be burned, and it will be Monday again. Taking all your letters back lets you keep them for another week.",
+  ]
+  tab.click("Cancel")
+  expect tab.is_visible("You found a fine lump of fluorite: 3 of 4 stars")
+  expect tab.texts(css("[aria-current=step]")) == ["Sat"]
+  for step in ["Begin another week", "Burn them", "Write back"] { tab.click(step) }
+  expect tab.texts(css("[aria-current=step]")) == ["Mon"] and tab.is_visible("0 of 4 sentences")
+  expect flagged(tab) == [] and tab.texts(css(".shelf small"))[1] == "3 of 4 stars"
 }

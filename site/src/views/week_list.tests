@@ -45,6 +45,17 @@ test "a posted letter settles the week until it is taken back or burned, which k
   expect tab.count(css(".weeks button:disabled")) == 0 and chosen(tab) == ["Well week"]
 }
 
+test "the list names both ways to another week, even on a phone, and so does starting over" {
+  (width, height) = each((1280, 800), (390, 800))
+  tab = open_desk()
+  tab.resize(width, height)
+  post_all(tab, usual_week()[..1])
+  expect tab.texts(css(".weeks p"))
+    == ["Take all your letters back to keep them for another week, or start over to burn them."]
+  tab.click("Start over")
+  expect tab.has_text(css("dialog"), "Taking all your letters back lets you keep them for another")
+}
+
 test "a tab that has fallen behind can't move posted letters to another week" {
   tab = open_tab("/")
   tab.store(:local, key, `{"game":{"sent":[{"lines":[{"sentence":"wait"}]}]}}`, is_heard: false)
