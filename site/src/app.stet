@@ -1,6 +1,7 @@
 import widgets/dialog
 import widgets/toasts
 import widgets/tooltips
+import ./rules/save { Saved }
 import ./views/desk { Desk }
 import ./views/mail { Mail }
 import ./views/masthead { Masthead }
@@ -8,6 +9,9 @@ import ./views/notebook { Notebook }
 import ./views/saturday { Saturday }
 import ./views/week_list { WeekList }
 import ./week
+
+// No letter is burned without the player being asked, whichever button it is.
+claim before Saved.begin_again(_, _) { dialog.confirm returned true }
 
 view Page() {
   var is_lamp_on = false

@@ -36,6 +36,11 @@ pub type Saved {
   }
   // The letters that are put aside stay through every other step, such as choosing a week.
   claim every method except [send, take_back, begin_again] { @game.aside == (old @game).aside }
+  // Starting over is the only step that burns a letter. Of the rest, only editing or posting the
+  // draft changes what is written for any day.
+  claim every method except [add, remove, move, toggle, send, begin_again] {
+    every day: Day { writing_for(@game, day) == writing_for(old @game, day) }
+  }
   // Once they have set out, the week can't be burned without its find going into the cabinet.
   claim every method {
     if old @has_set_out() and @game.sent.is_empty() { holds_find_of(@cabinet, old @game) }
