@@ -31,8 +31,10 @@ empty. The row of days flags each day that has such a letter. When posting bring
 again, the letter is the draft once more, marks and all, and is no longer put aside. Until then it
 counts for nothing with Winnie, her family or the forecast, and only you ever post it.
 
-These letters outlast a reload and a change of week. An older save has none. Starting over burns
-them, and says so when it asks. It is offered whenever a letter is posted or put aside.
+These letters outlast a reload and a change of week, so taking them all back keeps them for another
+week. The list of weeks says so once a letter is posted. An older save has none. Starting over burns
+them, and is offered whenever a letter is posted or put aside. "Begin another week", at the homecoming,
+does the same. Both ask first, and say what will be burned and how to keep it.
 
 No sentence is used twice, and that outranks "marks and all". A letter that is put aside doesn't
 reserve its sentences, so an earlier letter may use one. While the draft does, the desk warns of it
@@ -125,6 +127,10 @@ what a mishap then takes. Saturday is just as Friday's forecast had it, and so h
 starting over do nothing unless the saved week is the one that the tab says it showed, including the
 letters that are put aside. The page then says that another tab has changed the week. Taking a letter
 back and editing the draft have no such check, and act on the newest save.
+
+**No letter is burned without your being asked.** It is proved that the page only burns a week after
+a yes, whichever button was pressed. No other step changes what is written for any day, but for
+editing or posting the draft.
 
 **Taking a letter back throws none of your writing away.** It is proved that every day keeps what was
 written for it, marks and all, and that the draft is put aside just when it isn't empty. Choosing a

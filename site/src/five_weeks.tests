@@ -124,7 +124,7 @@ test "every week can be played for four stars, which Friday's desk shows" {
   for step in ["Post the letter", "Set out"] { tab.click(step) }
   go_home(tab)
   expect stars(tab).size == 4 and bests(tab)[Int(week)] == 4
-  tab.click("Begin another week")
+  for step in ["Begin another week", "Burn them"] { tab.click(step) }
   expect tab.attribute(css("#week-{week.name}"), "aria-pressed") == "true"
 }
 

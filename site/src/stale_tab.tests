@@ -53,7 +53,7 @@ test "a tab that was left at the homecoming doesn't burn the next week" {
   post_all(tab, perfect_week(:quarry))
   go_home(tab)
   miss(tab, played(perfect_week(:mine)[..3]))
-  tab.click("Begin another week")
+  for step in ["Begin another week", "Burn them"] { tab.click(step) }
   expect today(tab) == "Thu"
 }
 
@@ -64,7 +64,7 @@ test "a find that a tab shows on catching up with another Saturday is kept" {
   tab.store(:local, key, save_text(played(perfect_week(:mine)), false))
 
   expect tab.is_visible("You found a whole barrowload of willemite: 4 of 4 stars")
-  tab.click("Begin another week")
+  for step in ["Begin another week", "Burn them"] { tab.click(step) }
   expect tab.is_visible("4 of 4 stars") and not tab.is_visible("at the mine")
 }
 

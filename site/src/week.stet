@@ -70,18 +70,17 @@ pub fn take_back() { show_outcome(@saved.change(it => it.take_back())) }
 
 pub fn keep_find() { @saved.change(it => it.keep_find()) }
 
-pub action ask_to_begin_again() {
+pub action ask_to_begin_again(question: Text) {
   skip if running
 
   seen = @game
   also = if seen.aside.is_empty() { "" } else { " along with all that you have put aside" }
-  detail = "This week's letters will be burned{also}, and it will be Monday again."
-  if await dialog.confirm("Start over?", detail, accept: "Burn them", is_destructive: true) {
+  detail = "This week's letters will be burned{also}, and it will be Monday again. "
+    + "Taking all your letters back lets you keep them for another week."
+  if await dialog.confirm(question, detail, accept: "Burn them", is_destructive: true) {
     burn(seen)
   }
 }
-
-pub fn begin_again() { burn(@game) }
 
 fn burn(seen: Game) { show_outcome(@saved.change(it => it.begin_again(seen))) }
 

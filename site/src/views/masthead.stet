@@ -22,7 +22,9 @@ pub view Masthead(edit is_lamp_on: Bool) {
     </ol>
     <div class="row">
       if not week.game.sent.is_empty() or not week.game.aside.is_empty() {
-        <button class="quiet" on.click={week.ask_to_begin_again()}>"Start over"</button>
+        <button class="quiet" on.click={week.ask_to_begin_again("Start over?")}>
+          "Start over"
+        </button>
       }
       <CodebookButton/>
       <button

@@ -36,7 +36,10 @@ pub view Saturday(outing: Outing) {
       match @scene {
         :meeting => <button class="seal" on.click={go_to(:dig)}>"On to the dig"</button>
         :dig => <button class="seal" on.click={go_to(:homecoming)}>"Carry it home"</button>
-        :homecoming => <button class="seal" on.click={week.begin_again()}>
+        :homecoming => <button
+          class="seal"
+          on.click={week.ask_to_begin_again("Begin another week?")}
+        >
           "Begin another week"
         </button>
       }

@@ -25,7 +25,7 @@ test "a well-planned week ends with the Colonel's hunt digging up fluorite" {
   tab.click("Carry it home")
   expect tab.is_visible("You found a whole barrowload of fluorite: 4 of 4 stars")
   expect tab.count(css(".picture .crystal")) == 9
-  tab.click("Begin another week")
+  for step in ["Begin another week", "Burn them"] { tab.click(step) }
   expect tab.is_visible("Where shall we meet?") and tab.is_visible("nowhere to dig")
 }
 
@@ -84,7 +84,7 @@ test "the cabinet keeps the best find from a site, through a worse week and a re
   go_home(tab)
   for step in ["Rewrite Friday's letter", "help", "Post it anyway", "Set out"] { tab.click(step) }
   go_home(tab)
-  tab.click("Begin another week")
+  for step in ["Begin another week", "Burn them"] { tab.click(step) }
   tab.reload()
   expect tab.is_visible("Your cabinet")
   expect tab.texts(css(".shelf small"))

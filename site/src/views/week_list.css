@@ -15,8 +15,9 @@ button[aria-pressed="false"] b { font-weight: 400 }
 .won :global(svg) { fill: currentColor }
 
 @media (max-width: 1050px) {
-  p { display: none }
-  ul { display: grid; flex: 1; grid-template-columns: repeat(5, minmax(0, 1fr)); gap: 0.2rem }
+  .weeks { flex-wrap: wrap; gap: 0.3rem }
+  .invitation { display: none }
+  ul { display: grid; width: 100%; grid-template-columns: repeat(5, minmax(0, 1fr)); gap: 0.2rem }
   button { flex-direction: column; justify-content: start; padding: 0.25rem 0; font-size: 0.8rem; line-height: 1.15; text-align: center; white-space: normal }
 }
 

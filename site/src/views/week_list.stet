@@ -25,9 +25,11 @@ pub view WeekList() {
         </li>
       }
     </ul>
-    <p>
-      if @is_settled { "Start over to choose another week." } else { "Choose your week." }
-    </p>
+    if @is_settled {
+      <p>"Take all your letters back to keep them for another week, or start over to burn them."</p>
+    } else {
+      <p class="invitation">"Choose your week."</p>
+    }
   </section>
 }
 
