@@ -68,6 +68,23 @@ test "a find that a tab shows on catching up with another Saturday is kept" {
   expect tab.is_visible("4 of 4 stars") and not tab.is_visible("at the mine")
 }
 
+test "a tab that was left at the desk can't call them back from Saturday without their find" {
+  tab = open_desk()
+  miss(tab, played(perfect_week(:mine)))
+  for step in ["Read her letter again", "Take my letter back"] { tab.click(step) }
+  expect tab.texts(css(".shelf small"))
+    == ["at the cave", "at the quarry", "4 of 4 stars", "at the falls"]
+}
+
+test "a tab that was left at the dig keeps no find from a Saturday that hasn't begun" {
+  tab = open_desk()
+  post_all(tab, perfect_week(:quarry))
+  tab.click("On to the dig")
+  tab.store(:local, key, save_text(played(perfect_week(:mine)), true), is_heard: false)
+  tab.click("Carry it home")
+  expect tab.is_visible("Set out") and not tab.is_visible("Your cabinet")
+}
+
 test "a yes to starting over doesn't burn a letter that another tab has put aside since" {
   tab = open_desk()
   week = perfect_week(:quarry)

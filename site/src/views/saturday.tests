@@ -1,5 +1,5 @@
 import test_tabs { BrowserTab, css }
-import ../player { copy_out, flagged, go_home, open_desk, post_all }
+import ../player { bests, copy_out, flagged, go_home, open_desk, post_all }
 import ../rules/drafts { perfect_week, usual_week, written }
 import ../rules/letter { Letter }
 import ../rules/sentences { Sentence }
@@ -176,4 +176,25 @@ test "beginning another week asks first, and says how to keep the letters" {
   for step in ["Begin another week", "Burn them", "Write back"] { tab.click(step) }
   expect tab.texts(css("[aria-current=step]")) == ["Mon"] and tab.is_visible("0 of 4 sentences")
   expect flagged(tab) == [] and tab.texts(css(".shelf small"))[1] == "3 of 4 stars"
+}
+
+test "once they have set out, rewriting Friday's letter keeps the find and the week's best" {
+  tab = open_desk()
+  post_all(tab, usual_week())
+  if each(false, true) { tab.click("On to the dig") }
+  tab.click("Rewrite Friday's letter")
+  expect tab.texts(css(".shelf small"))
+    == ["at the cave", "3 of 4 stars", "at the mine", "at the falls"]
+  expect bests(tab) == [3, none, none, none, none]
+  for step in ["Start over", "Burn them"] { tab.click(step) }
+  tab.reload()
+  expect tab.texts(css(".shelf small"))[1] == "3 of 4 stars" and bests(tab)[0] == 3
+}
+
+test "taking Friday's letter back before setting out keeps nothing" {
+  tab = open_desk()
+  post_all(tab, usual_week()[..4])
+  copy_out(tab, usual_week()[4])
+  for step in ["Post the letter", "Take my letter back"] { tab.click(step) }
+  expect not tab.is_visible("Your cabinet") and bests(tab) == [none, none, none, none, none]
 }
