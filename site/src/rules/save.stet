@@ -41,10 +41,14 @@ pub type Saved {
   claim every method except [add, remove, move, toggle, send, begin_again] {
     every day: Day { writing_for(@game, day) == writing_for(old @game, day) }
   }
-  // Once they have set out, the week can't be burned without its find going into the cabinet.
+  // Once they have set out, no step leaves that Saturday without its find going into the cabinet.
   claim every method {
-    if old @has_set_out() and @game.sent.is_empty() { holds_find_of(@cabinet, old @game) }
+    if old @has_set_out() {
+      (@has_set_out() and @game == old @game) or holds_find_of(@cabinet, old @game)
+    }
   }
+  // Until then there is nothing to keep.
+  claim every method { old @has_set_out() or @cabinet == old @cabinet }
 
 fn Saved.has_set_out(self) -> Bool { @game.today() is none and not @is_reading }
 
@@ -223,9 +227,6 @@ pub fn Saved.begin_again(edit self, seen: Game) -> Bool {
   claim if result { @game == Game(week: seen.week) } else { identical(self, old self) }
 
   claim if result { @game.aside.is_empty() and @missing.is_empty() }
-
-  // A week that is given up before they set out finds nothing.
-  claim if not old @has_set_out() { @cabinet == old @cabinet }
 
   if @game != seen { return false }
   if @has_set_out() { @cabinet.keep(@game) }
