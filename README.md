@@ -170,9 +170,9 @@ every week can be played for four, are only tested.
 
 **The cabinet has your best finds.** It is proved that keeping a find records Saturday's stars for
 that site and that week, where they are better, and changes nothing else. No step of play loses or
-worsens a find that has been kept, or a week's best. Starting over during Saturday's scenes keeps that
-day's find, but taking Friday's letter back before the homecoming doesn't. That the homecoming keeps
-the find, and how an old save is read, are only tested.
+worsens a find that has been kept, or a week's best. Once you have set out, no step leaves that
+Saturday without its find being kept, and until then none keeps anything. That the homecoming keeps
+the find before you leave it, and how an old save is read, are only tested.
 
 **A game keeps to the rules of play.** It has at most five posted letters, none of them empty, and at
 most four sentences to a sheet. No sentence is used twice or before its day, or written on Saturday. A
@@ -196,8 +196,8 @@ is only checked for real sites and weeks and 0 to 4 stars, since the letters tha
   week's best or a letter put aside that can't be read is dropped, and the others stay even if the week
   gives way. Text that isn't JSON loses everything. This is only tested. A saved mark that is on no
   word is ignored.
-- Starting over during Saturday's scenes keeps that day's find. Before setting out, or once Friday's
-  letter is taken back, there is none to keep.
+- Starting over or taking Friday's letter back during Saturday's scenes keeps that day's find, even
+  at the meeting. Before setting out there is none to keep.
 - A reload on Saturday starts that day's three scenes again.
 - The homecoming is at night, with breakfast cleared away. With no dig, the find is a heap of gravel.
   That isn't kept, so it doesn't count as a week's best.

@@ -103,7 +103,11 @@ fn read_without_aside(saved: json.Node) -> Game? {
 
 pub fn Saved.set_damaged(edit self, was_damaged: Bool) { @was_damaged = was_damaged }
 
-pub fn Saved.set_reading(edit self, is_reading: Bool) { @is_reading = is_reading }
+pub fn Saved.set_reading(edit self, is_reading: Bool) {
+  // A tab that has fallen behind can reopen her letter after they have set out.
+  if is_reading { @keep_find() }
+  @is_reading = is_reading
+}
 
 pub fn Saved.add(edit self, sentence: Sentence) { @game.add(sentence) }
 
@@ -115,7 +119,11 @@ pub fn Saved.toggle(edit self, sentence: Sentence, position: Int) {
   @game.toggle(sentence, position)
 }
 
-pub fn Saved.keep_find(edit self) { @cabinet.keep(@game) }
+pub fn Saved.keep_find(edit self) {
+  claim if @has_set_out() { holds_find_of(@cabinet, @game) }
+
+  if @has_set_out() { @cabinet.keep(@game) }
+}
 
 // Moves to a week and opens its first letter, unless one of ours has been posted.
 pub fn Saved.choose(edit self, week: Week) -> Bool {
@@ -202,7 +210,8 @@ pub fn Saved.send(edit self, seen: Game) -> Bool {
   true
 }
 
-// Puts the last letter back on the desk. That destroys nothing, whatever the player saw.
+// Puts the last letter back on the desk, and keeps any find. That destroys nothing, whatever the
+// player saw.
 pub fn Saved.take_back(edit self) -> Bool {
   claim result == not (old @game).sent.is_empty()
   claim if result {
@@ -214,6 +223,7 @@ pub fn Saved.take_back(edit self) -> Bool {
   claim every day: Day { writing_for(@game, day) == writing_for(old @game, day) }
 
   if @game.sent.is_empty() { return false }
+  @keep_find()
   @game.take_back()
   @missing = []
   @is_reading = false
@@ -229,7 +239,7 @@ pub fn Saved.begin_again(edit self, seen: Game) -> Bool {
   claim if result { @game.aside.is_empty() and @missing.is_empty() }
 
   if @game != seen { return false }
-  if @has_set_out() { @cabinet.keep(@game) }
+  @keep_find()
   @game = Game(week: seen.week)
   @missing = []
   @is_reading = true
