@@ -55,3 +55,51 @@ function scrollToReach(selector, index) {
 const areInSight = selector => all(selector).every(isInSight);
 
 const sidewaysScroll = () => document.documentElement.scrollWidth - document.documentElement.clientWidth;
+
+// What is wrong with the layout, as the page is scrolled from top to bottom.
+function layoutFaults() {
+  const faults = new Set();
+  if (sidewaysScroll() > 0) faults.add("the page scrolls sideways");
+  const [dialog] = all("dialog[open]");
+  const within = dialog ?? document.body;
+  for (const box of within.querySelectorAll("button, li, p, dt, dd, article, .glance")) {
+    const isShown = box.checkVisibility() && !box.closest(".sr-only") && !box.matches("header li");
+    if (isShown && box.scrollWidth > box.clientWidth + 1) faults.add(`“${nameOf(box)}” is too wide`);
+  }
+
+  const controls = [...within.querySelectorAll("button, summary, header li")];
+  const unreached = new Set(controls.filter(control => control.checkVisibility()));
+  if (dialog) {
+    if (dialog.scrollWidth > dialog.clientWidth) faults.add("the dialog scrolls sideways");
+    for (const control of unreached) {
+      control.scrollIntoView({ block: "center", behavior: "instant" });
+      if (isInSight(control)) unreached.delete(control);
+    }
+  } else {
+    const words = all(".word");
+    for (const _ of scrollThrough()) {
+      for (const control of unreached) if (canBePressed(control)) unreached.delete(control);
+      if (words.some(isInSight) && !areInSight(".verdict")) faults.add("her verdict is out of sight");
+    }
+  }
+  for (const control of unreached) faults.add(`“${nameOf(control)}” is out of reach`);
+
+  for (const message of dialog ? [] : all(".message")) {
+    const style = getComputedStyle(message);
+    const scrolls = style.overflowY == "auto" && message.clientHeight + 1 >= parseFloat(style.lineHeight);
+    const isWhole = message.scrollHeight <= message.clientHeight;
+    if (!(isWhole || scrolls) || !scrollToReach(".message", 0)) faults.add("the message can't be read");
+    for (const control of all(".sheet button")) {
+      control.focus();
+      if (!isInSight(control)) faults.add("the keyboard's focus is out of sight");
+    }
+  }
+  return [...faults];
+}
+
+// A sentence in the tray may be taller than the window, so its middle will do.
+function canBePressed(control) {
+  if (!control.matches(".slip")) return isInSight(control);
+  const { x, y, width, height } = control.getBoundingClientRect();
+  return control.contains(document.elementFromPoint(x + width / 2, y + height / 2));
+}
