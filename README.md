@@ -74,6 +74,14 @@ These four have three more rules.
 In every week, the desk shows the stars that the plan would earn with the draft posted, and Saturday
 gives just those that Friday's desk showed. Every week can be played for four stars.
 
+## Large text and small windows
+
+At font sizes up to 24 px, on desktops and on phones either way up, everything on the sheet is in
+reach whatever is marked, and no screen scrolls sideways. "Under her lamp" follows the window, so her
+verdict stays in sight while you mark words. A message that needs more than a fifth of the window's
+height scrolls inside it. With very little room, the stars stay behind, below the sheet. The sheet
+itself only follows you down the tray in a window that is tall enough for a full one.
+
 ## Its rules
 
 Each rule below says what is proved of it. Three things are only tested, for all of them:

@@ -29,9 +29,10 @@ body { background: #1d3833 }
   --halo: 0 0 6px #8dff45aa, 0 0 18px #8dff4588;
 
   min-height: 100dvh;
-  padding: 0 max(1rem, 2vw, 50vw - 44rem) 2rem;
+  padding: 0 max(min(1rem, 16px), 2vw, 50vw - 44rem) 2rem;
   background: radial-gradient(ellipse 80rem 50rem at 45% 8rem, var(--desk-light), transparent) var(--desk);
   color: var(--desk-text);
+  overflow-wrap: break-word;
 }
 
 /* The room under the ultraviolet lamp. */
@@ -56,7 +57,8 @@ body { background: #1d3833 }
 
 #screen { display: grid; grid-template-columns: minmax(0, 1fr) clamp(19rem, 27vw, 24rem); align-items: start; gap: 1.5rem; outline: 0 }
 
-@media (max-width: 1050px) {
+/* Here and in the views' sheets, a window is measured in em, since a larger font leaves less room. */
+@media (max-width: 65.625em) {
   #screen { grid-template-columns: minmax(0, 1fr) }
 }
 
@@ -76,7 +78,7 @@ body { background: #1d3833 }
 :is(.lights-out, .lamplit) .daylit { mix-blend-mode: multiply }
 
 .coat { fill: var(--who) }
-.cameo { flex: none; width: 2.5rem; height: 2.5rem; border-radius: 50%; background: color-mix(in srgb, var(--who) 35%, var(--paper)) }
+.cameo { flex: none; width: min(2.5rem, 12.5vw); aspect-ratio: 1; border-radius: 50%; background: color-mix(in srgb, var(--who) 35%, var(--paper)) }
 
 .room h2, .room h3 { margin: 0; font-size: 0.78rem; font-weight: 700; letter-spacing: 0.11em; text-transform: uppercase }
 .room h2 { margin-bottom: 0.5rem }
@@ -85,7 +87,7 @@ body { background: #1d3833 }
 .notice { margin-bottom: 1rem; padding: 0.6rem 1rem; color: var(--alarm) }
 .room :is(dialog, .toast) { background: var(--paper); color: var(--ink) }
 .room dialog :is(h2, p) { color: inherit }
-.prose { display: grid; gap: 0.6rem; padding: 1.3rem clamp(1.1rem, 3vw, 2.2rem); font-size: 1.08rem; line-height: 1.4; animation: arrive 0.5s ease-out }
+.prose { display: grid; grid-template-columns: minmax(0, 1fr); gap: 0.6rem; padding: 1.3rem clamp(1.1rem, 3vw, 2.2rem); font-size: 1.08rem; line-height: 1.4; animation: arrive 0.5s ease-out }
 .prose p { margin: 0 }
 .picture { overflow: hidden; border-radius: 10px 10px 0 0 }
 .picture svg { display: block; width: 100% }
@@ -109,6 +111,7 @@ body { background: #1d3833 }
 .quiet:hover { background: #fff2 }
 
 .actions { display: flex; flex-wrap: wrap; align-items: center; gap: 0.6rem; margin-top: 0.8rem }
+.actions button { max-width: 100%; height: auto; white-space: normal }
 .actions .seal { margin-inline-start: auto }
 
 @keyframes arrive {

@@ -57,7 +57,7 @@ class Tab:
         with open(os.path.join(os.path.dirname(__file__), "in_page.js")) as helpers:
             self.call("Page.addScriptToEvaluateOnNewDocument", source=helpers.read())
         self.set_colors()
-        self.call("Page.navigate", url=address)
+        self.call("Page.navigate", url="about:blank")
 
     def call(self, method, **params):
         self.calls += 1

@@ -62,7 +62,7 @@ function layoutFaults() {
   if (sidewaysScroll() > 0) faults.add("the page scrolls sideways");
   const [dialog] = all("dialog[open]");
   const within = dialog ?? document.body;
-  for (const box of within.querySelectorAll("button, li, p, dt, dd, article, .glance")) {
+  for (const box of within.querySelectorAll("button, li, p, dt, dd, article, .gist")) {
     const isShown = box.checkVisibility() && !box.closest(".sr-only") && !box.matches("header li");
     if (isShown && box.scrollWidth > box.clientWidth + 1) faults.add(`“${nameOf(box)}” is too wide`);
   }
@@ -89,7 +89,9 @@ function layoutFaults() {
     const scrolls = style.overflowY == "auto" && message.clientHeight + 1 >= parseFloat(style.lineHeight);
     const isWhole = message.scrollHeight <= message.clientHeight;
     if (!(isWhole || scrolls) || !scrollToReach(".message", 0)) faults.add("the message can't be read");
-    for (const control of all(".sheet button")) {
+    document.activeElement.blur();
+    const stops = all(".writing button:enabled");
+    for (const control of [...stops, ...stops.toReversed()]) {
       control.focus();
       if (!isInSight(control)) faults.add("the keyboard's focus is out of sight");
     }

@@ -8,15 +8,23 @@
 .caution :is(p, ul, li) { margin: 0 }
 .caution ul { padding-inline-start: 1.1rem; font-style: italic }
 .at-stake { margin-top: 0.7rem }
-.writing { position: sticky; top: 0.5rem }
+
+/* The preview follows the window down the tray, and so does the sheet if all of a full one would show. */
+.writing { --preview-top: 0; align-self: stretch }
+
+@media (min-height: 46em), (min-width: 78em) and (min-height: 38em) {
+  .writing { --preview-top: auto; position: sticky; top: 0.5rem; align-self: start }
+}
 
 /* Whatever the keyboard moves to has to clear the preview. */
-.desk :global(:is(button, summary)) { scroll-margin-bottom: 9rem }
+.desk { --clearance: min(20dvh + 9rem, 62dvh) }
+.desk :global(:is(button, summary)) { scroll-margin-block: 0.5rem var(--clearance) }
+.desk .actions button { scroll-margin-block: var(--clearance) 0.5rem }
 
-@media (max-width: 720px) {
+@media (max-width: 45em) {
   .desk { display: block }
   .asked, .shortfall, .desk :global(:is(.note, .offers)) { margin-bottom: 0.8rem }
 
   /* This lets the preview stay in sight over the sentences as well as the sheet. */
-  .writing { display: contents }
+  .writing { --preview-top: auto; display: contents }
 }

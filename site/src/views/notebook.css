@@ -5,7 +5,7 @@ h3 { color: var(--faint-ink) }
 ul { margin: 0.2rem 0 0.7rem; padding: 0; line-height: 1.35; list-style: none }
 li { margin: 0 }
 
-.schemes li { display: flex; align-items: center; gap: 0.5rem; color: var(--who) }
+.schemes li { display: flex; flex-wrap: wrap; align-items: center; gap: 0 0.5rem; color: var(--who) }
 .schemes small { margin-inline-start: auto; color: var(--faint-ink); font-style: italic }
 .pips { display: flex; gap: 2px }
 .pips i { width: 0.6rem; height: 0.6rem; border: 1px solid; border-radius: 50%; transition: background 0.4s }
@@ -14,7 +14,7 @@ li { margin: 0 }
 
 h3 small { font-size: 0.85rem; font-style: italic; font-weight: 400; letter-spacing: 0; text-transform: none }
 .promises { display: grid; grid-template-columns: 1fr 1fr; column-gap: 1.2rem }
-.promises li { display: flex; justify-content: space-between; color: var(--who) }
+.promises li { display: flex; align-items: center; justify-content: space-between; color: var(--who) }
 .promises b { width: 1.35rem; border-radius: 50%; text-align: center }
 .promises .waiting-up b { background: var(--who); color: var(--paper) }
 
@@ -25,3 +25,7 @@ h3 small { font-size: 0.85rem; font-style: italic; font-weight: 400; letter-spac
 
 .loss { margin: -0.7rem 0 0.7rem; color: var(--alarm); line-height: 1.35 }
 .loss::before { content: "×"; display: inline-block; width: 1.2rem; font-weight: 700 }
+
+@media (max-width: 19em) {
+  .promises { grid-template-columns: 1fr }
+}

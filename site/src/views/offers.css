@@ -2,7 +2,7 @@ ul { display: grid; gap: 0.45rem; margin: 0; padding: 0; list-style: none }
 
 .slip {
   display: grid;
-  grid-template-columns: auto 1fr;
+  grid-template-columns: auto minmax(0, 1fr);
   gap: 0.1rem 0.6rem;
   width: 100%;
   padding: 0.45rem 0.7rem;

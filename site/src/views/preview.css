@@ -1,44 +1,62 @@
 /* With no box of its own, the preview lets its top half follow the window up the whole desk. */
-.preview { display: contents; color: #e6ddff }
-.glance, .remarks { display: grid; gap: 0.1rem 0.9rem; padding: 0.6rem 1.1rem; border: 1px solid #8f6bff66 }
-.glance {
-  --faint-ink: #a898dc;
-  --secret: #ffe08a;
-
-  position: sticky;
-  bottom: 0;
-  z-index: 1;
-  grid-template-columns: 1fr auto;
+.preview { --inset: 1.1rem; display: contents; color: #e6ddff }
+.glance { --faint-ink: #a898dc; --secret: #ffe08a; position: sticky; top: var(--preview-top); bottom: 0; z-index: 1 }
+.gist, .glance .stars, .remarks { padding: 0.6rem var(--inset); border: 1px solid #8f6bff66; background: #1a0e3d }
+.gist {
+  display: flex;
+  flex-wrap: wrap;
   align-items: baseline;
+  justify-content: space-between;
+  gap: 0.1rem 0.9rem;
   margin-top: 0.7rem;
+  padding-bottom: 0.1rem;
+  border-bottom: 0;
   border-radius: 10px 10px 0 0;
-  background: radial-gradient(ellipse at 30% 0, #46209c, #1a0e3d 75%);
+  background-image: radial-gradient(ellipse at 30% 0, #46209c, #1a0e3d 75%);
 }
-.remarks { border-top: 0; border-radius: 0 0 10px 10px; background: #1a0e3d }
+.glance .stars { display: grid; grid-template-columns: auto auto; gap: 0 0.5rem; margin: 0; padding-top: 0; border-top: 0; font-size: 0.85rem }
+.remarks { display: grid; gap: 0.1rem; border-top: 0; border-radius: 0 0 10px 10px }
 h3 { color: #c3b0ff }
 p { margin: 0 }
 .verdict { color: #ffb9a8; font-size: 0.9rem; font-weight: 700 }
 .understood .verdict { color: var(--glow) }
+
+/* A long message scrolls, so as not to bury the words that would shorten it. */
 .message {
-  grid-column: span 2;
+  flex: 1 0 100%;
+  min-width: 0;
   min-height: 1lh;
+  max-height: 20dvh;
+  margin: 0 calc(-1 * var(--inset));
+  padding: 0 var(--inset);
+  overflow-y: auto;
   color: var(--glow);
   font-size: 1.6rem;
   letter-spacing: 0.06em;
   word-spacing: 0.25em;
   text-shadow: var(--halo);
   text-transform: uppercase;
+  scrollbar-color: #a898dc transparent;
 }
-.glance :global(.merits) { display: grid; grid-column: span 2; grid-template-columns: auto auto; gap: 0 0.5rem; margin: 0; font-size: 0.85rem }
 .thought, .hint { font-style: italic }
 .worry { color: #ffd08a; font-style: italic }
 
-@media (max-width: 720px), (max-height: 500px) {
-  .glance, .remarks { padding: 0.4rem 0.7rem }
+@media (max-width: 45em), (max-height: 31.25em) {
+  .preview { --inset: 0.7rem }
+  .gist { padding-top: 0.4rem }
+  .glance .stars { padding-bottom: 0.4rem; font-size: 0.78rem }
+  .remarks { padding-block: 0.4rem }
   .glance h3 { letter-spacing: 0.02em }
   .verdict { font-size: 0.82rem }
+  .message { font-size: 1.15rem }
+}
 
-  /* A very long message scrolls, so as not to bury the words that would shorten it. */
-  .message { max-height: 20dvh; margin: 0 -0.7rem; padding: 0 0.7rem; overflow-y: auto; font-size: 1.15rem }
-  .glance :global(.merits) { font-size: 0.78rem }
+@media (max-width: 19em) {
+  .glance .stars { grid-template-columns: auto }
+}
+
+/* With very little room, her verdict and the message follow the window without the stars. */
+@media (max-height: 19em), (max-width: 19em) and (max-height: 30em) {
+  .glance { display: contents }
+  .gist { position: sticky; top: var(--preview-top); bottom: 0; z-index: 1 }
 }

@@ -10,10 +10,16 @@ import ./merits { Merits }
 pub view Preview(letter: Letter, reading: Reading, forecast: Outing, gaps: [Gap]) {
   <div class="preview" class.understood={reading is :understood(_)} role="status">
     <div class="glance">
-      <h3>"Under her lamp"</h3>
-      <p class="verdict">{verdict(reading)}</p>
-      <p class="message">{letter.hidden().map(word => without_stop(word.text)).join(" ")}</p>
-      <Merits outing={forecast} aria-label="The stars as things stand, if you post this letter"/>
+      <div class="gist">
+        <h3>"Under her lamp"</h3>
+        <p class="verdict">{verdict(reading)}</p>
+        <p class="message">{letter.hidden().map(word => without_stop(word.text)).join(" ")}</p>
+      </div>
+      <Merits
+        class="stars"
+        outing={forecast}
+        aria-label="The stars as things stand, if you post this letter"
+      />
     </div>
     <div class="remarks">
       <p class="thought">"“{thought(reading)}”"</p>

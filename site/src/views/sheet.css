@@ -16,13 +16,15 @@
   color: var(--ink);
 }
 
-.line { flex: 1; margin: 0 }
+.line { flex: 1; min-width: 0; margin: 0 }
 .word {
+  max-width: 100%;
   padding: 0 0.15em;
   border-radius: 0.35em;
   color: inherit;
   font-size: 1.25rem;
   line-height: 1.55;
+  overflow-wrap: anywhere;
   transition: background 0.25s, color 0.25s, box-shadow 0.25s;
 }
 .known:not([aria-pressed="true"]) { text-decoration: underline dotted #8a5cf6; text-underline-offset: 0.22em }
@@ -40,3 +42,7 @@
 footer { display: flex; flex-wrap: wrap-reverse; column-gap: 0.8rem; align-items: baseline; justify-content: space-between }
 footer .greeting { margin-inline-start: auto }
 footer small { color: var(--faint-ink) }
+
+@media (max-width: 19em) {
+  .sheet { padding-inline: 0.3rem }
+}

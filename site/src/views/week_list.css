@@ -9,18 +9,19 @@ button:disabled { opacity: 0.7 }
 button[aria-pressed="true"] { background: var(--paper); color: var(--ink); opacity: 1 }
 button[aria-pressed="false"] b { font-weight: 400 }
 
-.best, i { display: flex }
+.best, i { display: flex; min-width: 0; max-width: 100% }
+i :global(svg) { max-width: 100% }
 .best { color: var(--brass); font-size: 0.7rem }
 [aria-pressed="true"] .best { color: var(--secret) }
 .won :global(svg) { fill: currentColor }
 
-@media (max-width: 1050px) {
+@media (max-width: 65.625em) {
   .weeks { flex-wrap: wrap; gap: 0.3rem }
   .invitation { display: none }
-  ul { display: grid; width: 100%; grid-template-columns: repeat(5, minmax(0, 1fr)); gap: 0.2rem }
-  button { flex-direction: column; justify-content: start; padding: 0.25rem 0; font-size: 0.8rem; line-height: 1.15; text-align: center; white-space: normal }
+  ul { display: grid; width: 100%; grid-template-columns: repeat(auto-fit, minmax(3.2rem, 1fr)); gap: 0.2rem }
+  button { flex-direction: column; justify-content: start; min-width: 0; padding: 0.25rem 0; font-size: 0.8rem; line-height: 1.15; text-align: center; white-space: normal }
 }
 
-@media (max-width: 480px) {
+@media (max-width: 30em) {
   b { width: min-content }
 }
