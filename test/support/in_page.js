@@ -105,3 +105,38 @@ function canBePressed(control) {
   const { x, y, width, height } = control.getBoundingClientRect();
   return control.contains(document.elementFromPoint(x + width / 2, y + height / 2));
 }
+
+// The luminance of each pixel of a PNG, as WCAG defines it.
+async function readPicture(base64) {
+  const bytes = Uint8Array.from(atob(base64), letter => letter.charCodeAt(0));
+  const image = await createImageBitmap(new Blob([bytes]));
+  const canvas = new OffscreenCanvas(image.width, image.height).getContext("2d", { willReadFrequently: true });
+  canvas.drawImage(image, 0, 0);
+  const linear = byte => (byte <= 10 ? byte / 3294.6 : ((byte / 255 + 0.055) / 1.055) ** 2.4);
+  return ({ x, y, width, height } = { x: 0, y: 0, width: image.width, height: image.height }) => {
+    const { data } = canvas.getImageData(x, y, Math.max(width, 1), Math.max(height, 1));
+    return Array.from({ length: data.length / 4 }, (_, at) =>
+      0.2126 * linear(data[4 * at]) + 0.7152 * linear(data[4 * at + 1]) + 0.0722 * linear(data[4 * at + 2]));
+  };
+}
+
+const contrast = (a, b) => (Math.max(a, b) + 0.05) / (Math.min(a, b) + 0.05);
+
+const contrastWithin = pixels =>
+  contrast(pixels.reduce((a, b) => Math.max(a, b)), pixels.reduce((a, b) => Math.min(a, b)));
+
+// How well each match stands out from its own background.
+async function legibilities(picture, selector) {
+  const pixelsIn = await readPicture(picture);
+  return all(selector).map(element => contrastWithin(pixelsIn(element.getBoundingClientRect())));
+}
+
+// How well each match's fill stands out from the page's, `across` of the way along its middle.
+async function fills(picture, selector, across) {
+  const pixelsIn = await readPicture(picture);
+  const at = (x, y) => pixelsIn({ x, y, width: 1, height: 1 })[0];
+  return all(selector).map(element => {
+    const { x, y, width, height } = element.getBoundingClientRect();
+    return contrast(at(x + width * across, y + height / 2), at(0, 0));
+  });
+}
