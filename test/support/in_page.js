@@ -140,3 +140,75 @@ async function fills(picture, selector, across) {
     return contrast(at(x + width * across, y + height / 2), at(0, 0));
   });
 }
+
+const shown = selector =>
+  [...(all("dialog[open]")[0] ?? document).querySelectorAll(selector)].filter(it => it.checkVisibility());
+
+// How well each piece of text, icon and handle stands out, by its name.
+async function everyLegibility(picture) {
+  const pixelsIn = await readPicture(picture);
+  const found = [];
+  const measure = (name, { x, y, width, height }) =>
+    found.push([name, contrastWithin(pixelsIn({ x: x + 1, y: y + 1, width: width - 2, height: height - 2 }))]);
+  for (const element of shown("body *:not(.sr-only)")) {
+    if (element.matches("svg, .sortable-handle")) {
+      measure(`the picture in “${nameOf(element.parentElement)}”`, element.getBoundingClientRect());
+    }
+    for (const node of element.childNodes) {
+      if (node.nodeType != Node.TEXT_NODE || !/\w\w/.test(node.data)) continue;
+      const range = new Range();
+      range.selectNode(node);
+      measure(`“${node.data}”`, [...range.getClientRects()].find(box => box.width > 2));
+    }
+  }
+  return found;
+}
+
+// One element of each kind that has a class, a state or a mark, with a way to take that away.
+let signs = new Map();
+
+function findSigns(decorations) {
+  signs = new Map();
+  for (const element of shown("#room *:not(svg *)")) {
+    const kind = `${element.parentElement.className} > ${element.localName}.${element.classList}`;
+    const add = (sign, attribute, without) => signs.set(`${sign} of ${kind}`, { element, attribute, without });
+    for (const name of element.classList) {
+      if (decorations[name] && element.matches(decorations[name])) continue;
+      add(`.${name}`, "class", [...element.classList].filter(other => other != name).join(" "));
+    }
+    for (const state of ["aria-pressed", "aria-current"]) {
+      if ((element.getAttribute(state) ?? "false") != "false") add(state, state, "false");
+    }
+    if (element.disabled) add("disabled", "disabled", null);
+    if (element.matches("mark")) add("the mark", "style", "all: unset");
+  }
+  return [...signs]
+    .map(([name, { element }]) => [name, element.getBoundingClientRect().toJSON()])
+    .filter(([name, box]) => box.height >= 1 && isOnlyPaint(name));
+}
+
+// A sign that moves something shows in any colors.
+function isOnlyPaint(name) {
+  const { element } = signs.get(name);
+  const layout = () => JSON.stringify([element, ...element.children].map(it => it.getBoundingClientRect()));
+  const before = layout();
+  swapSign(name);
+  const after = layout();
+  swapSign(name);
+  return before == after;
+}
+
+// Takes a sign away, or puts it back.
+function swapSign(name) {
+  const sign = signs.get(name);
+  const { element, attribute, without } = sign;
+  sign.without = element.getAttribute(attribute);
+  if (without == null) element.removeAttribute(attribute);
+  else element.setAttribute(attribute, without);
+}
+
+// The most that any pixel differs between two pictures.
+async function difference(first, second) {
+  const [before, after] = [(await readPicture(first))(), (await readPicture(second))()];
+  return before.reduce((most, pixel, at) => Math.max(most, contrast(pixel, after[at])), 1);
+}
