@@ -5,7 +5,7 @@ all her post is read aloud at breakfast. So you write something innocent, and ma
 will glow under her ultraviolet lamp. She acts on those. Her family acts on the letter.
 
     stet run --watch    # serves the page at http://127.0.0.1:8080
-    stet test           # runs the tests
+    stet test           # runs the tests, and with --scripts those in test/ too
     stet prove          # proves the claims
 
 It is written in Stet, whose pages are experimental, and has only been tried in Chromium.
@@ -74,13 +74,22 @@ These four have three more rules.
 In every week, the desk shows the stars that the plan would earn with the draft posted, and Saturday
 gives just those that Friday's desk showed. Every week can be played for four stars.
 
-## Large text and small windows
+## Large text, small windows and forced colors
 
 At font sizes up to 24 px, on desktops and on phones either way up, everything on the sheet is in
 reach whatever is marked, and no screen scrolls sideways. "Under her lamp" follows the window, so her
 verdict stays in sight while you mark words. A message that needs more than a fifth of the window's
 height scrolls inside it. With very little room, the stars stay behind, below the sheet. The sheet
 itself only follows you down the tray in a window that is tall enough for a full one.
+
+With forced colors, as in Windows's contrast themes, every screen tells all that it does in the usual
+ones. Whatever is chosen, marked or glowing has the theme's highlight, and a button that is switched
+off has a dashed edge. The map and the pictures keep their colors, and a square beside each scheme is
+the key to the map.
+
+All of this is only tested. A page test can't change the browser's font or force its colors, so the
+Python scripts in test/ drive Chromium themselves, over every screen. They use its emulation of the
+two themes, which hasn't been compared with Windows.
 
 ## Its rules
 
@@ -235,4 +244,5 @@ extra/data_table, since the codebook is a six-entry glossary with nothing to sor
 since the whole map has to stay in sight; extra/undo, since the list of posted letters is already the
 history; and tabs and menus for the list of weeks, since a choice changes the saved game rather than
 the view, and the best stars should show without opening anything. The notice of a damaged save isn't
-a toast, since it has to outlast a reload.
+a toast, since it has to outlast a reload, and nor is that of missing sentences, which has to wait for
+however long her reply takes to read.

@@ -118,6 +118,21 @@ body { background: #1d3833 }
   from { opacity: 0; translate: 0 1.2rem; rotate: -1deg }
 }
 
+/* A contrast theme takes away fills and shadows, so whatever they say is said in the theme's colors. */
+@media (forced-colors: active) {
+  #room :is([aria-pressed="true"], [aria-current="step"], mark, .promises .waiting-up b) {
+    forced-color-adjust: none;
+    border-color: Highlight;
+    outline-color: CanvasText;
+    background-color: Highlight;
+    box-shadow: none;
+    color: HighlightText;
+    text-shadow: none;
+  }
+  #room button:disabled { border-style: dashed; opacity: 1 }
+  .paper, .seal { border: 1px solid }
+}
+
 @media (prefers-reduced-motion: reduce) {
   .room * { animation: none !important; transition: none !important }
 }

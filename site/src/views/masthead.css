@@ -15,3 +15,7 @@ li[aria-current="step"] { border-color: var(--desk); background: var(--brass); c
 @media (max-width: 19em) {
   ol { display: grid; grid-template-columns: repeat(3, auto) }
 }
+
+@media (forced-colors: active) {
+  .put-aside { forced-color-adjust: none; background: CanvasText; color: Canvas }
+}

@@ -29,3 +29,10 @@ h3 small { font-size: 0.85rem; font-style: italic; font-weight: 400; letter-spac
 @media (max-width: 19em) {
   .promises { grid-template-columns: 1fr }
 }
+
+@media (forced-colors: active) {
+  .pips .reached { forced-color-adjust: none; color: CanvasText }
+
+  /* The map keeps its colors, and this is the key to them. */
+  .schemes b::before { content: ""; forced-color-adjust: none; display: inline-block; width: 0.7rem; height: 0.7rem; margin-inline-end: 0.4rem; border: 1px solid CanvasText; background: var(--who) }
+}

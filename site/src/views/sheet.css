@@ -46,3 +46,8 @@ footer small { color: var(--faint-ink) }
 @media (max-width: 19em) {
   .sheet { padding-inline: 0.3rem }
 }
+
+@media (forced-colors: active) {
+  .lines :global(.sortable-handle) { background-image: radial-gradient(circle, currentColor 1.8px, transparent 2.3px); color: CanvasText; outline-color: CanvasText }
+  .word { border-color: Canvas }
+}

@@ -4,3 +4,7 @@ li { display: grid; grid-template-columns: minmax(0, 1fr); margin: 0; padding-bo
 small { color: #b8a8ee; font-size: 0.75rem }
 svg { width: 100% }
 text { fill: #55409c; font-size: 60px; text-anchor: middle }
+
+@media (forced-colors: active) {
+  svg { background: #170b3a }
+}

@@ -25,3 +25,7 @@ i :global(svg) { max-width: 100% }
 @media (max-width: 30em) {
   b { width: min-content }
 }
+
+@media (forced-colors: active) {
+  [aria-pressed="true"] .best { color: inherit }
+}
