@@ -145,9 +145,9 @@ starting over do nothing unless the saved week is the one that the tab says it s
 letters that are put aside. The page then says that another tab has changed the week. Taking a letter
 back and editing the draft have no such check, and act on the newest save.
 
-**No letter is burned without your being asked.** It is proved that the page only burns a week after
-a yes, whichever button was pressed. No other step changes what is written for any day, but for
-editing or posting the draft.
+**No letter is burned without your being asked.** It is proved that the page only takes the step that
+burns a week after a yes, whichever button was pressed, though that rests on Stet's experimental model
+of a page. No other step changes what is written for any day, but for editing or posting the draft.
 
 **Taking a letter back throws none of your writing away.** It is proved that every day keeps what was
 written for it, marks and all, and that the draft is put aside just when it isn't empty. Choosing a
@@ -244,5 +244,5 @@ extra/data_table, since the codebook is a six-entry glossary with nothing to sor
 since the whole map has to stay in sight; extra/undo, since the list of posted letters is already the
 history; and tabs and menus for the list of weeks, since a choice changes the saved game rather than
 the view, and the best stars should show without opening anything. The notice of a damaged save isn't
-a toast, since it has to outlast a reload, and nor is that of missing sentences, which has to wait for
+a toast, since it has to outlast a reload. Nor is that of missing sentences, which has to wait for
 however long her reply takes to read.

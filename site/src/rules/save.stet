@@ -173,6 +173,8 @@ pub fn Saved.send(edit self, seen: Game) -> Bool {
   }
 
   if @game != seen or not @game.send() { return false }
+
+  // Posting uses up just the draft's sentences, and the next draft loses those that are used up.
   prove every sentence: Sentence {
     is_posted(@game, sentence) == (is_posted(seen, sentence) or seen.draft.visible().has(sentence))
   }
