@@ -1,5 +1,6 @@
 import test_tabs { css, open_tab, role }
-import ./player { open_desk, write }
+import ./player { missing, open_desk, post_all, take_back, write }
+import ./rules/drafts { usual_week }
 
 with test_tabs
 
@@ -244,4 +245,39 @@ test "the word bridge commits you to a card party, which grows from one reply to
   write(tab, [(:dig_helmet, "dig"), (:cave, "cave")])
   tab.click("Post the letter")
   expect tab.has_text(css(".report.aunt"), "there will be bridge on the bridge")
+}
+
+test "choosing a week leaves the keyboard in the list, and posting takes it to the next screen" {
+  tab = open_desk()
+  tab.resize(390, 800)
+  tab.focus(css("#week-bull"))
+  tab.press("enter")
+  expect tab.has_text(css(".reply"), "Farmer Gudge's bull") and tab.is_focused(css("#week-bull"))
+  tab.click("Write back")
+  write(tab, [(:wait, "wait"), (:bridge, "bridge")])
+  tab.hover("Post the letter")
+  expect tab.bounding_box(css("#room")).y < 0
+  tab.click("Post the letter")
+  expect tab.is_visible("Where shall we dig?")
+  expect tab.bounding_box(css("#room")).y == 0 and tab.is_focused(css("#screen"))
+}
+
+test "a bad find doesn't cost the desk its missing sentences, and the notice outlasts a reload" {
+  tab = open_desk()
+  post_all(tab, usual_week()[..1])
+  write(tab, [(:meet_beast, "meet"), (:mill, "mill")])
+  take_back(tab)
+  write(tab, [(:mill, "")])
+  for step in ["Post the letter", "Write back"] { tab.click(step) }
+  sound = tab.stored(:local, "letters-under-the-lamp") else panic("nothing was saved")
+  damaged = sound.replace(`"best":[]`, `"best":[["mine",3],["cave",9]]`)
+  tab.store(:local, "letters-under-the-lamp", damaged)
+  for _ in 0..2 {
+    tab.reload()
+    expect tab.has_text(role(:alert), "couldn't be read")
+    expect tab.texts(css("[aria-current=step]")) == ["Tue"]
+    expect tab.texts(css(".message")) == ["meet"] and missing(tab) == [:mill]
+    expect tab.texts(css(".shelf small"))
+      == ["at the cave", "at the quarry", "3 of 4 stars", "at the falls"]
+  }
 }

@@ -225,3 +225,34 @@ test "a letter two days ahead is warned of, and its own desk names what it lost"
   post(tab)
   expect has_empty_sheet(tab) and missing(tab) == [:meet_beast, :mill]
 }
+
+test "two later letters are warned of in the order of their days, and each names its own loss" {
+  tab = open_desk()
+  post_all(tab, [usual_week()[0], written([(:meet_beast, "meet"), (:mill, "mill")])])
+  write(tab, [(:meet_author, "meet"), (:station, "station")])
+  take_back(tab, letters: 2)
+  write(tab, [(:station, ""), (:mill, "")])
+  expect warned(tab) == [(:tuesday, [:mill]), (:wednesday, [:station])]
+  expect tab.texts(css(".at-stake b"))
+    == ["Tuesday's letter will lose:", "Wednesday's letter will lose:"]
+  post(tab)
+  expect message(tab) == "meet" and missing(tab) == [:mill]
+  post(tab)
+  expect message(tab) == "meet" and missing(tab) == [:station]
+}
+
+test "taking the earlier letter back puts a lost sentence on offer again, and not in its letter" {
+  tab = back_from_wet_thursday()
+  write(tab, [(:meet_author, ""), (:mill, "")])
+  post(tab)
+  take_back(tab)
+  expect warned(tab) == []
+  strike_out(tab, [:meet_author, :mill])
+  post(tab)
+  expect message(tab) == "start dark" and missing(tab) == []
+  tab.click(css(".offers summary"))
+  for offer in [css("details #offer-meet_author"), css("details #offer-mill")] {
+    expect tab.is_visible(offer) and tab.is_enabled(offer)
+    expect tab.attribute(offer, "aria-pressed") == "false"
+  }
+}

@@ -66,3 +66,12 @@ test "she says why she refuses a lost thing, in the preview and in her reply" wi
   ]
   expect tab.count(css(".plan .settled")) == 0
 }
+
+test "of two lost things in one message, she names the one that was lost first" with test_tabs {
+  tab = open_week(:worst)
+  post_all(tab, [Sentence.mill, :cave, :pack].map(it => written([(it, "")])))
+  expect tab.texts(css(".loss")) == ["The bull has the quarry.", "The bridge is flooded."]
+  write(tab, [(:wait, "wait"), (:bridge, "bridge"), (:search, "search"), (:quarry, "quarry")])
+  expect tab.texts(css(".verdict, .thought"))
+    == ["She will refuse", "“We can't dig at the quarry. The bull has it, and he was there first.”"]
+}

@@ -198,3 +198,31 @@ test "taking Friday's letter back before setting out keeps nothing" {
   for step in ["Post the letter", "Take my letter back"] { tab.click(step) }
   expect not tab.is_visible("Your cabinet") and bests(tab) == [none, none, none, none, none]
 }
+
+test "a find of no stars is kept, unlike gravel" {
+  var letters = [Sentence.bridge, :cave, :spade, :dark, :avoid].map(it => written([(it, "")]))
+  letters[1] = written([(:dig_tables, "dig"), (:cave, "cave")])
+  tab = open_desk()
+  post_all(tab, letters)
+  tab.click("On to the dig")
+  expect tab.is_visible("What the cave needs is a rope. What you have is a teaspoon.")
+  tab.click("Carry it home")
+  expect tab.is_visible("You found a speck of calcite: 0 of 4 stars")
+  expect tab.texts(css(".shelf small"))
+    == ["0 of 4 stars", "at the quarry", "at the mine", "at the falls"]
+  expect bests(tab) == [0, none, none, none, none]
+}
+
+test "a reload starts Saturday's scenes again, and the find is only kept once it is home" {
+  tab = open_desk()
+  post_all(tab, usual_week())
+  tab.click("On to the dig")
+  tab.reload()
+  expect tab.texts(css("article h2")) == ["The bridge, at dawn"]
+  expect not tab.is_visible("Your cabinet")
+  go_home(tab)
+  tab.reload()
+  expect tab.texts(css("article h2")) == ["The bridge, at dawn"]
+  expect tab.texts(css(".shelf small"))
+    == ["at the cave", "3 of 4 stars", "at the mine", "at the falls"]
+}
