@@ -1,5 +1,8 @@
 import test_tabs { css, open_tab, role }
-import ./player { missing, open_desk, post_all, take_back, write }
+import ./play/player {
+  open_desk, open_save, post, post_all, save_key, start_over, strike_out, take_back, write,
+}
+import ./play/screen { cabinet, message, missing, today }
 import ./rules/drafts { usual_week }
 
 with test_tabs
@@ -23,7 +26,7 @@ test "a message that is back to front is mended by moving a sentence" {
   expect tab.has_text(css(".thought"), "back to front")
   tab.focus(css(".lines li:has(#line-bridge) > button:first-child"))
   for key in ["space", "down", "space"] { tab.press(key) }
-  expect tab.texts(css(".message")) == ["wait bridge"]
+  expect message(tab) == "wait bridge"
   expect tab.is_visible("She will understand")
 }
 
@@ -46,8 +49,8 @@ test "an empty sheet can't be posted, and a full one takes no more until a line 
   expect tab.is_disabled(css(".seal"))
   write(tab, [(:wait, "wait"), (:mill, "mill"), (:lock, ""), (:bridge, "")])
   expect tab.is_visible("4 of 4 sentences") and tab.is_disabled(css("#offer-station"))
-  tab.click("Strike out: Beside Granny's, all other jam is run of the mill.")
-  expect tab.texts(css(".message")) == ["wait"]
+  strike_out(tab, [:mill])
+  expect message(tab) == "wait"
   expect not tab.is_disabled(css("#offer-station"))
 }
 
@@ -55,14 +58,14 @@ test "choosing a sentence again takes it out of the letter" {
   tab = open_desk()
   write(tab, [(:wait, "wait"), (:mill, "mill")])
   tab.click(css("#offer-wait"))
-  expect tab.texts(css(".message")) == ["mill"]
+  expect message(tab) == "mill"
 }
 
 test "a half-written letter outlasts a reload" {
   tab = open_desk()
   write(tab, [(:wait, "wait"), (:lock, "lock")])
   tab.reload()
-  expect tab.texts(css(".message")) == ["wait lock"]
+  expect message(tab) == "wait lock"
 }
 
 test "her reply tells what the family did about the letter, and what she did about the message" {
@@ -95,12 +98,12 @@ test "marking the same letter differently changes her answer, but not the family
 test "taking a letter back asks nothing, and the new draft is waiting on its day" {
   tab = open_desk()
   write(tab, [(:wait, "wait"), (:bridge, "bridge")])
-  for step in ["Post the letter", "Write back"] { tab.click(step) }
+  post(tab)
   write(tab, [(:search, "search")])
-  for step in ["Read her letter again", "Take my letter back"] { tab.click(step) }
-  expect tab.count(css("dialog")) == 0 and tab.texts(css(".message")) == ["wait bridge"]
-  for step in ["Post the letter", "Write back"] { tab.click(step) }
-  expect tab.texts(css(".message")) == ["search"]
+  take_back(tab)
+  expect tab.count(css("dialog")) == 0 and message(tab) == "wait bridge"
+  post(tab)
+  expect message(tab) == "search"
 }
 
 test "the breakfast table fills up with the things of whoever was written about" {
@@ -122,9 +125,9 @@ test "starting over asks first, and goes back to Monday" {
   tab = open_desk()
   write(tab, [(:wait, "wait"), (:bridge, "bridge")])
   for step in ["Post the letter", "Start over", "Cancel"] { tab.click(step) }
-  expect tab.texts(css("[aria-current=step]")) == ["Tue"]
-  for step in ["Start over", "Burn them"] { tab.click(step) }
-  expect tab.texts(css("[aria-current=step]")) == ["Mon"]
+  expect today(tab) == "Tue"
+  start_over(tab)
+  expect today(tab) == "Mon"
 }
 
 test "the codebook lists her words, and they are underlined in a letter" {
@@ -162,16 +165,16 @@ test "two tabs write the same letter, and it is only posted once" {
   second = open_tab("/")
   write(first, [(:wait, "wait")])
   write(second, [(:lock, "lock")])
-  expect first.texts(css(".message")) == ["wait lock"]
+  expect message(first) == "wait lock"
   first.click("Post the letter")
   expect second.is_visible("Where shall we dig?") and not second.is_visible("Post the letter")
 }
 
 test "a damaged save gives a fresh week" {
   tab = open_desk()
-  tab.store(:local, "letters-under-the-lamp", `{"game":{"sent":[{},{},{},{},{},{}]}}`)
+  tab.store(:local, save_key, `{"game":{"sent":[{},{},{},{},{},{}]}}`)
   tab.reload()
-  expect tab.texts(css("[aria-current=step]")) == ["Mon"] and tab.is_visible("Write back")
+  expect today(tab) == "Mon" and tab.is_visible("Write back")
 }
 
 test "a saved draft that couldn't have been written gives a fresh week, and spares the cabinet" {
@@ -180,26 +183,20 @@ test "a saved draft that couldn't have been written gives a fresh week, and spar
     (`{"sentence":"wait"},{"sentence":"wait"}`, 0),
     (`{"sentence":"wait"},{"sentence":"hide"}`, 0),
   )
-  tab = open_tab("/")
   save = `{"cabinet":{"best":[["mine",3]]},"game":{"draft":{"lines":[` + lines + `]}}}`
-  tab.store(:local, "letters-under-the-lamp", save)
-  tab.reload()
+  tab = open_save(save)
   tab.click("Write back")
   tab.reload()
   expect tab.is_visible("{shown} of 4 sentences") and tab.count(css(".line")) == shown
-  expect tab.texts(css(".shelf small"))
-    == ["at the cave", "at the quarry", "3 of 4 stars", "at the falls"]
+  expect cabinet(tab) == ["at the cave", "at the quarry", "3 of 4 stars", "at the falls"]
 }
 
 test "one bad find in a save costs neither the week nor the other finds" {
-  tab = open_tab("/")
   save =
     `{"cabinet":{"best":[["mine",3],["cave",9]]},"game":{"sent":[{"lines":[{"sentence":"wait"}]}]}}`
-  tab.store(:local, "letters-under-the-lamp", save)
-  tab.reload()
-  expect tab.texts(css("[aria-current=step]")) == ["Tue"]
-  expect tab.texts(css(".shelf small"))
-    == ["at the cave", "at the quarry", "3 of 4 stars", "at the falls"]
+  tab = open_save(save)
+  expect today(tab) == "Tue"
+  expect cabinet(tab) == ["at the cave", "at the quarry", "3 of 4 stars", "at the falls"]
 }
 
 test "the player is told when a saved week has been given up" {
@@ -211,7 +208,7 @@ test "the player is told when a saved week has been given up" {
     `[1]`,
     `{"game":{"sent":[{"li`,
   )
-  tab.store(:local, "letters-under-the-lamp", save)
+  tab.store(:local, save_key, save)
   tab.reload()
   expect tab.texts(role(:alert)).join("").contains("couldn't be read")
   tab.click("Dismiss")
@@ -240,7 +237,7 @@ test "the word bridge commits you to a card party, which grows from one reply to
   tab = open_desk()
   expect tab.texts(css("#offer-bridge small")) == ["Commits you to attend a card party"]
   write(tab, [(:wait, "wait"), (:bridge, "bridge")])
-  for step in ["Post the letter", "Write back"] { tab.click(step) }
+  post(tab)
   expect tab.texts(css("#offer-cave small")) == ["Commits you to partner the Vicar"]
   write(tab, [(:dig_helmet, "dig"), (:cave, "cave")])
   tab.click("Post the letter")
@@ -268,16 +265,15 @@ test "a bad find doesn't cost the desk its missing sentences, and the notice out
   write(tab, [(:meet_beast, "meet"), (:mill, "mill")])
   take_back(tab)
   write(tab, [(:mill, "")])
-  for step in ["Post the letter", "Write back"] { tab.click(step) }
-  sound = tab.stored(:local, "letters-under-the-lamp") else panic("nothing was saved")
+  post(tab)
+  sound = tab.stored(:local, save_key) else panic("nothing was saved")
   damaged = sound.replace(`"best":[]`, `"best":[["mine",3],["cave",9]]`)
-  tab.store(:local, "letters-under-the-lamp", damaged)
+  tab.store(:local, save_key, damaged)
   for _ in 0..2 {
     tab.reload()
     expect tab.has_text(role(:alert), "couldn't be read")
-    expect tab.texts(css("[aria-current=step]")) == ["Tue"]
-    expect tab.texts(css(".message")) == ["meet"] and missing(tab) == [:mill]
-    expect tab.texts(css(".shelf small"))
-      == ["at the cave", "at the quarry", "3 of 4 stars", "at the falls"]
+    expect today(tab) == "Tue"
+    expect message(tab) == "meet" and missing(tab) == [:mill]
+    expect cabinet(tab) == ["at the cave", "at the quarry", "3 of 4 stars", "at the falls"]
   }
 }

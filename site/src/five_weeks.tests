@@ -1,6 +1,9 @@
 // Each of the five weeks, played on the page.
 import test_tabs { BrowserTab, css }
-import ./player { asker, bests, copy_out, go_home, open_week, post_all, promises, stages, write }
+import ./play/player {
+  copy_out, go_home, go_on, open_week, post, post_all, start_over, take_back, write,
+}
+import ./play/screen { asker, bests, losses, promises, stages, stars }
 import ./rules/drafts { usual_week, winning, written }
 import ./rules/letter { Letter }
 import ./rules/sentences { Relative }
@@ -16,10 +19,6 @@ fn askers(tab: BrowserTab, letters: [Letter]) -> List<Relative?> {
     who
   })
 }
-
-fn stars(tab: BrowserTab) -> List<Text> { tab.texts(css(".earned")) }
-
-fn losses(tab: BrowserTab) -> List<Text> { tab.texts(css(".loss")) }
 
 test "in the first week nobody asks anything, and there is no mishap" {
   tab = open_week(:first)
@@ -40,7 +39,7 @@ test "in the wet week, the same letters lose their meeting place and a star" {
   copy_out(tab, usual_week()[4])
   expect tab.texts(css(".preview .worry"))
     == ["“We have nowhere to meet, so we shall lose the star for a clean getaway.”"]
-  for step in ["Post the letter", "Set out"] { tab.click(step) }
+  post(tab)
   go_home(tab)
   expect stages(tab) == [2, 4, 4, 2] and promises(tab) == [2, 4, 2, 2]
   expect stars(tab) == ["An undisturbed dig", "The right tool"]
@@ -61,11 +60,11 @@ test "with a third promise she waits up at the mill, though not in the first wee
   post_all(tab, usual_week()[..3])
   expect tab.has_text(css(".asked"), "three promises will wait up") == is_held_up
   write(tab, [(:meet_author, "meet"), (:mill, "mill"), (:leave, "leave"), (:dark, "dark")])
-  for step in ["Post the letter", "Write back"] { tab.click(step) }
+  post(tab)
   write(tab, [(:help_hunt, "help him")])
   warning = "“At the mill we shall run into Granny's jam-making. Granny has had so many promises as to wait up for us.”"
   expect tab.texts(css(".preview .worry")) == if is_held_up { [Text(warning)] } else { [] }
-  for step in ["Post the letter", "Set out"] { tab.click(step) }
+  post(tab)
   for words in ["Granny has waited up", "Granny has two aprons ready"] {
     expect tab.has_text(css("article"), words) == is_held_up
   }
@@ -78,7 +77,7 @@ test "taking Wednesday's letter back undoes the flood, and the next takes the ne
   tab = open_week(:wet)
   post_all(tab, usual_week()[..3])
   expect losses(tab) == ["The bridge is flooded."]
-  for step in ["Read her letter again", "Take my letter back"] { tab.click(step) }
+  take_back(tab)
   expect losses(tab) == [] and tab.is_visible("meet at the bridge")
   write(tab, [(:meet_author, "meet"), (:mill, "mill")])
   tab.click("Post the letter")
@@ -121,10 +120,10 @@ test "every week can be played for four stars, which Friday's desk shows" {
   post_all(tab, winning(week)[..4])
   copy_out(tab, winning(week)[4])
   expect stars(tab).size == 4
-  for step in ["Post the letter", "Set out"] { tab.click(step) }
+  post(tab)
   go_home(tab)
   expect stars(tab).size == 4 and bests(tab)[Int(week)] == 4
-  for step in ["Begin another week", "Burn them"] { tab.click(step) }
+  start_over(tab, button: "Begin another week")
   expect tab.attribute(css("#week-{week.name}"), "aria-pressed") == "true"
 }
 
@@ -144,7 +143,7 @@ test "the worst week has both mishaps and a silence, and a reload on any day cha
     copy_out(tab, letter)
     tab.click("Post the letter")
     reload_unchanged(tab)
-    tab.click(css(".mail .seal"))
+    go_on(tab)
   }
 
   expect asked == [none, :cedric, none, :colonel, none] and lost == [0, 0, 1, 2, 2]

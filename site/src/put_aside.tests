@@ -1,31 +1,15 @@
 // Letters that are put aside when an earlier one is taken back, played on the page.
 import test_tabs { BrowserTab, css, role, wait }
-import ./player {
-  bests, copy_out, flagged, go_home, missing, open_desk, open_week, post_all, stages, take_back,
-  warned, write,
+import ./play/player {
+  choose_week, copy_out, go_home, open_desk, open_week, post, post_all, post_anyway, start_over,
+  strike_out, take_back, write,
+}
+import ./play/screen {
+  bests, cabinet, flagged, has_empty_sheet, losses, message, missing, stages, stars, warned,
 }
 import ./rules/drafts { usual_week, written }
-import ./rules/sentences { Sentence }
 
 with test_tabs
-
-fn message(tab: BrowserTab) -> Text { tab.texts(css(".message")).join("") }
-
-fn stars(tab: BrowserTab) -> Int { tab.count(css(".earned")) }
-
-fn strike_out(tab: BrowserTab, sentences: [Sentence]) {
-  for sentence in sentences { tab.click("Strike out: {sentence.text}") }
-}
-
-fn has_empty_sheet(tab: BrowserTab) -> Bool { tab.is_visible("0 of 4 sentences") }
-
-// Posts the draft as it stands, and goes on from her reply.
-fn post(tab: BrowserTab, letters: Int = 1) {
-  for _ in 0..letters {
-    tab.click(css(".desk .seal"))
-    tab.click(css(".mail .seal"))
-  }
-}
 
 // Wednesday's desk, with LEAVE DAWN put aside for Thursday.
 fn back_from_thursday() -> BrowserTab {
@@ -49,7 +33,7 @@ fn back_from_homecoming() -> BrowserTab {
   tab = open_desk()
   post_all(tab, usual_week())
   go_home(tab)
-  expect stars(tab) == 3
+  expect stars(tab).size == 3
   tab.click("Rewrite Friday's letter")
   take_back(tab, letters: 4)
   tab
@@ -61,21 +45,21 @@ test "a whole week that is taken back outlasts a reload, and earns the same star
   expect message(tab) == "wait bridge"
   expect flagged(tab) == [:tuesday, :wednesday, :thursday, :friday]
   expect stages(tab) == [1, 0, 1, 0] and tab.texts(css(".plan .settled")) == ["meet at the bridge"]
-  expect tab.texts(css(".shelf small"))[1] == "3 of 4 stars" and bests(tab)[0] == 3
+  expect cabinet(tab)[1] == "3 of 4 stars" and bests(tab)[0] == 3
   post(tab, letters: 5)
   go_home(tab)
-  expect stars(tab) == 3
+  expect stars(tab).size == 3
 }
 
 test "the same letters can be tried in another week" {
   tab = back_from_homecoming()
-  tab.click(css("#week-wet"))
+  choose_week(tab, :wet)
   expect flagged(tab) == [:tuesday, :wednesday, :thursday, :friday]
   tab.click("Write back")
   post(tab, letters: 5)
   go_home(tab)
-  expect tab.texts(css(".loss")) == ["The bridge is flooded."]
-  expect stages(tab) == [2, 4, 4, 2] and stars(tab) == 2
+  expect losses(tab) == ["The bridge is flooded."]
+  expect stages(tab) == [2, 4, 4, 2] and stars(tab).size == 2
 }
 
 test "mending Thursday's letter wins Friday's a fourth star" {
@@ -83,26 +67,26 @@ test "mending Thursday's letter wins Friday's a fourth star" {
   thursday = written([(:meet_author, "meet"), (:mill, "mill"), (:leave, "leave"), (:dark, "dark")])
   post_all(tab, usual_week()[..3] + [thursday, written([(:help_hunt, "help him")])])
   go_home(tab)
-  expect stars(tab) == 3
+  expect stars(tab).size == 3
   tab.click("Rewrite Friday's letter")
   take_back(tab)
   strike_out(tab, [:leave, :dark])
   write(tab, [(:start, "start"), (:dark, "dark")])
   post(tab)
-  expect message(tab) == "help him" and stars(tab) == 4
+  expect message(tab) == "help him" and stars(tab).size == 4
 }
 
 test "a letter that comes back is read as things stand now, and may be refused" {
   tab = open_week(:well)
   post_all(tab, usual_week()[..2] + [written([(:pack, "pack"), (:pick, "pick")])])
-  expect tab.texts(css(".loss")) == ["The pick is down the well."]
+  expect losses(tab) == ["The pick is down the well."]
   write(tab, [(:bring, "bring"), (:hammer, "hammer")])
   expect tab.is_visible("She will understand")
   take_back(tab)
   strike_out(tab, [:pack, :pick])
   write(tab, [(:pack, "")])
-  post(tab)
-  expect tab.texts(css(".loss")) == ["The hammer is down the well."]
+  post_anyway(tab)
+  expect losses(tab) == ["The hammer is down the well."]
   expect message(tab) == "bring hammer" and tab.is_visible("She will refuse")
 }
 
@@ -130,7 +114,8 @@ test "starting over is offered for a letter that is put aside, says that it burn
   expect tab.has_text(css("dialog"), "will be burned along with all that you have put aside, and")
   tab.click("Cancel")
   expect flagged(tab) == [:tuesday]
-  for step in ["Start over", "Burn them", "Write back"] { tab.click(step) }
+  start_over(tab)
+  tab.click("Write back")
   expect has_empty_sheet(tab) and flagged(tab) == [] and not tab.is_visible("Start over")
   write(tab, [(:wait, "wait"), (:mill, "mill")])
   post(tab)
@@ -204,12 +189,15 @@ test "the desk names what a letter came back without, however long her reply too
   expect message(tab) == "start dark" and missing(tab) == [:meet_author, :mill]
   for step in ["howl", "howl", "Read her letter again", "Write back"] { tab.click(step) }
   expect missing(tab) == [:meet_author, :mill]
-  steps: List<Str> = each(
-    ["Post the letter", "Write back"],
-    ["Read her letter again", "Take my letter back"],
-    ["Start over", "Burn them", "Write back"],
-  )
-  for step in steps { tab.click(step) }
+  match each(0..3) {
+    0 => post(tab)
+    1 => take_back(tab)
+    else => {
+      start_over(tab)
+      tab.click("Write back")
+    }
+  }
+
   expect tab.is_visible(css(".sheet")) and missing(tab) == []
 }
 
@@ -237,7 +225,7 @@ test "two later letters are warned of in the order of their days, and each names
     == ["Tuesday's letter will lose:", "Wednesday's letter will lose:"]
   post(tab)
   expect message(tab) == "meet" and missing(tab) == [:mill]
-  post(tab)
+  post_anyway(tab)
   expect message(tab) == "meet" and missing(tab) == [:station]
 }
 

@@ -1,7 +1,10 @@
 // A tab can be behind the saved week, because it was frozen or was waiting for an answer.
 import json
 import test_tabs { BrowserTab, css, open_tab }
-import ./player { flagged, go_home, open_desk, post_all, write }
+import ./play/player {
+  go_home, go_on, open_desk, post_all, save_key, seal, start_over, take_back, write,
+}
+import ./play/screen { cabinet, flagged, message, today }
 import ./rules/drafts { perfect_week, played, write_in, written }
 import ./rules/game { Game }
 import ./rules/letter { Letter }
@@ -9,29 +12,26 @@ import ./rules/save { Saved }
 
 with test_tabs
 
-const key = "letters-under-the-lamp"
-
 fn save_text(game: Game, is_reading: Bool) -> Text {
   "\{\"game\":{json.encode(game)},\"is_reading\":{is_reading}}"
 }
 
 // Another tab saves this game, and this one doesn't hear of it.
 fn miss(tab: BrowserTab, game: Game) {
-  tab.store(:local, key, save_text(game, false), is_heard: false)
+  tab.store(:local, save_key, save_text(game, false), is_heard: false)
 }
-
-fn today(tab: BrowserTab) -> Text { tab.texts(css("[aria-current=step]")).join("") }
 
 test "two tabs that each take a letter back throw neither draft away" {
   first = open_desk()
   second = open_tab("/")
   post_all(first, perfect_week(:quarry)[..2])
   write(first, [(:pack, "pack")])
-  for label in ["Read her letter again", "Take my letter back"] { first.click(label) }
-  for label in ["Read her letter again", "Take my letter back"] { second.click(label) }
-  for message in ["wait station", "dig quarry", "pack"] {
-    expect first.texts(css(".message")) == [Text(message)]
-    for _ in 0..2 { first.click(css(".seal")) }
+  take_back(first)
+  take_back(second)
+  for words in ["wait station", "dig quarry", "pack"] {
+    expect message(first) == words
+    seal(first)
+    go_on(first)
   }
 }
 
@@ -42,7 +42,7 @@ test "a letter isn't posted from a tab that was previewing a different one" {
   write_in(edit elsewhere, written([(:mill, "mill")]))
   miss(tab, elsewhere)
   tab.click("Post the letter")
-  expect today(tab) == "Mon" and tab.texts(css(".message")) == ["mill"]
+  expect today(tab) == "Mon" and message(tab) == "mill"
   expect tab.has_text(css(".toast"), "Another tab has changed the week")
   tab.click("Post it anyway")
   expect today(tab) == "Tue"
@@ -53,7 +53,7 @@ test "a tab that was left at the homecoming doesn't burn the next week" {
   post_all(tab, perfect_week(:quarry))
   go_home(tab)
   miss(tab, played(perfect_week(:mine)[..3]))
-  for step in ["Begin another week", "Burn them"] { tab.click(step) }
+  start_over(tab, button: "Begin another week")
   expect today(tab) == "Thu"
 }
 
@@ -61,26 +61,25 @@ test "a find that a tab shows on catching up with another Saturday is kept" {
   tab = open_desk()
   post_all(tab, perfect_week(:quarry))
   go_home(tab)
-  tab.store(:local, key, save_text(played(perfect_week(:mine)), false))
+  tab.store(:local, save_key, save_text(played(perfect_week(:mine)), false))
 
   expect tab.is_visible("You found a whole barrowload of willemite: 4 of 4 stars")
-  for step in ["Begin another week", "Burn them"] { tab.click(step) }
+  start_over(tab, button: "Begin another week")
   expect tab.is_visible("4 of 4 stars") and not tab.is_visible("at the mine")
 }
 
 test "a tab that was left at the desk can't call them back from Saturday without their find" {
   tab = open_desk()
   miss(tab, played(perfect_week(:mine)))
-  for step in ["Read her letter again", "Take my letter back"] { tab.click(step) }
-  expect tab.texts(css(".shelf small"))
-    == ["at the cave", "at the quarry", "4 of 4 stars", "at the falls"]
+  take_back(tab)
+  expect cabinet(tab) == ["at the cave", "at the quarry", "4 of 4 stars", "at the falls"]
 }
 
 test "a tab that was left at the dig keeps no find from a Saturday that hasn't begun" {
   tab = open_desk()
   post_all(tab, perfect_week(:quarry))
   tab.click("On to the dig")
-  tab.store(:local, key, save_text(played(perfect_week(:mine)), true), is_heard: false)
+  tab.store(:local, save_key, save_text(played(perfect_week(:mine)), true), is_heard: false)
   tab.click("Carry it home")
   expect tab.is_visible("Set out") and not tab.is_visible("Your cabinet")
 }
@@ -123,10 +122,10 @@ fn some_weeks() -> List<Game> {
   ]
 }
 
-fn saved(tab: BrowserTab) -> Saved { json.decode<Saved>(tab.stored(:local, key) else "") }
+fn saved(tab: BrowserTab) -> Saved { json.decode<Saved>(tab.stored(:local, save_key) else "") }
 
 fn show(tab: BrowserTab, game: Game, is_reading: Bool) {
-  tab.store(:local, key, save_text(game, is_reading))
+  tab.store(:local, save_key, save_text(game, is_reading))
   if tab.is_visible("On to the dig") { go_home(tab) }
 }
 

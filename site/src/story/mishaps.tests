@@ -1,5 +1,6 @@
 import test_tabs { css }
-import ../player { copy_out, open_week, post_all, write }
+import ../play/player { copy_out, open_week, post_all, write }
+import ../play/screen { losses }
 import ../rules/drafts { usual_week, written }
 import ../rules/sentences { Sentence }
 import ../rules/valley { Landmark, Site, Tool }
@@ -32,7 +33,7 @@ test "a flood is a surprise, is told of once, and stays on the map and the plan"
   copy_out(tab, usual_week()[3])
   tab.click("Post the letter")
   expect tab.count(css(".mishap")) == 0 and tab.has_text(css(".overdue"), "Where shall we meet?")
-  expect tab.is_visible("nowhere to meet") and tab.texts(css(".loss")) == ["The bridge is flooded."]
+  expect tab.is_visible("nowhere to meet") and losses(tab) == ["The bridge is flooded."]
   expect tab.count(css(".map [transform='translate(250 165)'] .flood")) == 1
   expect tab.count(css(".flood, .bull")) == 1
   expect (tab.attribute(css(".map"), "aria-label") else "").ends_with(" The bridge is flooded.")
@@ -70,7 +71,7 @@ test "she says why she refuses a lost thing, in the preview and in her reply" wi
 test "of two lost things in one message, she names the one that was lost first" with test_tabs {
   tab = open_week(:worst)
   post_all(tab, [Sentence.mill, :cave, :pack].map(it => written([(it, "")])))
-  expect tab.texts(css(".loss")) == ["The bull has the quarry.", "The bridge is flooded."]
+  expect losses(tab) == ["The bull has the quarry.", "The bridge is flooded."]
   write(tab, [(:wait, "wait"), (:bridge, "bridge"), (:search, "search"), (:quarry, "quarry")])
   expect tab.texts(css(".verdict, .thought"))
     == ["She will refuse", "“We can't dig at the quarry. The bull has it, and he was there first.”"]

@@ -1,4 +1,5 @@
 import test_tabs { css, open_tab }
+import ../play/player { choose_week }
 
 test "each harder week's letter tells of its head start, hints at its mishap and gives the rules"
     with test_tabs {
@@ -12,7 +13,7 @@ test "each harder week's letter tells of its head start, hints at its mishap and
   tab = open_tab("/")
   expect tab.has_text(css(".reply"), "the business with the piano")
   expect not rules.any(rule => tab.has_text(css(".reply"), rule))
-  tab.click(css("#week-{week.name}"))
+  choose_week(tab, week)
   expect not tab.has_text(css(".reply"), "the business with the piano")
   expect hints.all(hint => tab.texts(css(".reply p"))[1..3].join(" ").contains(hint))
   expect rules.all(rule => tab.has_text(css(".reply"), rule))

@@ -1,5 +1,5 @@
 import test_tabs { css }
-import ../player { open_desk, write }
+import ../play/player { open_desk, write }
 import ../rules/sentences { Sentence }
 
 test "each kind of complaint is the same in the preview and her reply, and she does nothing"

@@ -1,5 +1,5 @@
 import test_tabs { BrowserTab, css }
-import ../player { open_desk, write }
+import ../play/player { open_desk, write }
 import ../rules/codebook { meaning }
 import ../rules/letter { Word }
 import ../rules/sentences { Sentence }

@@ -1,5 +1,6 @@
 import test_tabs { css }
-import ../player { asker, open_week, post_all, stages, write }
+import ../play/player { open_week, post_all, write }
+import ../play/screen { asker, stages }
 import ../rules/drafts { usual_week, written }
 import ../rules/sentences { Sentence }
 import ../story/family_notes { reaction_to_silence, silent_promise }

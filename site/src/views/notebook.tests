@@ -1,5 +1,6 @@
 import test_tabs { BrowserTab, css, open_tab }
-import ../player { open_desk, open_week, promises, write }
+import ../play/player { open_desk, open_week, post_anyway, write }
+import ../play/screen { promises }
 
 with test_tabs
 
@@ -52,7 +53,7 @@ test "a harder week's desk counts each relative's promises, and says who won't r
   expect tab.texts(css(".promises li"))
     == ["Aunt Honoria 0", "The Colonel 2", "Granny 1", "Cedric 0"]
   expect tab.count(css(".waiting-up")) == 0
-  for step in ["Post it anyway", "Write back"] { tab.click(step) }
+  post_anyway(tab)
   write(tab, [(:quarry, "")])
   expect promises(tab) == [1, 3, 1, 0]
   expect tab.texts(css(".schemes small"))

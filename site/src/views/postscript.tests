@@ -1,5 +1,5 @@
 import test_tabs { css, open_tab }
-import ../player { copy_out }
+import ../play/player { copy_out }
 import ../rules/drafts { usual_week }
 
 with test_tabs

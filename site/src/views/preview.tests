@@ -1,5 +1,6 @@
 import test_tabs { BrowserTab, css }
-import ../player { copy_out, go_home, open_desk, open_week, post_all, write }
+import ../play/player { copy_out, go_home, open_desk, open_week, post_all, seal, write }
+import ../play/screen { message, stars }
 import ../rules/drafts { usual_week, written }
 import ../rules/sentences { Day, Sentence }
 
@@ -43,9 +44,9 @@ fn expect_preview(tab: BrowserTab, remarks: [Str]) {
 }
 
 // Posts Friday's letter, reads her answer, and goes on to the homecoming.
-fn expect_ending(tab: BrowserTab, warnings: [Str], stars: [Str]) {
-  expect tab.texts(css(".preview .earned")) == stars.map(it => Text(it))
-  tab.click(css(".desk .seal"))
+fn expect_ending(tab: BrowserTab, warnings: [Str], earned: [Str]) {
+  expect tab.texts(css(".preview .earned")) == earned.map(it => Text(it))
+  seal(tab)
   expect tab.texts(css(".reply .worry"))
     == if warnings.is_empty() {
       []
@@ -56,8 +57,8 @@ fn expect_ending(tab: BrowserTab, warnings: [Str], stars: [Str]) {
   expect not tab.has_text(css(".reply"), "left over")
   tab.click("Set out")
   go_home(tab)
-  expect tab.texts(css(".earned")) == stars.map(it => Text(it))
-  expect tab.has_text(css(".result h3"), ": {stars.size} of 4 stars")
+  expect stars(tab) == earned.map(it => Text(it))
+  expect tab.has_text(css(".result h3"), ": {earned.size} of 4 stars")
 }
 
 test "she warns of nowhere to dig on Friday and on Saturday, and not before" {
@@ -66,7 +67,7 @@ test "she warns of nowhere to dig on Friday and on Saturday, and not before" {
     expect not tab.has_text(css(".preview"), "We have no")
     copy_out(tab, letter)
     expect not tab.has_text(css(".preview"), "We have no") and tab.count(css(".hint")) == 0
-    tab.click(css(".desk .seal"))
+    seal(tab)
     expect not tab.has_text(css(".reply"), "We have no")
     tab.click("Write back")
   }
@@ -75,19 +76,18 @@ test "she warns of nowhere to dig on Friday and on Saturday, and not before" {
   copy_out(tab, digless_week()[4])
   expect tab.is_visible("She will understand")
   expect_preview(tab, [no_dig, hint])
-  expect_ending(tab, [no_dig], stars: [])
+  expect_ending(tab, [no_dig], earned: [])
 }
 
 test "leftover sentences answer the warning, but only in a message that she understands" {
   tab = open_friday(digless_week())
-  tab.click(css(".offers summary"))
   write(tab, [(:dig_tables, "dig"), (:cave, "cave")])
   expect_preview(tab, [wrong_tool])
   tab.click("spare")
   expect tab.is_visible("She won't understand")
   expect_preview(tab, [no_dig, hint, "At the bridge we shall run into the Colonel's Beast hunt."])
   tab.click("spare")
-  expect_ending(tab, [wrong_tool], stars: ["A clean getaway", "An undisturbed dig"])
+  expect_ending(tab, [wrong_tool], earned: ["A clean getaway", "An undisturbed dig"])
 }
 
 test "in her Saturday letter too, what is missing comes before her other warnings" {
@@ -96,45 +96,45 @@ test "in her Saturday letter too, what is missing comes before her other warning
   letters[4] = written([(:avoid, "")])
   tab = open_friday(letters)
   expect_preview(tab, [no_dig, hint, card_party])
-  expect_ending(tab, [no_dig, card_party], stars: [])
+  expect_ending(tab, [no_dig, card_party], earned: [])
 }
 
 // The days on which nothing is marked, what she warns of, and the stars that are earned.
-data Lapse { days: List<Day>, warnings: List<Str>, stars: List<Str> }
+data Lapse { days: List<Day>, warnings: List<Str>, earned: List<Str> }
 
 test "every mix of unanswered questions gets its warnings in order, with one hint" {
   (getaway, peace, tool) = ("A clean getaway", "An undisturbed dig", "The right tool")
   lapse = each(
-    Lapse { days: [], warnings: [], stars: [getaway, peace, tool] },
-    Lapse { days: [:monday], warnings: [no_meeting], stars: [peace, tool] },
-    Lapse { days: [:tuesday], warnings: [no_dig], stars: [] },
-    Lapse { days: [:wednesday], warnings: [no_tool], stars: [getaway, peace] },
-    Lapse { days: [:monday, :tuesday], warnings: [no_dig, no_meeting], stars: [] },
-    Lapse { days: [:monday, :wednesday], warnings: [no_meeting, no_tool], stars: [peace] },
-    Lapse { days: [:tuesday, :wednesday], warnings: [no_dig, no_tool], stars: [] },
+    Lapse { days: [], warnings: [], earned: [getaway, peace, tool] },
+    Lapse { days: [:monday], warnings: [no_meeting], earned: [peace, tool] },
+    Lapse { days: [:tuesday], warnings: [no_dig], earned: [] },
+    Lapse { days: [:wednesday], warnings: [no_tool], earned: [getaway, peace] },
+    Lapse { days: [:monday, :tuesday], warnings: [no_dig, no_meeting], earned: [] },
+    Lapse { days: [:monday, :wednesday], warnings: [no_meeting, no_tool], earned: [peace] },
+    Lapse { days: [:tuesday, :wednesday], warnings: [no_dig, no_tool], earned: [] },
     Lapse {
       days: [:monday, :tuesday, :wednesday],
       warnings: [no_dig, no_meeting, no_tool],
-      stars: [],
+      earned: [],
     },
   )
   tab = open_friday(unmarked_on(lapse.days))
   expect_preview(tab, if lapse.warnings.is_empty() { [] } else { lapse.warnings + [hint] })
-  expect_ending(tab, lapse.warnings, lapse.stars)
+  expect_ending(tab, lapse.warnings, lapse.earned)
 }
 
 test "a missing hour gets no warning" {
   tab = open_friday(unmarked_on([:thursday]))
   expect_preview(tab, [card_party])
   expect tab.is_visible("no hour fixed, so teatime")
-  expect_ending(tab, [card_party], stars: ["An undisturbed dig", "The right tool"])
+  expect_ending(tab, [card_party], earned: ["An undisturbed dig", "The right tool"])
 }
 
 test "a missing disguise gets no warning" {
   tab = open_friday(usual_week()[..4] + [written([(:hide, "")])])
   expect_preview(tab, [])
   expect tab.is_visible("no disguise")
-  expect_ending(tab, [], stars: ["A clean getaway", "An undisturbed dig", "The right tool"])
+  expect_ending(tab, [], earned: ["A clean getaway", "An undisturbed dig", "The right tool"])
 }
 
 test "the desk shows the stars that the plan would earn with the draft posted" {
@@ -142,11 +142,11 @@ test "the desk shows the stars that the plan would earn with the draft posted" {
   expect tab.texts(css(".preview .merits li"))
     == ["A clean getaway", "An undisturbed dig", "The right tool", "A crowd to dig for you"]
   post_all(tab, usual_week()[..1])
-  expect tab.count(css(".earned")) == 0
+  expect stars(tab) == []
   write(tab, [(:search, "search"), (:quarry, "quarry")])
-  expect tab.texts(css(".earned")) == ["A clean getaway", "An undisturbed dig"]
+  expect stars(tab) == ["A clean getaway", "An undisturbed dig"]
   write(tab, [(:cave, "")])
-  expect tab.texts(css(".earned")) == ["An undisturbed dig"]
+  expect stars(tab) == ["An undisturbed dig"]
 }
 
 fn is_in_sight(tab: BrowserTab, selector: Str, height: Int) -> Bool {
@@ -169,7 +169,7 @@ test "on a phone, the message, her verdict and the stars stay in sight while cho
     expect not tab.bounding_box(css(".glance")).overlaps(tab.bounding_box(css(step)))
   }
 
-  expect tab.texts(css(".message")) == ["wait"]
+  expect message(tab) == "wait"
 }
 
 test "on a small phone, even the longest message leaves most of the screen for choosing" {

@@ -1,5 +1,6 @@
 import test_tabs { BrowserTab, css }
-import ../player { bests, copy_out, flagged, go_home, open_desk, post_all }
+import ../play/player { copy_out, go_home, open_desk, post, post_all, post_anyway, start_over }
+import ../play/screen { bests, cabinet, flagged, has_empty_sheet, stars, today }
 import ../rules/drafts { perfect_week, usual_week, written }
 import ../rules/letter { Letter }
 import ../rules/sentences { Sentence }
@@ -25,7 +26,7 @@ test "a well-planned week ends with the Colonel's hunt digging up fluorite" {
   tab.click("Carry it home")
   expect tab.is_visible("You found a whole barrowload of fluorite: 4 of 4 stars")
   expect tab.count(css(".picture .crystal")) == 9
-  for step in ["Begin another week", "Burn them"] { tab.click(step) }
+  start_over(tab, button: "Begin another week")
   expect tab.is_visible("Where shall we meet?") and tab.is_visible("nowhere to dig")
 }
 
@@ -33,14 +34,13 @@ test "with Friday's marks rubbed out, the same hunt ruins the dig" {
   tab = open_desk()
   post_all(tab, perfect_week(:quarry))
   go_home(tab)
-  for step in ["Rewrite Friday's letter", "help", "Post it anyway", "Set out", "On to the dig"] {
-    tab.click(step)
-  }
-
+  for step in ["Rewrite Friday's letter", "help"] { tab.click(step) }
+  post_anyway(tab)
+  tab.click("On to the dig")
   expect tab.has_text(css("article"), "You are sat on by a pug.")
   tab.click("Carry it home")
   expect tab.is_visible("You found a pocketful of fluorite: 2 of 4 stars")
-  expect tab.texts(css(".earned")) == ["A clean getaway", "The right tool"]
+  expect stars(tab) == ["A clean getaway", "The right tool"]
 }
 
 test "a week in which nothing glows ends in gravel" {
@@ -82,13 +82,13 @@ test "the cabinet keeps the best find from a site, through a worse week and a re
   post_all(tab, perfect_week(:quarry))
   expect not tab.is_visible("Your cabinet")
   go_home(tab)
-  for step in ["Rewrite Friday's letter", "help", "Post it anyway", "Set out"] { tab.click(step) }
+  for step in ["Rewrite Friday's letter", "help"] { tab.click(step) }
+  post_anyway(tab)
   go_home(tab)
-  for step in ["Begin another week", "Burn them"] { tab.click(step) }
+  start_over(tab, button: "Begin another week")
   tab.reload()
   expect tab.is_visible("Your cabinet")
-  expect tab.texts(css(".shelf small"))
-    == ["at the cave", "4 of 4 stars", "at the mine", "at the falls"]
+  expect cabinet(tab) == ["at the cave", "4 of 4 stars", "at the mine", "at the falls"]
 }
 
 test "the collectors are drawn as a hedge only where there is someone to avoid" {
@@ -140,16 +140,15 @@ test "what she warns of before Friday's letter is posted is what goes wrong on S
   )
   tab = open_desk()
   post_all(tab, perfect_week(:quarry)[..4])
-  tab.click(css(".offers summary"))
   copy_out(tab, ending.friday)
   expect tab.texts(css(".preview .worry")) == ending.warnings
-  for step in ["Post the letter", "Set out"] { tab.click(step) }
+  post(tab)
   expect tab.has_text(css("article"), ending.meeting)
   tab.click("On to the dig")
   expect tab.has_text(css("article"), ending.dig)
   tab.click("Carry it home")
-  expect tab.texts(css(".earned")) == ending.earned
-  expect tab.texts(css(".shelf small"))[1] == "{ending.earned.size} of 4 stars"
+  expect stars(tab) == ending.earned
+  expect cabinet(tab)[1] == "{ending.earned.size} of 4 stars"
 }
 
 test "a find that was dug but not yet carried home outlasts starting over" {
@@ -157,7 +156,7 @@ test "a find that was dug but not yet carried home outlasts starting over" {
   post_all(tab, perfect_week(:quarry))
   tab.click("On to the dig")
   expect tab.has_text(css("article"), "You come away with a whole barrowload")
-  for step in ["Start over", "Burn them"] { tab.click(step) }
+  start_over(tab)
   expect tab.is_visible("4 of 4 stars")
 }
 
@@ -172,10 +171,11 @@ test "beginning another week asks first, and says how to keep the letters" {
   ]
   tab.click("Cancel")
   expect tab.is_visible("You found a fine lump of fluorite: 3 of 4 stars")
-  expect tab.texts(css("[aria-current=step]")) == ["Sat"]
-  for step in ["Begin another week", "Burn them", "Write back"] { tab.click(step) }
-  expect tab.texts(css("[aria-current=step]")) == ["Mon"] and tab.is_visible("0 of 4 sentences")
-  expect flagged(tab) == [] and tab.texts(css(".shelf small"))[1] == "3 of 4 stars"
+  expect today(tab) == "Sat"
+  start_over(tab, button: "Begin another week")
+  tab.click("Write back")
+  expect today(tab) == "Mon" and has_empty_sheet(tab)
+  expect flagged(tab) == [] and cabinet(tab)[1] == "3 of 4 stars"
 }
 
 test "once they have set out, rewriting Friday's letter keeps the find and the week's best" {
@@ -183,12 +183,11 @@ test "once they have set out, rewriting Friday's letter keeps the find and the w
   post_all(tab, usual_week())
   if each(false, true) { tab.click("On to the dig") }
   tab.click("Rewrite Friday's letter")
-  expect tab.texts(css(".shelf small"))
-    == ["at the cave", "3 of 4 stars", "at the mine", "at the falls"]
+  expect cabinet(tab) == ["at the cave", "3 of 4 stars", "at the mine", "at the falls"]
   expect bests(tab) == [3, none, none, none, none]
-  for step in ["Start over", "Burn them"] { tab.click(step) }
+  start_over(tab)
   tab.reload()
-  expect tab.texts(css(".shelf small"))[1] == "3 of 4 stars" and bests(tab)[0] == 3
+  expect cabinet(tab)[1] == "3 of 4 stars" and bests(tab)[0] == 3
 }
 
 test "taking Friday's letter back before setting out keeps nothing" {
@@ -208,8 +207,7 @@ test "a find of no stars is kept, unlike gravel" {
   expect tab.is_visible("What the cave needs is a rope. What you have is a teaspoon.")
   tab.click("Carry it home")
   expect tab.is_visible("You found a speck of calcite: 0 of 4 stars")
-  expect tab.texts(css(".shelf small"))
-    == ["0 of 4 stars", "at the quarry", "at the mine", "at the falls"]
+  expect cabinet(tab) == ["0 of 4 stars", "at the quarry", "at the mine", "at the falls"]
   expect bests(tab) == [0, none, none, none, none]
 }
 
@@ -223,6 +221,5 @@ test "a reload starts Saturday's scenes again, and the find is only kept once it
   go_home(tab)
   tab.reload()
   expect tab.texts(css("article h2")) == ["The bridge, at dawn"]
-  expect tab.texts(css(".shelf small"))
-    == ["at the cave", "3 of 4 stars", "at the mine", "at the falls"]
+  expect cabinet(tab) == ["at the cave", "3 of 4 stars", "at the mine", "at the falls"]
 }

@@ -1,5 +1,6 @@
 import test_tabs { BrowserTab, css }
-import ../player { open_desk, write }
+import ../play/player { open_desk, touch_word, write }
+import ../play/screen { message }
 import ../rules/sentences { Sentence }
 
 with test_tabs
@@ -9,8 +10,6 @@ fn handle(sentence: Sentence) -> Text {
 }
 
 fn row(position: Int) -> Text { css(".lines li:nth-child({position + 1})") }
-
-fn message(tab: BrowserTab) -> Text { tab.texts(css(".message")).join("") }
 
 fn desk_with_three_lines() -> BrowserTab {
   tab = open_desk()
@@ -56,7 +55,7 @@ test "a finger can drag a sentence on a phone" {
 test "touching one of two like words marks that one alone" {
   tab = open_desk()
   write(tab, [(:meet_beast, ""), (:mill, "")])
-  tab.click(css("#line-meet_beast .word:nth-child(9)"))
+  touch_word(tab, :meet_beast, 8)
   expect tab.texts(css(".word[aria-pressed=true]")) == ["the"]
   expect tab.texts(css("#line-meet_beast [aria-pressed=true] + .word")) == ["Colonel"]
 }

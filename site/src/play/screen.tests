@@ -1,22 +1,31 @@
-// What a player does, for the page tests.
-import test_tabs { BrowserTab, css, open_tab, role }
-import ./rules/drafts { written }
-import ./rules/letter { Letter }
-import ./rules/sentences { Day, Relative, Sentence }
-import ./rules/weeks { Week }
+// What a player reads off the screen, for the page tests.
+import test_tabs { BrowserTab, css, role }
+import ../rules/sentences { Day, Relative, Sentence }
+import ../rules/weeks { Week }
 
-pub fn open_desk() -> BrowserTab {
-  tab = open_tab("/")
-  tab.click("Write back")
-  tab
+fn only_text(tab: BrowserTab, selector: Str) -> Text {
+  [text] = tab.texts(css(selector)) else panic("there isn't just one {selector}")
+  text
 }
 
-pub fn open_week(week: Week) -> BrowserTab {
-  tab = open_tab("/")
-  tab.click(css("#week-{week.name}"))
-  tab.click("Write back")
-  tab
-}
+// The day as the row at the top spells it, such as "Mon".
+pub fn today(tab: BrowserTab) -> Text { only_text(tab, "[aria-current=step]") }
+
+pub fn chosen_week(tab: BrowserTab) -> Text { only_text(tab, ".weeks [aria-pressed=true] b") }
+
+// The words that glow under her lamp.
+pub fn message(tab: BrowserTab) -> Text { only_text(tab, ".message") }
+
+pub fn has_empty_sheet(tab: BrowserTab) -> Bool { tab.is_visible("0 of 4 sentences") }
+
+// The title of each star that is earned, in the preview or at the homecoming.
+pub fn stars(tab: BrowserTab) -> List<Text> { tab.texts(css(".earned")) }
+
+// What the notebook says that the mishaps have taken.
+pub fn losses(tab: BrowserTab) -> List<Text> { tab.texts(css(".loss")) }
+
+// What the cabinet says of the cave, the quarry, the mine and the falls.
+pub fn cabinet(tab: BrowserTab) -> List<Text> { tab.texts(css(".shelf small")) }
 
 // These go in the order Aunt Honoria, the Colonel, Granny, Cedric.
 pub fn stages(tab: BrowserTab) -> List<Int> {
@@ -85,40 +94,4 @@ fn quoted(tab: BrowserTab, within: Str) -> List<Sentence> {
   tab.texts(css("{within} q")).map(text => {
     Sentence.all.first_where(it => it.text == text) else panic("{text} isn't a sentence")
   })
-}
-
-pub fn copy_out(tab: BrowserTab, letter: Letter) {
-  for line in letter.lines {
-    offer = css("#offer-{line.sentence.name}")
-    if not tab.is_visible(offer) { tab.click(css(".offers summary")) }
-    tab.click(offer)
-    for at in line.marks {
-      tab.click(css("#line-{line.sentence.name} .word:nth-child({at + 1})"))
-    }
-  }
-}
-
-// Each line is a sentence to choose, and the words to mark in it.
-pub fn write(tab: BrowserTab, lines: [(Sentence, Str)]) { copy_out(tab, written(lines)) }
-
-// Posts a week of letters, starting at the desk, and sets out on Saturday.
-pub fn post_all(tab: BrowserTab, letters: [Letter]) {
-  for letter in letters {
-    copy_out(tab, letter)
-    tab.click(css(".desk .seal"))
-    tab.click(css(".mail .seal"))
-  }
-}
-
-// Starts and ends at the desk.
-pub fn take_back(tab: BrowserTab, letters: Int = 1) {
-  for _ in 0..letters {
-    tab.click("Read her letter again")
-    tab.click("Take my letter back")
-  }
-}
-
-pub fn go_home(tab: BrowserTab) {
-  tab.click("On to the dig")
-  tab.click("Carry it home")
 }

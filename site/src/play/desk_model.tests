@@ -1,8 +1,9 @@
 // Long sessions on the page, beside a plain model that uses none of the rules' code.
 import random
 import test_tabs { BrowserTab, css, open_tab }
-import ./player { flagged, missing, open_desk, warned, write }
-import ./rules/sentences { Day, Relative }
+import ../rules/sentences { Day, Relative, Sentence }
+import ./player { find_offer, open_desk, post, seal, strike_out, take_back, touch_word, write }
+import ./screen { flagged, message, missing, today, warned }
 
 with test_tabs
 
@@ -90,8 +91,7 @@ fn Model.glowing(self) -> List<Text> {
 }
 
 fn choose(tab: BrowserTab, edit model: Model, sentence: Sentence) {
-  offer = css("#offer-{sentence.name}")
-  if not tab.is_visible(offer) { tab.click(css(".offers summary")) }
+  offer = find_offer(tab, sentence)
   if model.draft.find_where(line => line.sentence == sentence) is some(at) {
     model.draft.remove(at)
   } else if model.draft.size < 4 {
@@ -119,15 +119,15 @@ fn take_step(tab: BrowserTab, edit model: Model, step: Step) {
       edit line = model.draft[Int(which) % model.draft.size]
       at = Int(word) % line.is_marked.size
       line.is_marked[at] = not line.is_marked[at]
-      tab.click(css("#line-{line.sentence.name} .word:nth-child({at + 1})"))
+      touch_word(tab, line.sentence, at)
     }
     :strike_out(which) if not model.draft.is_empty() => {
       line = model.draft.remove(Int(which) % model.draft.size)
-      tab.click("Strike out: {line.sentence.text}")
+      strike_out(tab, [line.sentence])
     }
     :post if not model.draft.is_empty() and model.sent.size < 4 => {
       forecast = tab.texts(css(".plan li"))
-      tab.click(css(".desk .seal"))
+      seal(tab)
       expect tab.texts(css(".report q")) == model.draft.map(line => Text(line.sentence.text))
       expect tab.texts(css(".plan li")) == forecast
       model.sent.push(replace(edit model.draft, []))
@@ -137,7 +137,7 @@ fn take_step(tab: BrowserTab, edit model: Model, step: Step) {
       tab.click("Write back")
     }
     :take_back if not model.sent.is_empty() => {
-      for label in ["Read her letter again", "Take my letter back"] { tab.click(label) }
+      take_back(tab)
       model.aside[model.sent.size] = model.draft
       model.draft = model.sent.pop() else panic("nothing was sent")
       model.missing = []
@@ -148,8 +148,7 @@ fn take_step(tab: BrowserTab, edit model: Model, step: Step) {
 }
 
 fn expect_to_show(tab: BrowserTab, model: Model) {
-  expect tab.texts(css("[aria-current=step]"))
-    == [["Mon", "Tue", "Wed", "Thu", "Fri"][model.sent.size]]
+  expect today(tab) == ["Mon", "Tue", "Wed", "Thu", "Fri"][model.sent.size]
   expect flagged(tab) == Day.all.filter(day => not model.aside[Int(day)].is_empty())
   expect warned(tab) == model.cost_of_posting() and missing(tab) == model.missing
   expect tab.count(css(".slip")) == model.tray().size
@@ -157,7 +156,7 @@ fn expect_to_show(tab: BrowserTab, model: Model) {
   expect tab.texts(css(".word")).join(" ")
     == model.draft.map(line => Text(line.sentence.text)).join(" ")
   expect tab.texts(css(".word[aria-pressed=true]")) == model.glowing()
-  expect tab.texts(css(".message")).join("")
+  expect message(tab)
     == model.glowing().join(" ").replace(".", "").replace(",", "").replace("?", "")
   sentences = model.heard() + model.draft.map(line => line.sentence)
   for relative in Relative.all {
@@ -206,14 +205,14 @@ test "a letter that one tab posts just before another takes a letter back is not
   first = open_desk()
   second = open_tab("/")
   write(first, [(:wait, "wait"), (:lock, "lock")])
-  for label in ["Post the letter", "Write back"] { first.click(label) }
+  post(first)
   write(first, [(:search, "search"), (:cave, "cave")])
   first.click("Read her letter again")
   for label in ["Write back", "Post the letter"] { second.click(label) }
   first.click("Take my letter back")
   for tab in [first, second] {
-    expect tab.texts(css("[aria-current=step]")) == ["Tue"]
-    expect tab.texts(css(".message")) == ["search cave"]
+    expect today(tab) == "Tue"
+    expect message(tab) == "search cave"
     expect tab.texts(css(".plan li"))[..2] == ["meet at the lock", "dig at the cave"]
   }
 }
