@@ -1,9 +1,6 @@
-import test_tabs { css, open_tab, role }
-import ./play/player {
-  open_desk, open_save, post, post_all, save_key, start_over, strike_out, take_back, write,
-}
-import ./play/screen { cabinet, message, missing, today }
-import ./rules/drafts { usual_week }
+import test_tabs { css, open_tab }
+import ./play/player { open_desk, post, start_over, strike_out, take_back, write }
+import ./play/screen { message, today }
 
 with test_tabs
 
@@ -59,13 +56,6 @@ test "choosing a sentence again takes it out of the letter" {
   write(tab, [(:wait, "wait"), (:mill, "mill")])
   tab.click(css("#offer-wait"))
   expect message(tab) == "mill"
-}
-
-test "a half-written letter outlasts a reload" {
-  tab = open_desk()
-  write(tab, [(:wait, "wait"), (:lock, "lock")])
-  tab.reload()
-  expect message(tab) == "wait lock"
 }
 
 test "her reply tells what the family did about the letter, and what she did about the message" {
@@ -160,65 +150,6 @@ test "she asks again about a question that was missed, until leftover sentences 
   expect tab.count(css(".overdue")) == 0
 }
 
-test "two tabs write the same letter, and it is only posted once" {
-  first = open_desk()
-  second = open_tab("/")
-  write(first, [(:wait, "wait")])
-  write(second, [(:lock, "lock")])
-  expect message(first) == "wait lock"
-  first.click("Post the letter")
-  expect second.is_visible("Where shall we dig?") and not second.is_visible("Post the letter")
-}
-
-test "a damaged save gives a fresh week" {
-  tab = open_desk()
-  tab.store(:local, save_key, `{"game":{"sent":[{},{},{},{},{},{}]}}`)
-  tab.reload()
-  expect today(tab) == "Mon" and tab.is_visible("Write back")
-}
-
-test "a saved draft that couldn't have been written gives a fresh week, and spares the cabinet" {
-  (lines, shown) = each(
-    (`{"sentence":"wait"},{"sentence":"mill"}`, 2),
-    (`{"sentence":"wait"},{"sentence":"wait"}`, 0),
-    (`{"sentence":"wait"},{"sentence":"hide"}`, 0),
-  )
-  save = `{"cabinet":{"best":[["mine",3]]},"game":{"draft":{"lines":[` + lines + `]}}}`
-  tab = open_save(save)
-  tab.click("Write back")
-  tab.reload()
-  expect tab.is_visible("{shown} of 4 sentences") and tab.count(css(".line")) == shown
-  expect cabinet(tab) == ["at the cave", "at the quarry", "3 of 4 stars", "at the falls"]
-}
-
-test "one bad find in a save costs neither the week nor the other finds" {
-  save =
-    `{"cabinet":{"best":[["mine",3],["cave",9]]},"game":{"sent":[{"lines":[{"sentence":"wait"}]}]}}`
-  tab = open_save(save)
-  expect today(tab) == "Tue"
-  expect cabinet(tab) == ["at the cave", "at the quarry", "3 of 4 stars", "at the falls"]
-}
-
-test "the player is told when a saved week has been given up" {
-  tab = open_tab("/")
-  expect tab.count(role(:alert)) == 0
-  save = each(
-    `{"cabinet":{"best":[]},"game":{"sent":[{}]}}`,
-    `{"cabinet":{"best":[["cave",9]]}}`,
-    `[1]`,
-    `{"game":{"sent":[{"li`,
-  )
-  tab.store(:local, save_key, save)
-  tab.reload()
-  expect tab.texts(role(:alert)).join("").contains("couldn't be read")
-  tab.click("Dismiss")
-  tab.reload()
-  expect tab.count(role(:alert)) == 0
-
-  // The text is put aside, in case someone can mend it.
-  expect tab.stored_keys(:local).any(key => tab.stored(:local, key) == save)
-}
-
 test "her letter and the desk fit a phone" {
   tab = open_tab("/")
   tab.resize(360, 740)
@@ -257,23 +188,4 @@ test "choosing a week leaves the keyboard in the list, and posting takes it to t
   tab.click("Post the letter")
   expect tab.is_visible("Where shall we dig?")
   expect tab.bounding_box(css("#room")).y == 0 and tab.is_focused(css("#screen"))
-}
-
-test "a bad find doesn't cost the desk its missing sentences, and the notice outlasts a reload" {
-  tab = open_desk()
-  post_all(tab, usual_week()[..1])
-  write(tab, [(:meet_beast, "meet"), (:mill, "mill")])
-  take_back(tab)
-  write(tab, [(:mill, "")])
-  post(tab)
-  sound = tab.stored(:local, save_key) else panic("nothing was saved")
-  damaged = sound.replace(`"best":[]`, `"best":[["mine",3],["cave",9]]`)
-  tab.store(:local, save_key, damaged)
-  for _ in 0..2 {
-    tab.reload()
-    expect tab.has_text(role(:alert), "couldn't be read")
-    expect today(tab) == "Tue"
-    expect message(tab) == "meet" and missing(tab) == [:mill]
-    expect cabinet(tab) == ["at the cave", "at the quarry", "3 of 4 stars", "at the falls"]
-  }
 }

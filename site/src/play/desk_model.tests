@@ -2,7 +2,7 @@
 import random
 import test_tabs { BrowserTab, css, open_tab }
 import ../rules/sentences { Day, Relative, Sentence }
-import ./player { find_offer, open_desk, post, seal, strike_out, take_back, touch_word, write }
+import ./player { find_offer, open_desk, seal, strike_out, take_back, touch_word }
 import ./screen { flagged, message, missing, today, warned }
 
 with test_tabs
@@ -199,20 +199,4 @@ test "however a week is rewritten, both tabs warn of just what posting costs, an
   }
 
   expect has_warned and has_lost
-}
-
-test "a letter that one tab posts just before another takes a letter back is not lost" {
-  first = open_desk()
-  second = open_tab("/")
-  write(first, [(:wait, "wait"), (:lock, "lock")])
-  post(first)
-  write(first, [(:search, "search"), (:cave, "cave")])
-  first.click("Read her letter again")
-  for label in ["Write back", "Post the letter"] { second.click(label) }
-  first.click("Take my letter back")
-  for tab in [first, second] {
-    expect today(tab) == "Tue"
-    expect message(tab) == "search cave"
-    expect tab.texts(css(".plan li"))[..2] == ["meet at the lock", "dig at the cave"]
-  }
 }

@@ -10,12 +10,10 @@ import ./screen { today }
 // The page's own key isn't used, so that a change to it fails the tests of old saves.
 pub const save_key = "letters-under-the-lamp"
 
-// Comes back to the game in a browser that has kept this text.
-pub fn open_save(text: Str) -> BrowserTab {
-  tab = open_tab("/")
-  tab.store(:local, save_key, text)
+// Comes back to the game once the browser's save has been replaced by this text.
+pub fn reload_with(tab: BrowserTab, save: Str) {
+  tab.store(:local, save_key, save)
   tab.reload()
-  tab
 }
 
 pub fn open_desk() -> BrowserTab {

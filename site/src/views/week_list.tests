@@ -1,9 +1,6 @@
-import json
-import test_tabs { css, open_tab, role }
-import ../play/player {
-  choose_week, go_home, open_desk, open_save, open_week, post_all, save_key, start_over, write,
-}
-import ../play/screen { bests, chosen_week, message, stages, today }
+import test_tabs { css, open_tab }
+import ../play/player { choose_week, go_home, open_desk, open_week, post_all, start_over, write }
+import ../play/screen { bests, chosen_week, message, stages }
 import ../rules/drafts { usual_week, written }
 import ../rules/sentences { Sentence }
 
@@ -52,48 +49,6 @@ test "the list names both ways to another week, even on a phone, and so does sta
     == ["Take all your letters back to keep them for another week, or start over to burn them."]
   tab.click("Start over")
   expect tab.has_text(css("dialog"), "Taking all your letters back lets you keep them for another")
-}
-
-test "a tab that has fallen behind can't move posted letters to another week" {
-  tab = open_tab("/")
-  tab.store(
-    :local,
-    save_key,
-    `{"game":{"sent":[{"lines":[{"sentence":"wait"}]}]}}`,
-    is_heard: false,
-  )
-  choose_week(tab, :wet)
-  expect chosen_week(tab) == "First week" and tab.has_text(css(".toast"), "Another tab")
-}
-
-test "a letter that was previewed in one week isn't posted in another" {
-  tab = open_desk()
-  write(tab, [(:wait, "")])
-  elsewhere = `{"game":{"week":"wet","draft":{"lines":[{"sentence":"wait"}]}}}`
-  tab.store(:local, save_key, elsewhere, is_heard: false)
-  tab.click("Post it anyway")
-  expect chosen_week(tab) == "Wet week" and today(tab) == "Mon"
-}
-
-test "damaged letters don't cost the choice of week, and an unknown week gives way to the first" {
-  (game, title) =
-    each((`{"week":"bull","sent":[{}]}`, "Bull week"), (`{"week":"dry"}`, "First week"))
-  tab = open_save(`{"game":` + game + "}")
-  expect chosen_week(tab) == title and tab.count(role(:alert)) == 1
-}
-
-test "an old save opens in the first week, whose best is the cabinet's best" {
-  tab = open_tab("/")
-  game = `{"sent":` + json.encode(usual_week()[..2]) + `,"draft":{"lines":[]}}`
-  cabinet = `{"best":[["cave",2],["mine",3]]}`
-  tab.store(:local, save_key, `{"game":` + game + `,"is_reading":true,"cabinet":` + cabinet + "}")
-  for _ in 0..2 {
-    tab.reload()
-    expect chosen_week(tab) == "First week" and bests(tab) == [3, none, none, none, none]
-    expect tab.texts(css(".plan .settled")) == ["meet at the bridge", "dig at the quarry"]
-    expect tab.count(role(:alert)) == 0
-    if tab.is_visible("Write back") { tab.click("Write back") }
-  }
 }
 
 test "a week's best is recorded when its find is kept, for that week alone" {

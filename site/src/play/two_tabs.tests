@@ -1,14 +1,15 @@
-// A tab can be behind the saved week, because it was frozen or was waiting for an answer.
+// Tabs share one save. One can fall behind it, because it was frozen or was waiting for an answer.
 import json
 import test_tabs { BrowserTab, css, open_tab }
-import ./play/player {
-  go_home, go_on, open_desk, post_all, save_key, seal, start_over, take_back, write,
+import ../rules/drafts { perfect_week, played, write_in, written }
+import ../rules/game { Game }
+import ../rules/letter { Letter }
+import ../rules/save { Saved }
+import ./player {
+  choose_week, go_home, go_on, open_desk, post, post_all, save_key, seal, start_over, take_back,
+  write,
 }
-import ./play/screen { cabinet, flagged, message, today }
-import ./rules/drafts { perfect_week, played, write_in, written }
-import ./rules/game { Game }
-import ./rules/letter { Letter }
-import ./rules/save { Saved }
+import ./screen { cabinet, chosen_week, flagged, message, today }
 
 with test_tabs
 
@@ -172,4 +173,51 @@ test "a tab that is ahead of the save, because the storage is full, can still pl
   expect tab.has_text(css("body"), "couldn't be saved")
   press(tab, "Start over")
   expect today(tab) == "Mon"
+}
+
+test "two tabs write the same letter, and it is only posted once" {
+  first = open_desk()
+  second = open_tab("/")
+  write(first, [(:wait, "wait")])
+  write(second, [(:lock, "lock")])
+  expect message(first) == "wait lock"
+  first.click("Post the letter")
+  expect second.is_visible("Where shall we dig?") and not second.is_visible("Post the letter")
+}
+
+test "a letter that one tab posts just before another takes a letter back is not lost" {
+  first = open_desk()
+  second = open_tab("/")
+  write(first, [(:wait, "wait"), (:lock, "lock")])
+  post(first)
+  write(first, [(:search, "search"), (:cave, "cave")])
+  first.click("Read her letter again")
+  for label in ["Write back", "Post the letter"] { second.click(label) }
+  first.click("Take my letter back")
+  for tab in [first, second] {
+    expect today(tab) == "Tue"
+    expect message(tab) == "search cave"
+    expect tab.texts(css(".plan li"))[..2] == ["meet at the lock", "dig at the cave"]
+  }
+}
+
+test "a tab that has fallen behind can't move posted letters to another week" {
+  tab = open_tab("/")
+  tab.store(
+    :local,
+    save_key,
+    `{"game":{"sent":[{"lines":[{"sentence":"wait"}]}]}}`,
+    is_heard: false,
+  )
+  choose_week(tab, :wet)
+  expect chosen_week(tab) == "First week" and tab.has_text(css(".toast"), "Another tab")
+}
+
+test "a letter that was previewed in one week isn't posted in another" {
+  tab = open_desk()
+  write(tab, [(:wait, "")])
+  elsewhere = `{"game":{"week":"wet","draft":{"lines":[{"sentence":"wait"}]}}}`
+  tab.store(:local, save_key, elsewhere, is_heard: false)
+  tab.click("Post it anyway")
+  expect chosen_week(tab) == "Wet week" and today(tab) == "Mon"
 }
