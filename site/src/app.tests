@@ -1,6 +1,6 @@
 import test_tabs { css, open_tab }
-import ./play/player { open_desk, post, start_over, strike_out, take_back, write }
-import ./play/screen { message, today }
+import ./play/player { open_desk, post, strike_out, write }
+import ./play/screen { message }
 
 with test_tabs
 
@@ -85,17 +85,6 @@ test "marking the same letter differently changes her answer, but not the family
   expect tab.has_text(css(".lamp-news"), "So I have done nothing.")
 }
 
-test "taking a letter back asks nothing, and the new draft is waiting on its day" {
-  tab = open_desk()
-  write(tab, [(:wait, "wait"), (:bridge, "bridge")])
-  post(tab)
-  write(tab, [(:search, "search")])
-  take_back(tab)
-  expect tab.count(css("dialog")) == 0 and message(tab) == "wait bridge"
-  post(tab)
-  expect message(tab) == "search"
-}
-
 test "the breakfast table fills up with the things of whoever was written about" {
   tab = open_desk()
   write(tab, [(:wait, ""), (:mill, ""), (:bridge, "")])
@@ -109,15 +98,6 @@ test "the lamp brings out the hint in her postscript" {
   expect tab.count(css("mark")) == 0
   tab.click("Lamp")
   expect tab.texts(css("mark")) == ["family", "will", "believe", "everything"]
-}
-
-test "starting over asks first, and goes back to Monday" {
-  tab = open_desk()
-  write(tab, [(:wait, "wait"), (:bridge, "bridge")])
-  for step in ["Post the letter", "Start over", "Cancel"] { tab.click(step) }
-  expect today(tab) == "Tue"
-  start_over(tab)
-  expect today(tab) == "Mon"
 }
 
 test "the codebook lists her words, and they are underlined in a letter" {

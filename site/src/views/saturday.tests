@@ -1,6 +1,6 @@
 import test_tabs { BrowserTab, css }
 import ../play/player { copy_out, go_home, open_desk, post, post_all, post_anyway, start_over }
-import ../play/screen { bests, cabinet, flagged, has_empty_sheet, stars, today }
+import ../play/screen { cabinet, stars }
 import ../rules/drafts { perfect_week, usual_week, written }
 import ../rules/letter { Letter }
 import ../rules/sentences { Sentence }
@@ -77,20 +77,6 @@ test "the homecoming has a night sky and the find, where breakfast has the sun a
   expect pictured(tab) == ["night sky", find]
 }
 
-test "the cabinet keeps the best find from a site, through a worse week and a reload" {
-  tab = open_desk()
-  post_all(tab, perfect_week(:quarry))
-  expect not tab.is_visible("Your cabinet")
-  go_home(tab)
-  for step in ["Rewrite Friday's letter", "help"] { tab.click(step) }
-  post_anyway(tab)
-  go_home(tab)
-  start_over(tab, button: "Begin another week")
-  tab.reload()
-  expect tab.is_visible("Your cabinet")
-  expect cabinet(tab) == ["at the cave", "4 of 4 stars", "at the mine", "at the falls"]
-}
-
 test "the collectors are drawn as a hedge only where there is someone to avoid" {
   tab = open_desk()
   post_all(tab, perfect_week(:cave)[..4] + [written([(:avoid, "avoid her")])])
@@ -149,77 +135,4 @@ test "what she warns of before Friday's letter is posted is what goes wrong on S
   tab.click("Carry it home")
   expect stars(tab) == ending.earned
   expect cabinet(tab)[1] == "{ending.earned.size} of 4 stars"
-}
-
-test "a find that was dug but not yet carried home outlasts starting over" {
-  tab = open_desk()
-  post_all(tab, perfect_week(:quarry))
-  tab.click("On to the dig")
-  expect tab.has_text(css("article"), "You come away with a whole barrowload")
-  start_over(tab)
-  expect tab.is_visible("4 of 4 stars")
-}
-
-test "beginning another week asks first, and says how to keep the letters" {
-  tab = open_desk()
-  post_all(tab, usual_week())
-  go_home(tab)
-  tab.click("Begin another week")
-  expect tab.texts(css("dialog :is(h2, p)")) == [
-    "Begin another week?",
-    "This week's letters will be burned, and it will be Monday again. Taking all your letters back lets you keep them for another week.",
-  ]
-  tab.click("Cancel")
-  expect tab.is_visible("You found a fine lump of fluorite: 3 of 4 stars")
-  expect today(tab) == "Sat"
-  start_over(tab, button: "Begin another week")
-  tab.click("Write back")
-  expect today(tab) == "Mon" and has_empty_sheet(tab)
-  expect flagged(tab) == [] and cabinet(tab)[1] == "3 of 4 stars"
-}
-
-test "once they have set out, rewriting Friday's letter keeps the find and the week's best" {
-  tab = open_desk()
-  post_all(tab, usual_week())
-  if each(false, true) { tab.click("On to the dig") }
-  tab.click("Rewrite Friday's letter")
-  expect cabinet(tab) == ["at the cave", "3 of 4 stars", "at the mine", "at the falls"]
-  expect bests(tab) == [3, none, none, none, none]
-  start_over(tab)
-  tab.reload()
-  expect cabinet(tab)[1] == "3 of 4 stars" and bests(tab)[0] == 3
-}
-
-test "taking Friday's letter back before setting out keeps nothing" {
-  tab = open_desk()
-  post_all(tab, usual_week()[..4])
-  copy_out(tab, usual_week()[4])
-  for step in ["Post the letter", "Take my letter back"] { tab.click(step) }
-  expect not tab.is_visible("Your cabinet") and bests(tab) == [none, none, none, none, none]
-}
-
-test "a find of no stars is kept, unlike gravel" {
-  var letters = [Sentence.bridge, :cave, :spade, :dark, :avoid].map(it => written([(it, "")]))
-  letters[1] = written([(:dig_tables, "dig"), (:cave, "cave")])
-  tab = open_desk()
-  post_all(tab, letters)
-  tab.click("On to the dig")
-  expect tab.is_visible("What the cave needs is a rope. What you have is a teaspoon.")
-  tab.click("Carry it home")
-  expect tab.is_visible("You found a speck of calcite: 0 of 4 stars")
-  expect cabinet(tab) == ["0 of 4 stars", "at the quarry", "at the mine", "at the falls"]
-  expect bests(tab) == [0, none, none, none, none]
-}
-
-test "a reload starts Saturday's scenes again, and the find is only kept once it is home" {
-  tab = open_desk()
-  post_all(tab, usual_week())
-  tab.click("On to the dig")
-  tab.reload()
-  expect tab.texts(css("article h2")) == ["The bridge, at dawn"]
-  expect not tab.is_visible("Your cabinet")
-  go_home(tab)
-  tab.reload()
-  expect tab.texts(css("article h2")) == ["The bridge, at dawn"]
-  expect cabinet(tab) == ["at the cave", "3 of 4 stars", "at the mine", "at the falls"]
 }

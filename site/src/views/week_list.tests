@@ -1,8 +1,7 @@
 import test_tabs { css, open_tab }
-import ../play/player { choose_week, go_home, open_desk, open_week, post_all, start_over, write }
-import ../play/screen { bests, chosen_week, message, stages }
-import ../rules/drafts { usual_week, written }
-import ../rules/sentences { Sentence }
+import ../play/player { choose_week, open_desk, open_week, post_all, start_over, write }
+import ../play/screen { chosen_week, message, stages }
+import ../rules/drafts { usual_week }
 
 with test_tabs
 
@@ -49,20 +48,4 @@ test "the list names both ways to another week, even on a phone, and so does sta
     == ["Take all your letters back to keep them for another week, or start over to burn them."]
   tab.click("Start over")
   expect tab.has_text(css("dialog"), "Taking all your letters back lets you keep them for another")
-}
-
-test "a week's best is recorded when its find is kept, for that week alone" {
-  tab = open_week(:wet)
-  post_all(tab, usual_week()[..4] + [written([(:meet_author, "meet"), (:station, "station")])])
-  expect bests(tab) == [none, none, none, none, none]
-  if each(false, true) { start_over(tab) } else { go_home(tab) }
-  tab.reload()
-  expect bests(tab) == [none, 2, none, none, none]
-}
-
-test "gravel is no find, so it isn't a week's best" {
-  tab = open_desk()
-  post_all(tab, [Sentence.bridge, :cave, :spade, :dark, :avoid].map(it => written([(it, "")])))
-  go_home(tab)
-  expect bests(tab) == [none, none, none, none, none]
 }

@@ -9,8 +9,9 @@ import ./letter { Letter, Word }
 import ./outing { Merit, Outing }
 import ./plan { Order, Topic }
 import ./reading { understand }
-import ./sentences { Sentence }
+import ./sentences { Relative, Sentence }
 import ./valley { Point }
+import ./weeks { Week }
 
 // Relatives go by number: Aunt Honoria, the Colonel, Granny, Cedric.
 data Model {

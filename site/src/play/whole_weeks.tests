@@ -1,13 +1,13 @@
-// Each of the five weeks, played on the page.
+// Each of the five weeks, played from Monday to the homecoming.
 import test_tabs { BrowserTab, css }
-import ./play/player {
+import ../rules/drafts { usual_week, winning, written }
+import ../rules/letter { Letter }
+import ../rules/sentences { Relative }
+import ../rules/weeks { Week }
+import ./player {
   copy_out, go_home, go_on, open_week, post, post_all, start_over, take_back, write,
 }
-import ./play/screen { asker, bests, losses, promises, stages, stars }
-import ./rules/drafts { usual_week, winning, written }
-import ./rules/letter { Letter }
-import ./rules/sentences { Relative }
-import ./rules/weeks { Week }
+import ./screen { asker, bests, losses, promises, stages, stars }
 
 with test_tabs
 
