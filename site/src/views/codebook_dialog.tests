@@ -80,3 +80,20 @@ test "on a laptop, the whole of the Close button shows without scrolling" {
   (box, close) = (tab.bounding_box(css("dialog")), tab.bounding_box("Close"))
   expect box.y >= 0 and close.y + close.height <= box.y + box.height
 }
+
+test "the codebook lists her words, and they are underlined in a letter" {
+  tab = open_desk()
+  tab.click("Codebook")
+  expect tab.texts(css("dt"))[2] == "bring, pack, take"
+  expect tab.texts(css("dd"))[2] == "rope, hammer, pick, spade"
+  tab.click("Close")
+  write(tab, [(:meet_beast, ""), (:mill, "")])
+  expect tab.texts(css(".known")) == ["meet", "Colonel", "Granny's,", "mill."]
+}
+
+test "on a small phone, the codebook opens at its top" {
+  tab = open_desk()
+  tab.resize(320, 568)
+  tab.click("Codebook")
+  expect tab.bounding_box(css("dialog h2")).y >= tab.bounding_box(css("dialog")).y
+}

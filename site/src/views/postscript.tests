@@ -4,6 +4,13 @@ import ../rules/drafts { usual_week }
 
 with test_tabs
 
+test "the lamp brings out the hint in her postscript" {
+  tab = open_tab("/")
+  expect tab.count(css("mark")) == 0
+  tab.click("Lamp")
+  expect tab.texts(css("mark")) == ["family", "will", "believe", "everything"]
+}
+
 test "each later postscript has its own hint, and Saturday's letter has none" {
   hints = [
     "spread your promises thinly",

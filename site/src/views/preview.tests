@@ -185,3 +185,16 @@ test "on a small phone, even the longest message leaves most of the screen for c
   expect is_in_sight(tab, ".glance", 568) and tab.bounding_box(css(".glance")).height < 568 / 2
   expect not tab.overflows_horizontally(css("html"))
 }
+
+test "the preview shows the marked words in written order, and how she takes them" {
+  tab = open_desk()
+  write(tab, [(:meet_beast, "the meet"), (:bridge, "bridge")])
+  expect tab.texts(css(".word[aria-pressed=true]")) == ["meet", "the", "bridge."]
+  expect tab.texts(css(".preview p"))
+    == ["She will understand", "meet the bridge", "“Right! We meet at the bridge.”"]
+  tab.click("Beast")
+  expect tab.texts(css(".preview p"))
+    == ["She won't understand", "meet the Beast bridge", "“‘beast’? That isn't in our codebook.”"]
+  tab.click("Beast")
+  expect tab.is_visible("She will understand")
+}

@@ -1,5 +1,5 @@
 import test_tabs { BrowserTab, css }
-import ../play/player { open_desk, touch_word, write }
+import ../play/player { open_desk, strike_out, touch_word, write }
 import ../play/screen { message }
 import ../rules/sentences { Sentence }
 
@@ -58,4 +58,24 @@ test "touching one of two like words marks that one alone" {
   touch_word(tab, :meet_beast, 8)
   expect tab.texts(css(".word[aria-pressed=true]")) == ["the"]
   expect tab.texts(css("#line-meet_beast [aria-pressed=true] + .word")) == ["Colonel"]
+}
+
+test "a message that is back to front is mended by moving a sentence" {
+  tab = open_desk()
+  write(tab, [(:bridge, "bridge"), (:wait, "wait")])
+  expect tab.has_text(css(".thought"), "back to front")
+  tab.focus(css(".lines li:has(#line-bridge) > button:first-child"))
+  for key in ["space", "down", "space"] { tab.press(key) }
+  expect message(tab) == "wait bridge"
+  expect tab.is_visible("She will understand")
+}
+
+test "an empty sheet can't be posted, and a full one takes no more until a line is struck out" {
+  tab = open_desk()
+  expect tab.is_disabled(css(".seal"))
+  write(tab, [(:wait, "wait"), (:mill, "mill"), (:lock, ""), (:bridge, "")])
+  expect tab.is_visible("4 of 4 sentences") and tab.is_disabled(css("#offer-station"))
+  strike_out(tab, [:mill])
+  expect message(tab) == "wait"
+  expect not tab.is_disabled(css("#offer-station"))
 }
