@@ -1,10 +1,12 @@
-// A week of letters. Only the letters are kept, and both plots are worked out from them.
+// A week of letters, and the steps of play. Only the letters are kept, and plots.stet works out
+// what comes of them.
 import json { Json }
-import ./family { Family, Question }
+import ./family { Question }
 import ./letter { Letter, Line, max_lines }
-import ./mishap { Mishap, mishap_on }
+import ./mishap { mishap_on }
 import ./outing { Outing }
-import ./plan { Plan, Topic }
+import ./plan { Topic }
+import ./plots { day_after, in_spite_of, keeps_clear_of_losses, on_arrival, outing_after }
 import ./reading { Reading, consider }
 import ./sentences { Day, Sentence }
 import ./weeks { Week }
@@ -80,10 +82,6 @@ pub fn Game.today(self) -> Day? {
   day_after(@sent.size)
 }
 
-fn day_after(posted: Size) -> Day? {
-  if posted < Day.all.size { Day.all[posted] } else { none }
-}
-
 // Today's sentences, and those left over from earlier days.
 pub fn Game.offered(self) -> List<Sentence> {
   claim every sentence: Sentence { result.has(sentence) == is_on_offer(@sent, sentence) }
@@ -94,7 +92,7 @@ pub fn Game.offered(self) -> List<Sentence> {
   Sentence.all.filter(sentence => Int(sentence.day) <= Int(today) and not used.has(sentence))
 }
 
-fn heard_in(letters: [Letter]) -> List<Sentence> {
+pub fn heard_in(letters: [Letter]) -> List<Sentence> {
   claim every sentence: Sentence {
     result.has(sentence) == any letter in letters {
       any line in letter.lines { line.sentence == sentence }
@@ -105,52 +103,6 @@ fn heard_in(letters: [Letter]) -> List<Sentence> {
 }
 
 pub fn Game.has_posted(self, sentence: Sentence) -> Bool { heard_in(@sent).has(sentence) }
-
-// What that day's letter does to both plots.
-fn on_arrival(before: Outing, day: Day?, letter: Letter) -> Outing {
-  var outing = copy before
-  outing.plan = before.plan.following(consider(letter.hidden(), before.losses).orders())
-  outing.family.hear(day, letter.visible())
-  outing
-}
-
-fn in_spite_of(mishap: Mishap?, take outing: Outing) -> Outing {
-  if mishap is some(it) { outing.losses.push(it.strike(edit outing.plan)) }
-  outing
-}
-
-// What a mishap has ruled out is never in the plan.
-spec fn keeps_clear_of_losses(outing: Outing) -> Bool {
-  every loss in outing.losses { outing.plan.order_on(loss.order().topic()) != loss.order() }
-}
-
-// Where both plots stand when she answers the last of these letters.
-pub fn outing_after(week: Week, letters: [Letter]) -> Outing {
-  // Nothing is planned, heard or lost before the first letter. Other claims say what each adds.
-  claim if letters.last() is some(last) {
-    spec before = outing_after(week, letters[..letters.size - 1])
-    result == in_spite_of(
-      mishap_on(week, day_after(letters.size)),
-      on_arrival(before, day_after(letters.size - 1), last),
-    )
-  } else {
-    result
-      == Outing { plan: Plan {}, family: Family { week, heard: [], unanswered: [] }, losses: [] }
-  }
-
-  claim result.family.week == week
-  claim keeps_clear_of_losses(result)
-
-  // The first week has no mishap, and no question to leave unanswered.
-  claim if week == :first {
-    result.losses.is_empty() and result.family.unanswered.is_empty()
-  }
-
-  latest = letters.last() else return Outing { plan: Plan {}, family: Family { week, heard: [] } }
-  earlier = letters[..letters.size - 1]
-  arrived = on_arrival(outing_after(week, earlier), day_after(earlier.size), latest)
-  in_spite_of(mishap_on(week, day_after(letters.size)), arrived)
-}
 
 // Where the letters that have been posted leave both plots.
 pub fn Game.outing(self) -> Outing { outing_after(@week, @sent) }
@@ -301,57 +253,4 @@ pub fn Game.take_back(edit self) {
   latest = @sent.pop() else return
   begun = replace(edit @draft, latest)
   if today is some(day) and not begun.lines.is_empty() { @aside[day] = begun }
-}
-
-// Taking back any number of letters, and posting as many untouched, leaves the game as it was. This
-// is here for its claim, and the page doesn't call it.
-pub fn take_back_and_post_again(edit game: Game, letters: Size) {
-  require letters <= game.sent.size
-
-  claim game == old game
-
-  if letters == 0 { return }
-  game.take_back()
-  take_back_and_post_again(edit game, letters - 1)
-  _ = game.send()
-  prove game.sent == (old game).sent
-  prove every line in (old game).draft.lines { not heard_in(game.sent).has(line.sentence) }
-  prove game.draft.lines == (old game).draft.lines
-  prove every day: Day { game.aside.get(day) == (old game).aside.get(day) }
-}
-
-// Whatever is put aside, the same things have happened, are on offer and are forecast.
-pub proof fn aside_counts_for_nothing(game: Game, other: Game) {
-  require game.week == other.week and game.sent == other.sent and game.draft == other.draft
-
-  claim game.outing() == other.outing() and game.question() == other.question()
-  claim game.forecast() == other.forecast() and game.reading() == other.reading()
-  claim game.offered() == other.offered()
-}
-
-// The plan takes up every order that she accepted in a letter, and keeps its other answers.
-pub proof fn orders_reach_the_plan(game: Game, topic: Topic) {
-  spec orders = game.reading().orders()
-  spec answer = game.forecast().plan.order_on(topic)
-  claim every order in orders {
-    if order.topic() == topic { answer == order }
-  }
-
-  claim if not orders.any(order => order.topic() == topic) {
-    answer == game.outing().plan.order_on(topic)
-  }
-}
-
-// However the same sentences are marked, the family does the same, and asks the same questions.
-pub proof fn family_ignores_marks(week: Week, letters: [Letter], remarked: [Letter]) {
-  require letters.size == remarked.size
-  require every at in 0..letters.size { letters[at].visible() == remarked[at].visible() }
-
-  spec (family, other) = (outing_after(week, letters).family, outing_after(week, remarked).family)
-  claim family == other
-  claim every day: Day { family.question_on(day) == other.question_on(day) }
-
-  if not letters.is_empty() {
-    family_ignores_marks(week, letters[..letters.size - 1], remarked[..letters.size - 1])
-  }
 }

@@ -1,5 +1,6 @@
 import json
-import ./drafts { perfect_week, played, winning, write_in, written }
+import ./drafts { perfect_week, played, write_in, written }
+import ./plan { Plan }
 import ./valley { Site }
 
 fn after_monday() -> Game {
@@ -153,15 +154,4 @@ test "a saved letter loads only if it could have been put aside" {
   text =
     `{"sent":[` + saved_letter("wait") + `],"aside":[["` + day + `",` + saved_letter(names) + "]]}"
   expect (json.try_decode<Game>(text) is not none) == is_sound
-}
-
-test "from any day of any week, going back and posting again leaves the game as it was" {
-  (week, ahead) = (Week.all[each(0..5)], each(0..=5))
-  var game = played(winning(week), week: week)
-  for _ in 0..ahead { game.take_back() }
-  before = copy game
-  for letters in 0..=5 - ahead {
-    take_back_and_post_again(edit game, letters)
-    expect game == before
-  }
 }

@@ -1,8 +1,9 @@
 // The questions that cost stars if the week's last letter leaves them unanswered.
-import ./game { Game, outing_after }
+import ./game { Game }
 import ./letter { Letter }
 import ./outing { Merit, Outing }
 import ./plan { Topic }
+import ./plots { outing_after }
 import ./sentences { Day }
 import ./weeks { Week }
 import ./worry { worry_about }

@@ -2,9 +2,9 @@
 import icons { Icon }
 import ../art/breakfast { Breakfast }
 import ../art/people { Cameo }
-import ../rules/game { outing_after }
 import ../rules/gaps { gaps_after }
 import ../rules/letter { Letter }
+import ../rules/plots { outing_after }
 import ../rules/sentences { Day }
 import ../story/family_notes { asking }
 import ../story/mishaps { calamity }
