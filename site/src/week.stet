@@ -3,7 +3,8 @@ import storage
 import widgets/dialog
 import widgets/toasts
 import ./rules/game { Game }
-import ./rules/save { Saved, read_saved }
+import ./rules/loading { read_saved }
+import ./rules/save { Saved }
 import ./rules/sentences { Sentence }
 import ./rules/weeks { Week }
 

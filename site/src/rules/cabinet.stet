@@ -14,24 +14,11 @@ pub type Cabinet {
 
 pub Cabinet is Json
 
-pub fn Cabinet.new() -> Cabinet { Cabinet {} }
-
-// All that can be read of a saved cabinet, which may be old or damaged.
-pub fn Cabinet.salvage(saved: json.Node) -> Cabinet {
-  best = readable_stars<Site>(saved.at("best"))
-  if saved.get("by_week") is some(by_week) {
-    return Cabinet { best, by_week: readable_stars<Week>(by_week) }
-  }
-
-  // It was filled when the first week was the only one.
-  var cabinet = Cabinet { best }
-  if cabinet.best.values().max() is some(stars) { cabinet.by_week[:first] = stars }
-  cabinet
-}
-
-fn readable_stars<K: Json + Key + Owned + Copy>(saved: json.Node) -> Map<K, Stars> {
-  entries = saved.as_list() else return Map()
-  Map.of(entries.filter_map(entry => json.try_decode<(K, Stars)>(entry.json())), pair => pair)
+pub fn Cabinet.new(
+  take best: Map<Site, Stars> = Map(),
+  take by_week: Map<Week, Stars> = Map(),
+) -> Cabinet {
+  Cabinet { best, by_week }
 }
 
 // Keeps what a week's expedition found. Before Saturday there is nothing to keep.

@@ -29,8 +29,8 @@ pub type Game {
   claim every day, letter in @aside { may_wait(@sent.size, day, letter) }
   // Only posting a letter, or taking one back, changes what has been sent.
   claim every method except [send, take_back] { @sent == old @sent }
-  // In play, nothing else touches the letters that are put aside.
-  claim every method except [send, take_back, salvage_aside] { @aside == old @aside }
+  // Nothing else touches the letters that are put aside.
+  claim every method except [send, take_back] { @aside == old @aside }
   // Nothing else moves a game to another week.
   claim every method except [choose] { @week == old @week }
 
@@ -57,12 +57,16 @@ pub Game is Json
 
 pub fn Game.new(week: Week = :first) -> Game { Game { week } }
 
-// Takes from a damaged save those of its letters that could have been put aside in this game.
-pub fn Game.salvage_aside(edit self, saved: json.Node) {
-  entries = saved.as_list() else return
-  for (day, letter) in entries.filter_map(entry => json.try_decode<(Day, Letter)>(entry.json())) {
-    if may_wait(@sent.size, day, letter) { @aside[day] = letter }
+// This game with those of the letters that could have been put aside in it, for loading.stet.
+pub fn Game.with_aside(self, letters: [(Day, Letter)]) -> Game {
+  claim result.week == @week and result.sent == @sent
+
+  var game = copy self
+  for (day, letter) in letters {
+    if may_wait(@sent.size, day, letter) { game.aside[day] = letter }
   }
+
+  game
 }
 
 // Returns false once a letter has been posted.

@@ -80,26 +80,17 @@ pub Saved is Json
 
 pub fn Saved.new() -> Saved { Saved {} }
 
-// A damaged save loses only the parts that are damaged. This is none if it isn't even JSON.
-pub fn read_saved(text: Str) -> Saved? {
-  parts = json.parse(text) catch _ { return none }
-  cabinet = Cabinet.salvage(parts.at("cabinet"))
-  if json.try_decode<Saved>(text) is some(whole) { return Saved { ..whole, cabinet } }
-  played = read_without_aside(parts.at("game"))
-  is_reading = played is none or (parts.at("is_reading").as_bool() else true)
-  week = json.try_decode<Week>(parts.at("game").at("week").json()) else :first
-  var game = played else Game(week: week)
-  game.salvage_aside(parts.at("game").at("aside"))
-  named = json.try_decode<List<Sentence>>(parts.at("missing").json()) else []
-  missing = if played is none { [] } else { named }
+// These two are for loading.stet, and are no steps of play.
+pub fn Saved.damaged(
+  take game: Game,
+  is_reading: Bool,
+  take cabinet: Cabinet,
+  take missing: List<Sentence>,
+) -> Saved {
   Saved { game, is_reading, cabinet, was_damaged: true, missing }
 }
 
-fn read_without_aside(saved: json.Node) -> Game? {
-  var members = saved.tree() catch _ { return none }
-  _ = members.remove("aside")
-  json.try_decode<Game>(members.json())
-}
+pub fn Saved.with_cabinet(take self, take cabinet: Cabinet) -> Saved { Saved { ..self, cabinet } }
 
 pub fn Saved.set_damaged(edit self, was_damaged: Bool) { @was_damaged = was_damaged }
 

@@ -1,7 +1,4 @@
 import ./drafts { perfect_week, played }
-import ./outing { Stars }
-import ./sentences { Day }
-import ./valley { Site }
 
 // Each spoils the part of a save that it is put in place of.
 table Damage | text: Str {
