@@ -48,7 +48,7 @@ fn draw_rewriting_step(edit rng: random.Rng) -> Step {
 data ModelLine { sentence: Sentence, is_marked: List<Bool> }
 
 data Model {
-  sent: List<List<ModelLine>> = [],
+  posted: List<List<ModelLine>> = [],
   draft: List<ModelLine> = [],
   // What is put aside for each day, from Monday to Friday.
   aside: List<List<ModelLine>> = [[], [], [], [], []],
@@ -57,13 +57,13 @@ data Model {
 }
 
 fn Model.heard(self) -> List<Sentence> {
-  @sent.flat_map(letter => letter.map(line => line.sentence))
+  @posted.flat_map(letter => letter.map(line => line.sentence))
 }
 
 // Today's sentences come before the leftovers.
 fn Model.tray(self) -> List<Sentence> {
-  Sentence.all.filter(it => Int(it.day) == @sent.size)
-    + Sentence.all.filter(it => Int(it.day) < @sent.size and not @heard().has(it))
+  Sentence.all.filter(it => Int(it.day) == @posted.size)
+    + Sentence.all.filter(it => Int(it.day) < @posted.size and not @heard().has(it))
 }
 
 // The sentences that a day's letter would come back with, as things stand.
@@ -73,9 +73,9 @@ fn Model.in_store(self, day: Day) -> List<Sentence> {
 
 // What each day's letter would lose by posting, which is found by trying it.
 fn Model.cost_of_posting(self) -> List<(Day, List<Sentence>)> {
-  posted = Model { ..self, sent: @sent + [@draft] }
+  after = Model { ..self, posted: @posted + [@draft] }
   Day.all
-    .map(day => (day, @in_store(day).filter(sentence => not posted.in_store(day).has(sentence))))
+    .map(day => (day, @in_store(day).filter(sentence => not after.in_store(day).has(sentence))))
     .filter(((_, lost)) => not lost.is_empty())
 }
 
@@ -125,21 +125,21 @@ fn take_step(tab: BrowserTab, edit model: Model, step: Step) {
       line = model.draft.remove(Int(which) % model.draft.size)
       strike_out(tab, [line.sentence])
     }
-    :post if not model.draft.is_empty() and model.sent.size < 4 => {
+    :post if not model.draft.is_empty() and model.posted.size < 4 => {
       forecast = tab.texts(css(".plan li"))
       seal(tab)
       expect tab.texts(css(".report q")) == model.draft.map(line => Text(line.sentence.text))
       expect tab.texts(css(".plan li")) == forecast
-      model.sent.push(replace(edit model.draft, []))
-      waiting = replace(edit model.aside[model.sent.size], [])
+      model.posted.push(replace(edit model.draft, []))
+      waiting = replace(edit model.aside[model.posted.size], [])
       model.draft = waiting.filter(line => not model.heard().has(line.sentence))
       model.missing = waiting.filter(line => not model.draft.has(line)).map(line => line.sentence)
       tab.click("Write back")
     }
-    :take_back if not model.sent.is_empty() => {
+    :take_back if not model.posted.is_empty() => {
       take_back(tab)
-      model.aside[model.sent.size] = model.draft
-      model.draft = model.sent.pop() else panic("nothing was sent")
+      model.aside[model.posted.size] = model.draft
+      model.draft = model.posted.pop() else panic("nothing was posted")
       model.missing = []
     }
     :reload => tab.reload()
@@ -148,7 +148,7 @@ fn take_step(tab: BrowserTab, edit model: Model, step: Step) {
 }
 
 fn expect_to_show(tab: BrowserTab, model: Model) {
-  expect today(tab) == ["Mon", "Tue", "Wed", "Thu", "Fri"][model.sent.size]
+  expect today(tab) == ["Mon", "Tue", "Wed", "Thu", "Fri"][model.posted.size]
   expect flagged(tab) == Day.all.filter(day => not model.aside[Int(day)].is_empty())
   expect warned(tab) == model.cost_of_posting() and missing(tab) == model.missing
   expect tab.count(css(".slip")) == model.tray().size

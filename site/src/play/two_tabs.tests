@@ -97,8 +97,8 @@ test "a yes to starting over doesn't burn a letter that another tab has put asid
   expect flagged(tab) == [:wednesday] and tab.has_text(css(".toast"), "Another tab")
 }
 
-fn drafting(sent: [Letter], draft: Letter) -> Game {
-  var game = played(sent)
+fn drafting(posted: [Letter], draft: Letter) -> Game {
+  var game = played(posted)
   write_in(edit game, draft)
   game
 }

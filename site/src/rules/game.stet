@@ -14,6 +14,7 @@ import ./weeks { Week }
 // Play keeps to these rules, and a saved game that breaks one can't be read.
 pub type Game {
   pub readonly week: Week = :first,
+  // The letters that have been posted. Saves have always called them this.
   pub readonly sent: List<Letter> = [],
   pub readonly draft: Letter = Letter(),
   // The drafts that were on the desk when an earlier letter was taken back, each under its own day.
@@ -27,10 +28,10 @@ pub type Game {
   claim may_follow(@sent, @draft)
   // allow(slow-guard): at most four letters are put aside.
   claim every day, letter in @aside { may_wait(@sent.size, day, letter) }
-  // Only posting a letter, or taking one back, changes what has been sent.
-  claim every method except [send, take_back] { @sent == old @sent }
+  // Only posting a letter, or taking one back, changes what has been posted.
+  claim every method except [post, take_back] { @sent == old @sent }
   // Nothing else touches the letters that are put aside.
-  claim every method except [send, take_back] { @aside == old @aside }
+  claim every method except [post, take_back] { @aside == old @aside }
   // Nothing else moves a game to another week.
   claim every method except [choose] { @week == old @week }
 
@@ -111,7 +112,7 @@ pub fn Game.has_posted(self, sentence: Sentence) -> Bool { heard_in(@sent).has(s
 // Where the letters that have been posted leave both plots.
 pub fn Game.outing(self) -> Outing { outing_after(@week, @sent) }
 
-// Where both plots will stand if the draft is sent as it is, unless a mishap follows.
+// Where both plots will stand if the draft is posted as it is, unless a mishap follows.
 pub fn Game.forecast(self) -> Outing {
   // It neither gives a mishap away nor forgets one.
   claim result.losses == @outing().losses and keeps_clear_of_losses(result)
@@ -169,7 +170,7 @@ pub fn Game.toggle(edit self, sentence: Sentence, position: Int) {
 
 // Posts the draft, and puts on the desk any letter that was put aside for the next day. Returns
 // false if the sheet is empty or the week is over.
-pub fn Game.send(edit self) -> Bool {
+pub fn Game.post(edit self) -> Bool {
   claim result == (old @today() is not none and not (old @draft).lines.is_empty())
   claim if result { @sent == old @sent + [old @draft] } else { identical(self, old self) }
 
@@ -189,7 +190,7 @@ pub fn Game.send(edit self) -> Bool {
     @aside.get(day) == if @today() == day { none } else { (old @aside).get(day) }
   }
 
-  // What you were shown before sending is what happens, and then any mishap.
+  // What you were shown before posting is what happens, and then any mishap.
   claim if result {
     @outing() == in_spite_of(mishap_on(@week, @today()), old @forecast())
   }

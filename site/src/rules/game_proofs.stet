@@ -16,7 +16,7 @@ pub fn take_back_and_post_again(edit game: Game, letters: Size) {
   if letters == 0 { return }
   game.take_back()
   take_back_and_post_again(edit game, letters - 1)
-  _ = game.send()
+  _ = game.post()
   prove game.sent == (old game).sent
   prove every line in (old game).draft.lines { not heard_in(game.sent).has(line.sentence) }
   prove game.draft.lines == (old game).draft.lines

@@ -30,7 +30,7 @@ pub fn gaps_after(week: Week, letters: [Letter]) -> List<Gap> {
   Gap.all.filter(gap => outing.plan.order_on(gap.topic) is none)
 }
 
-// What it will lack if the draft is sent as it is.
+// What it will lack if the draft is posted as it is.
 pub fn forecast_gaps(game: Game) -> List<Gap> {
   claim if game.today() != :friday { result.is_empty() }
 

@@ -17,7 +17,7 @@ pub type Saved {
   pub readonly missing: List<Sentence> = [],
 }
   // The desk names what is missing for as long as that letter is today's.
-  claim every method except [send, take_back, begin_again] { @missing == old @missing }
+  claim every method except [post, take_back, start_over] { @missing == old @missing }
   // No step costs the collectors a specimen.
   claim every method {
     every site, stars in (old @cabinet).best {
@@ -31,14 +31,14 @@ pub type Saved {
     }
   }
   // Only the player's own step posts a letter, and that is the draft that they saw.
-  claim every method except [send] {
+  claim every method except [post] {
     @game.sent.size <= (old @game).sent.size and @game.sent == (old @game).sent[..@game.sent.size]
   }
   // The letters that are put aside stay through every other step, such as choosing a week.
-  claim every method except [send, take_back, begin_again] { @game.aside == (old @game).aside }
+  claim every method except [post, take_back, start_over] { @game.aside == (old @game).aside }
   // Starting over is the only step that burns a letter. Of the rest, only editing or posting the
   // draft changes what is written for any day.
-  claim every method except [add, remove, move, toggle, send, begin_again] {
+  claim every method except [add, remove, move, toggle, post, start_over] {
     every day: Day { writing_for(@game, day) == writing_for(old @game, day) }
   }
   // Once they have set out, no step leaves that Saturday without its find going into the cabinet.
@@ -131,7 +131,7 @@ pub fn Saved.choose(edit self, week: Week) -> Bool {
 }
 
 // Posts the draft and opens her reply, if this is the game that was previewed.
-pub fn Saved.send(edit self, seen: Game) -> Bool {
+pub fn Saved.post(edit self, seen: Game) -> Bool {
   claim result == (old @game == seen and not seen.draft.lines.is_empty())
   claim if result { @game.sent == seen.sent + [seen.draft] } else { identical(self, old self) }
 
@@ -163,7 +163,7 @@ pub fn Saved.send(edit self, seen: Game) -> Bool {
     every sentence in @missing { is_posted(@game, sentence) }
   }
 
-  if @game != seen or not @game.send() { return false }
+  if @game != seen or not @game.post() { return false }
 
   // Posting uses up just the draft's sentences, and the next draft loses those that are used up.
   prove every sentence: Sentence {
@@ -225,7 +225,7 @@ pub fn Saved.take_back(edit self) -> Bool {
 
 // Burns the week, if it is the one that the player saw, and keeps what it found. The same week
 // then begins again.
-pub fn Saved.begin_again(edit self, seen: Game) -> Bool {
+pub fn Saved.start_over(edit self, seen: Game) -> Bool {
   claim result == (old @game == seen)
   claim if result { @game == Game(week: seen.week) } else { identical(self, old self) }
 

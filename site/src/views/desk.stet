@@ -3,28 +3,28 @@ import icons { Icon }
 import ../rules/family { Question }
 import ../rules/gaps { forecast_gaps }
 import ../rules/sentences { Day, Sentence }
+import ../state
 import ../story/family_notes { silent_promise }
 import ../story/questions { advice, question }
-import ../week
 import ./family_note { FamilyNote }
 import ./offers { Offers }
 import ./preview { Preview }
 import ./sheet { Sheet }
 
 pub view Desk(today: Day) {
-  live draft = week.game.draft
-  live reading = week.game.reading()
+  live draft = state.game.draft
+  live reading = state.game.reading()
   live is_muddled = not @draft.lines.is_empty() and @reading is :muddled(_)
 
   <div class="desk">
-    <p class="asked"><strong>"“{question(today)}”"</strong>" {advice(week.game.week, today)}"</p>
-    if not week.missing.is_empty() {
-      <Caution class="shortfall" sentences={week.missing}>
+    <p class="asked"><strong>"“{question(today)}”"</strong>" {advice(state.game.week, today)}"</p>
+    if not state.missing.is_empty() {
+      <Caution class="shortfall" sentences={state.missing}>
         <b>"{today.title}'s letter has come back short."</b>
         " No sentence is used twice, and you have already posted:"
       </Caution>
     }
-    if week.game.question() is some(asked) { <AwaitedAnswer asked={asked}/> }
+    if state.game.question() is some(asked) { <AwaitedAnswer asked={asked}/> }
     <Offers today={today}/>
     <section class="writing" aria-labelledby="writing-title">
       <h2 id="writing-title">"2. Touch the words that should glow"</h2>
@@ -32,12 +32,12 @@ pub view Desk(today: Day) {
       <Preview
         letter={@draft}
         reading={@reading}
-        forecast={week.game.forecast()}
-        gaps={forecast_gaps(week.game)}
+        forecast={state.game.forecast()}
+        gaps={forecast_gaps(state.game)}
       />
       <div role="status">
         for day in Day.all key day {
-          sentences = week.game.at_stake(day)
+          sentences = state.game.at_stake(day)
           if sentences.is_empty() { continue }
           <Caution id="at-stake-{day.name}" class="at-stake" sentences={sentences}>
             "No sentence is used twice. If you post this, "<b>"{day.title}'s letter will lose:"</b>
@@ -45,8 +45,8 @@ pub view Desk(today: Day) {
         }
       </div>
       <div class="actions">
-        <button class="quiet" on.click={week.read_again()}>"Read her letter again"</button>
-        <button class="seal" disabled={@draft.lines.is_empty()} on.click={week.send()}>
+        <button class="quiet" on.click={state.read_again()}>"Read her letter again"</button>
+        <button class="seal" disabled={@draft.lines.is_empty()} on.click={state.post()}>
           <Icon name={icons.mail}/>
           if @is_muddled { "Post it anyway" } else { "Post the letter" }
         </button>
@@ -65,7 +65,7 @@ view Caution(sentences: [Sentence], children: view(), ...div) {
 }
 
 view AwaitedAnswer(asked: Question) {
-  live is_answered = asked.is_answered_by(week.game.draft.visible())
+  live is_answered = asked.is_answered_by(state.game.draft.visible())
 
   <FamilyNote question={asked}>
     <p class="answer" class.missing={not @is_answered} role="status">

@@ -6,40 +6,40 @@ import ../rules/gaps { gaps_after }
 import ../rules/letter { Letter }
 import ../rules/plots { outing_after }
 import ../rules/sentences { Day }
+import ../state
 import ../story/family_notes { asking }
 import ../story/mishaps { calamity }
 import ../story/openings { opening }
 import ../story/questions { advice, question, reminder }
 import ../story/reply { breakfast_news, gap_warning, lamp_news, silence_news, worries }
-import ../week
 import ./family_note { FamilyNote }
 import ./postscript { Postscript }
 
 pub view Mail(is_lamp_on: Bool) {
-  live sent = week.game.sent
-  live today = week.game.today()
+  live posted = state.game.sent
+  live today = state.game.today()
 
   <div class="mail">
-    <div class="picture"><Breakfast family={week.outing.family}/></div>
+    <div class="picture"><Breakfast family={state.outing.family}/></div>
     <article class="paper prose reply" aria-label="Winnie's letter">
       <p class="greeting">"Dear Kit,"</p>
-      if @sent.last() is some(latest) {
-        <News earlier={@sent[..@sent.size - 1]} latest={latest}/>
+      if @posted.last() is some(latest) {
+        <News earlier={@posted[..@posted.size - 1]} latest={latest}/>
       } else {
-        for paragraph in opening(week.game.week) { <p>{paragraph}</p> }
+        for paragraph in opening(state.game.week) { <p>{paragraph}</p> }
       }
-      troubles =
-        gaps_after(week.game.week, @sent).map(gap => Text(gap_warning(gap))) + worries(week.outing)
+      troubles = gaps_after(state.game.week, @posted).map(gap => Text(gap_warning(gap)))
+        + worries(state.outing)
       if not troubles.is_empty() {
         <p class="worry">"I don't like how things stand. {troubles.join(" ")}"</p>
       }
-      <p><strong>{question(@today)}</strong>" {advice(week.game.week, @today)}"</p>
-      if @today is not none and reminder(Day.all[..@sent.size], week.outing) is some(overdue) {
+      <p><strong>{question(@today)}</strong>" {advice(state.game.week, @today)}"</p>
+      if @today is not none and reminder(Day.all[..@posted.size], state.outing) is some(overdue) {
         <p class="overdue">{overdue}</p>
       }
       <p class="greeting signature">"Yours till the rocks melt, Winnie"</p>
       if @today is some(today) { <Postscript day={today} is_lamp_on={is_lamp_on}/> }
-      if week.game.question() is some(asked) {
+      if state.game.question() is some(asked) {
         <FamilyNote question={asked}>
           <small>
             "(Put in a sentence for {asked.asker.title}, or silence will be taken for yes. W.)"
@@ -48,12 +48,12 @@ pub view Mail(is_lamp_on: Bool) {
       }
     </article>
     <div class="actions">
-      if not @sent.is_empty() {
-        <button class="quiet" on.click={week.take_back()}>
+      if not @posted.is_empty() {
+        <button class="quiet" on.click={state.take_back()}>
           <Icon name={icons.undo_2}/>"Take my letter back"
         </button>
       }
-      <button class="seal" on.click={week.finish_reading()}>
+      <button class="seal" on.click={state.finish_reading()}>
         if @today is none {
           <Icon name={icons.footprints}/>"Set out"
         } else {
@@ -65,7 +65,7 @@ pub view Mail(is_lamp_on: Bool) {
 }
 
 view News(earlier: [Letter], latest: Letter) {
-  live before = outing_after(week.game.week, earlier)
+  live before = outing_after(state.game.week, earlier)
 
   for report in breakfast_news(@before.family, latest.visible()) {
     <div class="report {report.sentence.listener.name}">
@@ -75,7 +75,7 @@ view News(earlier: [Letter], latest: Letter) {
     </div>
   }
 
-  after = week.outing.family
+  after = state.outing.family
 
   for asked in after.unanswered.filter(it => not @before.family.unanswered.has(it)) key asked {
     <div class="report silence {asked.asker.name}">
@@ -85,7 +85,7 @@ view News(earlier: [Letter], latest: Letter) {
     </div>
   }
   <p class="lamp-news">"Then I got out the lamp. {lamp_news(latest, @before.losses)}"</p>
-  for loss in week.outing.losses.filter(it => not @before.losses.has(it)) key loss {
+  for loss in state.outing.losses.filter(it => not @before.losses.has(it)) key loss {
     <p class="mishap">
       <strong>"Later."</strong>" {calamity(loss)} So we can't {loss.order().phrase()}."
     </p>

@@ -1,11 +1,11 @@
 // The bar along the top: the days of the week, and the lamp's switch.
 import icons { Icon }
 import ../rules/sentences { Day }
-import ../week
+import ../state
 import ./codebook_dialog { CodebookButton }
 
 pub view Masthead(edit is_lamp_on: Bool) {
-  live today = week.game.today()
+  live today = state.game.today()
 
   <header>
     <h1>"Letters Under the "<em>"Lamp"</em></h1>
@@ -13,7 +13,7 @@ pub view Masthead(edit is_lamp_on: Bool) {
       for day in Day.all key day {
         <li aria-current={if @today == day { "step" } else { "false" }}>
           {day.title.first_bytes(3)}
-          if week.game.aside.has(day) { <Flag day={day}/> }
+          if state.game.aside.has(day) { <Flag day={day}/> }
         </li>
       }
       <li aria-current={if @today is none { "step" } else { "false" }}>
@@ -21,8 +21,8 @@ pub view Masthead(edit is_lamp_on: Bool) {
       </li>
     </ol>
     <div class="row">
-      if not week.game.sent.is_empty() or not week.game.aside.is_empty() {
-        <button class="quiet" on.click={week.ask_to_begin_again("Start over?")}>
+      if not state.game.sent.is_empty() or not state.game.aside.is_empty() {
+        <button class="quiet" on.click={state.ask_to_start_over("Start over?")}>
           "Start over"
         </button>
       }

@@ -3,8 +3,8 @@ import ../rules/family { Family, last_stage, rest_hour }
 import ../rules/outing { Outing }
 import ../rules/plan { Topic }
 import ../rules/sentences { Relative }
+import ../state
 import ../story/mishaps { loss_note }
-import ../week
 import ./shelf { Shelf }
 import ./valley_map { ValleyMap }
 
@@ -41,7 +41,7 @@ pub view Notebook(outing: Outing, title: Str) {
         for loss in outing.losses key loss { <p class="loss">{loss_note(loss)}</p> }
       </div>
     </div>
-    if not week.cabinet.best.is_empty() { <Shelf/> }
+    if not state.cabinet.best.is_empty() { <Shelf/> }
   </aside>
 }
 

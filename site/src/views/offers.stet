@@ -1,11 +1,11 @@
 // The tray of sentences that a letter is built from.
 import ../art/people { Cameo }
 import ../rules/sentences { Day, Sentence }
+import ../state
 import ../story/promises { promise }
-import ../week
 
 pub view Offers(today: Day) {
-  live offered = week.game.offered()
+  live offered = state.game.offered()
   live leftovers = @offered.filter(sentence => sentence.day != today)
 
   <section class="offers" aria-labelledby="offers-title">
@@ -27,14 +27,14 @@ view Slips(sentences: [Sentence]) {
 }
 
 view Slip(sentence: Sentence) {
-  live is_written = week.game.draft.visible().has(sentence)
+  live is_written = state.game.draft.visible().has(sentence)
 
   <button
     id="offer-{sentence.name}"
     class="plain slip {sentence.listener.name}"
     aria-pressed={@is_written}
-    disabled={week.game.draft.is_full() and not @is_written}
-    on.click={if @is_written { week.remove(sentence) } else { week.add(sentence) }}
+    disabled={state.game.draft.is_full() and not @is_written}
+    on.click={if @is_written { state.remove(sentence) } else { state.add(sentence) }}
   >
     <Cameo relative={sentence.listener}/>
     <span class="wording">{sentence.text}</span>

@@ -3,8 +3,8 @@ import icons { Icon }
 import ../art/breakfast { Homecoming }
 import ../art/outdoors { Outdoors }
 import ../rules/outing { Outing, max_stars }
+import ../state
 import ../story/scenes { Scene, heading, paragraphs, size_of }
-import ../week
 import ./merits { Merits }
 
 pub view Saturday(outing: Outing) {
@@ -12,8 +12,8 @@ pub view Saturday(outing: Outing) {
 
   fn go_to(next: Scene) {
     @scene = next
-    if next == :homecoming { week.keep_find() }
-    week.turn_page()
+    if next == :homecoming { state.keep_find() }
+    state.turn_page()
   }
 
   <div class="saturday">
@@ -30,7 +30,7 @@ pub view Saturday(outing: Outing) {
       if @scene == :homecoming { <Result outing={outing}/> }
     </article>
     <div class="actions">
-      <button class="quiet" on.click={week.take_back()}>
+      <button class="quiet" on.click={state.take_back()}>
         <Icon name={icons.undo_2}/>"Rewrite Friday's letter"
       </button>
       match @scene {
@@ -38,7 +38,7 @@ pub view Saturday(outing: Outing) {
         :dig => <button class="seal" on.click={go_to(:homecoming)}>"Carry it home"</button>
         :homecoming => <button
           class="seal"
-          on.click={week.ask_to_begin_again("Begin another week?")}
+          on.click={state.ask_to_start_over("Begin another week?")}
         >
           "Begin another week"
         </button>

@@ -3,10 +3,10 @@ import icons { Icon }
 import extra/sortable { Sortable }
 import ../rules/codebook { meaning }
 import ../rules/letter { Line, max_lines }
-import ../week
+import ../state
 
 pub view Sheet() {
-  live lines = week.game.draft.lines
+  live lines = state.game.draft.lines
 
   <div class="paper sheet" tabindex="-1">
     <p class="greeting">"Dear Winnie,"</p>
@@ -22,7 +22,7 @@ pub view Sheet() {
         name={line => Text(line.sentence.text)}
         label="Your letter"
         by_handle_only
-        on.move={week.move(value.id, value.to.index)}
+        on.move={state.move(value.id, value.to.index)}
       >
         view row(line) { <WrittenLine line={line}/> }
       </Sortable>
@@ -44,7 +44,7 @@ view WrittenLine(line: Line) {
         class="plain word"
         class.known={meaning(word) is :verb(_) | :thing(_)}
         aria-pressed={word.is_marked}
-        on.click={week.toggle(line.sentence, at)}
+        on.click={state.toggle(line.sentence, at)}
       >
         {word.text}
       </button>
@@ -53,7 +53,7 @@ view WrittenLine(line: Line) {
   <button
     class="plain strike"
     aria-label="Strike out: {line.sentence.text}"
-    on.click={week.remove(line.sentence)}
+    on.click={state.remove(line.sentence)}
   >
     <Icon name={icons.x}/>
   </button>

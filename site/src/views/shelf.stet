@@ -2,14 +2,14 @@
 import ../art/specimen { Specimen }
 import ../rules/outing { max_stars }
 import ../rules/valley { Site }
-import ../week
+import ../state
 
 pub view Shelf() {
   <section class="shelf" aria-labelledby="shelf-title">
     <h2 id="shelf-title">"Your cabinet"</h2>
     <ul>
       for site in Site.all key site {
-        best = week.cabinet.best.get(site)
+        best = state.cabinet.best.get(site)
         <li>
           <svg viewBox="-70 -112 140 120" aria-hidden="true">
             if best is some(stars) {

@@ -2,25 +2,25 @@
 import icons { Icon }
 import ../rules/outing { Stars, max_stars }
 import ../rules/weeks { Week }
-import ../week
+import ../state
 
 pub view WeekList() {
-  live is_settled = not week.game.sent.is_empty()
+  live is_settled = not state.game.sent.is_empty()
 
   <section class="weeks" aria-label="The five weeks">
     <ul>
       for choice in Week.all key choice {
-        is_chosen = week.game.week == choice
+        is_chosen = state.game.week == choice
         <li>
           <button
             id="week-{choice.name}"
             class="plain"
             aria-pressed={is_chosen}
             disabled={@is_settled}
-            on.click={week.choose_week(choice)}
+            on.click={state.choose_week(choice)}
           >
             <b>"{choice.title} week"</b>
-            if week.cabinet.by_week.get(choice) is some(stars) { <Best stars={stars}/> }
+            if state.cabinet.by_week.get(choice) is some(stars) { <Best stars={stars}/> }
           </button>
         </li>
       }

@@ -47,14 +47,17 @@ pub fn toggle(sentence: Sentence, position: Int) {
   @saved.change(it => it.toggle(sentence, position))
 }
 
-// The page isn't turned, so that the keyboard stays in the list of weeks.
+// Once a week is chosen the page isn't turned, so that the keyboard stays in the list of weeks.
 pub fn choose_week(week: Week) {
-  if not @saved.change(it => it.choose(week)) { show_outcome(false) }
+  if @saved.change(it => it.choose(week)) { return }
+  report_other_tab()
+  turn_page()
 }
 
-pub fn send() {
+pub fn post() {
   seen = @game
-  show_outcome(@saved.change(it => it.send(seen)))
+  if not @saved.change(it => it.post(seen)) { report_other_tab() }
+  turn_page()
 }
 
 pub fn finish_reading() {
@@ -67,31 +70,33 @@ pub fn read_again() {
   turn_page()
 }
 
-pub fn take_back() { show_outcome(@saved.change(it => it.take_back())) }
+pub fn take_back() {
+  if not @saved.change(it => it.take_back()) { report_other_tab() }
+  turn_page()
+}
 
 pub fn keep_find() { @saved.change(it => it.keep_find()) }
 
-pub action ask_to_begin_again(question: Text) {
+pub action ask_to_start_over(title: Text) {
   skip if running
 
   seen = @game
   also = if seen.aside.is_empty() { "" } else { " along with all that you have put aside" }
   detail = "This week's letters will be burned{also}, and it will be Monday again. "
     + "Taking all your letters back lets you keep them for another week."
-  if await dialog.confirm(question, detail, accept: "Burn them", is_destructive: true) {
-    burn(seen)
+  if await dialog.confirm(title, detail, accept: "Burn them", is_destructive: true) {
+    start_over(seen)
   }
 }
 
-fn burn(seen: Game) { show_outcome(@saved.change(it => it.begin_again(seen))) }
+fn start_over(seen: Game) {
+  if not @saved.change(it => it.start_over(seen)) { report_other_tab() }
+  turn_page()
+}
 
 // A step that was on offer is only refused if another tab has changed the week.
-fn show_outcome(was_done: Bool) {
-  if not was_done {
-    toasts.show("Another tab has changed the week, so nothing was done.")
-  }
-
-  turn_page()
+fn report_other_tab() {
+  toasts.show("Another tab has changed the week, so nothing was done.")
 }
 
 // A new screen is read from its top, by eye and by keyboard.
