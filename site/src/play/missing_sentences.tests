@@ -18,7 +18,7 @@ test "a sentence that an earlier letter has used doesn't come back, and the play
   post(tab)
   expect missing(tab) == []
   post(tab)
-  expect tab.texts(css(".shortfall p")) == [
+  expect tab.texts(css(".missing p")) == [
     "Thursday's letter has come back short. No sentence is used twice, and you have already posted:",
   ]
   tab.reload()

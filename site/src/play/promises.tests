@@ -93,7 +93,7 @@ test "with a third promise she waits up at the mill, though not in the first wee
   (week, is_held_up) = each((Week.wet, true), (Week.first, false))
   tab = open_week(week)
   post_all(tab, usual_week()[..3])
-  expect tab.has_text(css(".asked"), "three promises will wait up") == is_held_up
+  expect tab.has_text(css(".winnies-question"), "three promises will wait up") == is_held_up
   write(tab, [(:meet_author, "meet"), (:mill, "mill"), (:leave, "leave"), (:dark, "dark")])
   post(tab)
   write(tab, [(:help_hunt, "help him")])

@@ -80,11 +80,11 @@ pub fn warned(tab: BrowserTab) -> List<(Day, List<Sentence>)> {
 
 // The sentences that the desk says today's letter has come back without.
 pub fn missing(tab: BrowserTab) -> List<Sentence> {
-  sentences = quoted(tab, ".shortfall")
+  sentences = quoted(tab, ".missing")
   if sentences.is_empty() {
-    expect tab.count(css(".shortfall")) == 0
+    expect tab.count(css(".missing")) == 0
   } else {
-    expect tab.has_text(css(".shortfall"), "already posted")
+    expect tab.has_text(css(".missing"), "already posted")
   }
 
   sentences

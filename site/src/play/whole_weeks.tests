@@ -64,10 +64,10 @@ fn reload_unchanged(tab: BrowserTab) {
 
 test "the worst week has both mishaps and a silence, and a reload on any day changes nothing" {
   tab = open_week(:worst)
-  var asked = List<Relative?>(), lost = List<Int>()
+  var who_asked = List<Relative?>(), lost = List<Int>()
   for letter in winning(:worst) {
     reload_unchanged(tab)
-    asked.push(asker(tab))
+    who_asked.push(asker(tab))
     lost.push(losses(tab).size)
     copy_out(tab, letter)
     tab.click("Post the letter")
@@ -75,7 +75,7 @@ test "the worst week has both mishaps and a silence, and a reload on any day cha
     go_on(tab)
   }
 
-  expect asked == [none, :cedric, none, :colonel, none] and lost == [0, 0, 1, 2, 2]
+  expect who_asked == [none, :cedric, none, :colonel, none] and lost == [0, 0, 1, 2, 2]
   expect losses(tab) == ["The bull has the falls.", "The lock is flooded."]
   reload_unchanged(tab)
   go_home(tab)

@@ -13,18 +13,18 @@ const binding_promises = 3
 pub type Stage = Int where 0 <= it <= last_stage
 
 // What a relative may add to Winnie's letter. A tie goes to whoever comes first here.
-pub table Question | day: Day  | asker: Relative {
-  feet             | :tuesday  | :aunt
-  decoy            | :tuesday  | :colonel
-  jar              | :tuesday  | :granny
-  sea              | :tuesday  | :cedric
-  parrot           | :thursday | :aunt
-  bunk             | :thursday | :colonel
-  onions           | :thursday | :granny
-  longship         | :thursday | :cedric
+pub table FamilyQuestion | day: Day  | asker: Relative {
+  feet                   | :tuesday  | :aunt
+  decoy                  | :tuesday  | :colonel
+  jar                    | :tuesday  | :granny
+  sea                    | :tuesday  | :cedric
+  parrot                 | :thursday | :aunt
+  bunk                   | :thursday | :colonel
+  onions                 | :thursday | :granny
+  longship               | :thursday | :cedric
 }
 
-pub fn Question.is_answered_by(self, sentences: [Sentence]) -> Bool {
+pub fn FamilyQuestion.is_answered_by(self, sentences: [Sentence]) -> Bool {
   sentences.any(sentence => sentence.listener == @asker)
 }
 
@@ -33,11 +33,11 @@ pub data Family {
   // Every sentence that has been read aloud, in order.
   heard: List<Sentence>,
   // The questions to which they have taken silence for yes.
-  unanswered: List<Question> = [],
+  unanswered: List<FamilyQuestion> = [],
 }
 
 // What is asked on a morning when things stand like this.
-pub fn Family.question_on(self, day: Day?) -> Question? {
+pub fn Family.question_on(self, day: Day?) -> FamilyQuestion? {
   claim (result is not none) == (@week != :first and (day == :tuesday or day == :thursday))
 
   // The scheme at the lowest stage asks. Ties go to Aunt Honoria, the Colonel, Granny and Cedric.
@@ -50,7 +50,9 @@ pub fn Family.question_on(self, day: Day?) -> Question? {
   }
 
   if not @week.is_harder() { return none }
-  Question.all.filter(question => question.day == day).min_by(question => @stage(question.asker))
+  FamilyQuestion.all
+    .filter(question => question.day == day)
+    .min_by(question => @stage(question.asker))
 }
 
 // Reads that day's letter aloud.
@@ -58,9 +60,9 @@ pub fn Family.hear(edit self, day: Day?, sentences: [Sentence]) {
   claim @week == old @week and @heard == old @heard + sentences
 
   // Silence is only taken for yes by one who asked that day, and got no sentence of their own.
-  claim if old @question_on(day) is some(asked)
-      and every sentence in sentences { sentence.listener != asked.asker } {
-    @unanswered == old @unanswered + [asked]
+  claim if old @question_on(day) is some(question)
+      and every sentence in sentences { sentence.listener != question.asker } {
+    @unanswered == old @unanswered + [question]
   } else {
     @unanswered == old @unanswered
   }
@@ -72,7 +74,7 @@ pub fn Family.hear(edit self, day: Day?, sentences: [Sentence]) {
   @heard.extend(sentences)
 }
 
-pub fn Family.taken_for_yes(self, relative: Relative) -> List<Question> {
+pub fn Family.taken_for_yes(self, relative: Relative) -> List<FamilyQuestion> {
   @unanswered.filter(question => question.asker == relative)
 }
 

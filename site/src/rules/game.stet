@@ -1,7 +1,7 @@
 // A week of letters, and the steps of play. Only the letters are kept, and plots.stet works out
 // what comes of them.
 import json { Json }
-import ./family { Question }
+import ./family { FamilyQuestion }
 import ./letter { Letter, Line, max_lines }
 import ./mishap { mishap_on }
 import ./outing { Outing }
@@ -118,8 +118,8 @@ pub fn Game.forecast(self) -> Outing {
   claim result.losses == @outing().losses and keeps_clear_of_losses(result)
 
   // It counts a silence just when the draft doesn't answer the question that was asked today.
-  claim if @question() is some(asked) and not asked.is_answered_by(@draft.visible()) {
-    result.family.unanswered == @outing().family.unanswered + [asked]
+  claim if @family_question() is some(question) and not question.is_answered_by(@draft.visible()) {
+    result.family.unanswered == @outing().family.unanswered + [question]
   } else {
     result.family.unanswered == @outing().family.unanswered
   }
@@ -128,7 +128,7 @@ pub fn Game.forecast(self) -> Outing {
 }
 
 // What a relative has added to today's letter from Winnie.
-pub fn Game.question(self) -> Question? { @outing().family.question_on(@today()) }
+pub fn Game.family_question(self) -> FamilyQuestion? { @outing().family.question_on(@today()) }
 
 // What she will make of the draft.
 pub fn Game.reading(self) -> Reading { consider(@draft.hidden(), @outing().losses) }

@@ -27,7 +27,7 @@ pub fn take_back_and_post_again(edit game: Game, letters: Size) {
 pub proof fn aside_counts_for_nothing(game: Game, other: Game) {
   require game.week == other.week and game.sent == other.sent and game.draft == other.draft
 
-  claim game.outing() == other.outing() and game.question() == other.question()
+  claim game.outing() == other.outing() and game.family_question() == other.family_question()
   claim game.forecast() == other.forecast() and game.reading() == other.reading()
   claim game.offered() == other.offered()
 }

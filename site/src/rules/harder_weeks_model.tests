@@ -137,7 +137,7 @@ test "random weeks agree with the model, in the forecast and in her reply" {
     // Only a question that is left open until its mishap leaves the lost word on offer.
     unmarked_days = rng.below(4)
     while game.today() is not none {
-      expect game.question().map(question => Int(question.asker)) == model.asker()
+      expect game.family_question().map(question => Int(question.asker)) == model.asker()
       tries = if model.posted < unmarked_days { 0 } else { rng.below(80) }
       write_in(edit game, draw_letter(game.offered(), tries, edit rng))
       is_accepted = model.post(game.draft)

@@ -39,7 +39,7 @@ pub table vigil(relative: Relative) -> Str {
 }
 
 // What a relative takes the glowing stone to be.
-pub table verdict(relative: Relative) -> Str {
+pub table praise(relative: Relative) -> Str {
   :aunt    => "Aunt Honoria says that it is a most suitable trophy, and that she has won it."
   :colonel => "The Colonel bares his head. It is the eye of the Beast, and you got it for him."
   :granny  => "Granny taps it with a spoon, and says that it has set beautifully."

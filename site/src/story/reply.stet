@@ -1,5 +1,5 @@
 // Winnie's answer to the latest letter.
-import ../rules/family { Family, Question, Stage, last_stage }
+import ../rules/family { Family, FamilyQuestion, Stage, last_stage }
 import ../rules/gaps { Gap }
 import ../rules/letter { Letter }
 import ../rules/mishap { Loss }
@@ -8,7 +8,7 @@ import ../rules/plan { Order }
 import ../rules/reading { consider }
 import ../rules/sentences { Relative, Sentence }
 import ../rules/worry { Worry, worry_about }
-import ./family_notes { reaction_to_silence, silent_promise }
+import ./family_questions { reaction_to_silence, silent_promise }
 import ./reactions { progress, reaction }
 import ./thoughts { thought }
 import ./wording { listed }
@@ -32,7 +32,7 @@ pub fn breakfast_news(before: Family, sentences: [Sentence]) -> List<Report> {
 
 // What comes of leaving a question unanswered, as the asker's scheme grows from one stage to
 // another.
-pub fn silence_news(question: Question, from: Stage, to: Stage) -> Text {
+pub fn silence_news(question: FamilyQuestion, from: Stage, to: Stage) -> Text {
   var news = "You didn't answer, so you have promised to {silent_promise(question)}."
   news += " {reaction_to_silence(question)}"
   for stage in from + 1..=to { news += " {progress(question.asker, stage)}" }

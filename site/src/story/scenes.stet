@@ -4,8 +4,8 @@ import ../rules/outing { Outing, Stars, helps }
 import ../rules/sentences { Relative }
 import ../rules/valley { Point, Site }
 import ../rules/worry { worry_about }
-import ./encounters { Encounter, telling, verdict, vigil }
-import ./family_notes { silent_promise }
+import ./encounters { Encounter, praise, telling, vigil }
+import ./family_questions { silent_promise }
 import ./promises { promise }
 import ./wording { listed }
 
@@ -164,7 +164,7 @@ fn homecoming_story(outing: Outing) -> List<Text> {
     story.push(
       "Winnie leans on the light switch, and turns on the lamp. Your find is {site.mineral}, and it glows {glow_of(site)}."
     )
-    story.push(schemers.map(relative => Text(verdict(relative))).join(" "))
+    story.push(schemers.map(relative => Text(praise(relative))).join(" "))
   } else {
     story.push(
       "Winnie leans on the light switch, and turns on the lamp. The gravel does nothing. You are booked until Easter."

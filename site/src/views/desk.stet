@@ -1,11 +1,11 @@
 // The screen on which a letter is written.
 import icons { Icon }
-import ../rules/family { Question }
+import ../rules/family { FamilyQuestion }
 import ../rules/gaps { forecast_gaps }
 import ../rules/sentences { Day, Sentence }
 import ../state
-import ../story/family_notes { silent_promise }
-import ../story/questions { advice, question }
+import ../story/family_questions { silent_promise }
+import ../story/winnies_questions { advice, winnies_question }
 import ./family_note { FamilyNote }
 import ./offers { Offers }
 import ./preview { Preview }
@@ -17,14 +17,16 @@ pub view Desk(today: Day) {
   live is_muddled = not @draft.lines.is_empty() and @reading is :muddled(_)
 
   <div class="desk">
-    <p class="asked"><strong>"“{question(today)}”"</strong>" {advice(state.game.week, today)}"</p>
+    <p class="winnies-question">
+      <strong>"“{winnies_question(today)}”"</strong>" {advice(state.game.week, today)}"
+    </p>
     if not state.missing.is_empty() {
-      <Caution class="shortfall" sentences={state.missing}>
+      <Caution class="missing" sentences={state.missing}>
         <b>"{today.title}'s letter has come back short."</b>
         " No sentence is used twice, and you have already posted:"
       </Caution>
     }
-    if state.game.question() is some(asked) { <AwaitedAnswer asked={asked}/> }
+    if state.game.family_question() is some(question) { <AwaitedAnswer question={question}/> }
     <Offers today={today}/>
     <section class="writing" aria-labelledby="writing-title">
       <h2 id="writing-title">"2. Touch the words that should glow"</h2>
@@ -64,17 +66,17 @@ view Caution(sentences: [Sentence], children: view(), ...div) {
   </div>
 }
 
-view AwaitedAnswer(asked: Question) {
-  live is_answered = asked.is_answered_by(state.game.draft.visible())
+view AwaitedAnswer(question: FamilyQuestion) {
+  live is_answered = question.is_answered_by(state.game.draft.visible())
 
-  <FamilyNote question={asked}>
-    <p class="answer" class.missing={not @is_answered} role="status">
+  <FamilyNote question={question}>
+    <p class="answer" class.unanswered={not @is_answered} role="status">
       if @is_answered {
         <b>"Answered."</b>
-        " With a sentence for {asked.asker.title}, you don't promise to {silent_promise(asked)}."
+        " With a sentence for {question.asker.title}, you don't promise to {silent_promise(question)}."
       } else {
         <b>"Unanswered."</b>
-        " Without a sentence for {asked.asker.title}, you promise to {silent_promise(asked)}."
+        " Without a sentence for {question.asker.title}, you promise to {silent_promise(question)}."
       }
     </p>
   </FamilyNote>

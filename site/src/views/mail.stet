@@ -7,10 +7,10 @@ import ../rules/letter { Letter }
 import ../rules/plots { outing_after }
 import ../rules/sentences { Day }
 import ../state
-import ../story/family_notes { asking }
+import ../story/family_questions { asking }
 import ../story/mishaps { calamity }
 import ../story/openings { opening }
-import ../story/questions { advice, question, reminder }
+import ../story/winnies_questions { advice, reminder, winnies_question }
 import ../story/reply { breakfast_news, gap_warning, lamp_news, silence_news, worries }
 import ./family_note { FamilyNote }
 import ./postscript { Postscript }
@@ -33,16 +33,16 @@ pub view Mail(is_lamp_on: Bool) {
       if not troubles.is_empty() {
         <p class="worry">"I don't like how things stand. {troubles.join(" ")}"</p>
       }
-      <p><strong>{question(@today)}</strong>" {advice(state.game.week, @today)}"</p>
+      <p><strong>{winnies_question(@today)}</strong>" {advice(state.game.week, @today)}"</p>
       if @today is not none and reminder(Day.all[..@posted.size], state.outing) is some(overdue) {
         <p class="overdue">{overdue}</p>
       }
       <p class="greeting signature">"Yours till the rocks melt, Winnie"</p>
       if @today is some(today) { <Postscript day={today} is_lamp_on={is_lamp_on}/> }
-      if state.game.question() is some(asked) {
-        <FamilyNote question={asked}>
+      if state.game.family_question() is some(question) {
+        <FamilyNote question={question}>
           <small>
-            "(Put in a sentence for {asked.asker.title}, or silence will be taken for yes. W.)"
+            "(Put in a sentence for {question.asker.title}, or silence will be taken for yes. W.)"
           </small>
         </FamilyNote>
       }
@@ -76,12 +76,14 @@ view News(earlier: [Letter], latest: Letter) {
   }
 
   after = state.outing.family
+  silences = after.unanswered.filter(it => not @before.family.unanswered.has(it))
 
-  for asked in after.unanswered.filter(it => not @before.family.unanswered.has(it)) key asked {
-    <div class="report silence {asked.asker.name}">
-      <Cameo relative={asked.asker}/>
-      <q>{asking(asked)}</q>
-      <p>{silence_news(asked, @before.family.stage(asked.asker), after.stage(asked.asker))}</p>
+  for question in silences key question {
+    asker = question.asker
+    <div class="report silence {asker.name}">
+      <Cameo relative={asker}/>
+      <q>{asking(question)}</q>
+      <p>{silence_news(question, @before.family.stage(asker), after.stage(asker))}</p>
     </div>
   }
   <p class="lamp-news">"Then I got out the lamp. {lamp_news(latest, @before.losses)}"</p>

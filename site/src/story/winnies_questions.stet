@@ -4,7 +4,7 @@ import ../rules/plan { Topic }
 import ../rules/sentences { Day }
 import ../rules/weeks { Week }
 
-pub table question(day: Day?) -> Str {
+pub table winnies_question(day: Day?) -> Str {
   some(:monday)    => "Where shall we meet?"
   some(:tuesday)   => "Where shall we dig?"
   some(:wednesday) => "What shall I bring?"
@@ -44,6 +44,6 @@ pub fn reminder(days: [Day], outing: Outing) -> Text? {
   // She doesn't blame you for an answer that a mishap may have taken.
   is_reopened = open.any(day => outing.losses.any(loss => loss.order().topic() == topic_of(day)))
   lead = if is_reopened { "And I must ask you again" } else { "And you still haven't told me" }
-  questions = open.map(day => Text(question(day))).join(" ")
+  questions = open.map(day => Text(winnies_question(day))).join(" ")
   "{lead}: {questions} You may have a sentence left over that would do."
 }

@@ -1,7 +1,7 @@
 // The questions that the family adds to Winnie's letters, and what comes of not answering them.
-import ../rules/family { Question }
+import ../rules/family { FamilyQuestion }
 
-pub table asking(question: Question) -> Str {
+pub table asking(question: FamilyQuestion) -> Str {
   :feet     => "Somebody must sit under the table on Saturday, and watch for signaling with the feet. You are the right size. May I put you down?"
   :decoy    => "Require small person to be tethered on moor, as decoy. Bleating an advantage. Will you serve?"
   :jar      => "I have found a jar at the back with no label, dear, and it is humming a little. Would you like to be the one to open it?"
@@ -13,7 +13,7 @@ pub table asking(question: Question) -> Str {
 }
 
 // What they will understand silence to have promised.
-pub table silent_promise(question: Question) -> Str {
+pub table silent_promise(question: FamilyQuestion) -> Str {
   :feet     => "watch everybody's feet"
   :decoy    => "bleat on the moor"
   :jar      => "open the jar that hums"
@@ -24,7 +24,7 @@ pub table silent_promise(question: Question) -> Str {
   :longship => "go down with the longship"
 }
 
-pub table reaction_to_silence(question: Question) -> Str {
+pub table reaction_to_silence(question: FamilyQuestion) -> Str {
   :feet     => "Aunt Honoria had your letter read twice, found no refusal in it, and has ordered you a cushion."
   :decoy    => "The Colonel says that the best men never make a fuss about volunteering, and has bought the tether."
   :jar      => "Granny says that you were always too shy to ask for things, and is keeping it for you in a bucket of sand."
