@@ -141,7 +141,7 @@ test "random weeks agree with the model, in the forecast and in her reply" {
       tries = if model.posted < unmarked_days { 0 } else { rng.below(80) }
       write_in(edit game, draw_letter(game.offered(), tries, edit rng))
       is_accepted = model.post(game.draft)
-      expect (game.reading() is :muddled(:ruled_out(_))) == not is_accepted
+      expect (game.reading() is :refused(_)) == not is_accepted
       expect_agreement(game.forecast(), model)
       expect game.post()
       model.suffer()

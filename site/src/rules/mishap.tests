@@ -44,7 +44,7 @@ test "the forecast doesn't give a mishap away, and no earlier answer returns aft
 test "she refuses the whole of a message that orders a lost thing, if it has no other fault" {
   var game = played(unmarked(), week: :wet)
   write_in(edit game, written([(:wait, "wait"), (:bridge, "bridge"), (:dawn, "dawn")]))
-  expect game.reading() == :muddled(:ruled_out(:flooded(:bridge)))
+  expect game.reading() == :refused(:flooded(:bridge))
   expect game.forecast().plan == Plan {}
   game.add(:lock)
   game.toggle(:lock, 4)

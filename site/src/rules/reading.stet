@@ -4,7 +4,7 @@ import ./letter { Word }
 import ./mishap { Loss }
 import ./plan { Order }
 
-// Why she can't act on a message. Each Text is one of its words.
+// Why she can't understand a message. Each Text is one of its words.
 pub type Muddle =
   | blank
   | only_fillers
@@ -14,9 +14,9 @@ pub type Muddle =
   | unfinished(verb: Text)
   | mismatch(verb: Text, thing: Text)
   | torn(Order, Order)
-  | ruled_out(Loss)
 
-pub type Reading = understood(List<Order>) | muddled(Muddle)
+// Her three verdicts. She refuses a message that makes sense, but orders something that is lost.
+pub type Reading = understood(List<Order>) | refused(Loss) | muddled(Muddle)
 
 // She acts on all of a message or on none of it.
 pub fn Reading.orders(self) -> List<Order> {
@@ -144,10 +144,10 @@ spec fn is_fair_complaint(words: [Word], muddle: Muddle) -> Bool {
       and first != second
       and spells_out(words, first)
       and spells_out(words, second)
-    :ruled_out(_) => false
   }
 }
 
+// What she makes of the words alone, which is never a refusal.
 pub fn understand(words: [Word]) -> Reading {
   // She understands every good message, and no other.
   claim (result is :understood(_)) == is_good(words)
@@ -176,7 +176,10 @@ pub fn understand(words: [Word]) -> Reading {
   // She never says that she understands, only to do nothing, or to undo one order with the next.
   claim if result is :understood(orders) { not orders.is_empty() and has_one_to_a_topic(orders) }
 
-  claim if result is :muddled(muddle) { is_fair_complaint(words, muddle) }
+  // Any other message muddles her, and the fault that she finds in it is really there.
+  claim if not is_good(words) {
+    result is :muddled(muddle) and is_fair_complaint(words, muddle)
+  }
 
   var orders = List<Order>()
   var latest: (Int, Verb)? = none
@@ -246,16 +249,14 @@ pub fn consider(words: [Word], losses: [Loss]) -> Reading {
   // She refuses just the messages that she understands and that order a lost thing, and names it.
   spec plain = understand(words)
   claim if any loss in losses { plain.orders().has(loss.order()) } {
-    result is :muddled(:ruled_out(named))
-      and losses.has(named)
-      and plain.orders().has(named.order())
+    result is :refused(named) and losses.has(named) and plain.orders().has(named.order())
   } else {
     result == plain
   }
 
   reading = understand(words)
   loss = losses.first_where(it => reading.orders().has(it.order())) else return reading
-  :muddled(:ruled_out(loss))
+  :refused(loss)
 }
 
 // An earlier order that answers the same question differently.

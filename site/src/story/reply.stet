@@ -43,7 +43,7 @@ pub fn silence_news(question: FamilyQuestion, from: Stage, to: Stage) -> Text {
 pub fn lamp_news(letter: Letter, losses: [Loss]) -> Text {
   // Whatever her complaint, she repeats it and owns up to doing nothing.
   spec seen = consider(letter.hidden(), losses)
-  claim if seen is :muddled(_) {
+  claim if seen is not :understood(_) {
     result.contains(thought(seen)) and result.ends_with("So I have done nothing.")
   }
 
@@ -51,7 +51,7 @@ pub fn lamp_news(letter: Letter, losses: [Loss]) -> Text {
   match reading {
     :understood(orders) =>
       orders.map(order => "We {order.phrase()}. {preparation(order)}").join(" ")
-    :muddled(_) => "I sat in the boot cupboard for an hour, thinking, “{thought(reading)}” So I have done nothing."
+    :refused(_) | :muddled(_) => "I sat in the boot cupboard for an hour, thinking, “{thought(reading)}” So I have done nothing."
   }
 }
 

@@ -8,6 +8,7 @@ pub fn thought(reading: Reading) -> Text {
 
   match reading {
     :understood(orders) => "Right! We {orders.map(order => order.phrase()).join(", and ")}."
+    :refused(loss) => "We can't {loss.order().phrase()}. {objection(loss)}"
     :muddled(muddle) => puzzlement(muddle)
   }
 }
@@ -23,7 +24,6 @@ fn puzzlement(muddle: Muddle) -> Text {
     :unfinished(verb) => "‘{verb}’… Where? What? Who? Each verb needs a thing of its own after it."
     :mismatch(verb, thing) => "‘{verb}’ and ‘{thing}’? Those don't go together."
     :torn(first, second) => "Do we {first.phrase()} or {second.phrase()}? We can't do both."
-    :ruled_out(loss) => "We can't {loss.order().phrase()}. {objection(loss)}"
   }
 }
 

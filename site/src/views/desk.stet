@@ -14,7 +14,7 @@ import ./sheet { Sheet }
 pub view Desk(today: Day) {
   live draft = state.game.draft
   live reading = state.game.reading()
-  live is_muddled = not @draft.lines.is_empty() and @reading is :muddled(_)
+  live is_in_vain = not @draft.lines.is_empty() and @reading is not :understood(_)
 
   <div class="desk">
     <p class="winnies-question">
@@ -50,7 +50,7 @@ pub view Desk(today: Day) {
         <button class="quiet" on.click={state.read_again()}>"Read her letter again"</button>
         <button class="seal" disabled={@draft.lines.is_empty()} on.click={state.post()}>
           <Icon name={icons.mail}/>
-          if @is_muddled { "Post it anyway" } else { "Post the letter" }
+          if @is_in_vain { "Post it anyway" } else { "Post the letter" }
         </button>
       </div>
     </section>

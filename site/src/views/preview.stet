@@ -33,9 +33,9 @@ pub view Preview(letter: Letter, reading: Reading, forecast: Outing, gaps: [Gap]
 }
 
 table verdict(reading: Reading) -> Str {
-  :understood(_)          => "She will understand"
-  :muddled(:ruled_out(_)) => "She will refuse"
-  :muddled(_)             => "She won't understand"
+  :understood(_) => "She will understand"
+  :refused(_)    => "She will refuse"
+  :muddled(_)    => "She won't understand"
 }
 
 // The ink goes on a word, and not on the punctuation after it.
