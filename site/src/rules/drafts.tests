@@ -35,7 +35,7 @@ pub fn played(letters: [Letter], week: Week = :first) -> Game {
   var game = Game(week: week)
   for letter in letters {
     write_in(edit game, letter)
-    expect game.post()
+    expect game.post() is not none
   }
 
   game

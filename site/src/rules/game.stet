@@ -10,6 +10,7 @@ import ./plots { day_after, in_spite_of, keeps_clear_of_losses, on_arrival, outi
 import ./reading { Reading, consider }
 import ./sentences { Day, Sentence }
 import ./weeks { Week }
+import ./writing { brings_back, writing_for }
 
 // Play keeps to these rules, and a saved game that breaks one can't be read.
 pub type Game {
@@ -107,8 +108,6 @@ pub fn heard_in(letters: [Letter]) -> List<Sentence> {
   letters.flat_map(letter => letter.visible())
 }
 
-pub fn Game.has_posted(self, sentence: Sentence) -> Bool { heard_in(@sent).has(sentence) }
-
 // Where the letters that have been posted leave both plots.
 pub fn Game.outing(self) -> Outing { outing_after(@week, @sent) }
 
@@ -168,22 +167,16 @@ pub fn Game.toggle(edit self, sentence: Sentence, position: Int) {
   @draft.toggle(sentence, position)
 }
 
-// Posts the draft, and puts on the desk any letter that was put aside for the next day. Returns
-// false if the sheet is empty or the week is over.
-pub fn Game.post(edit self) -> Bool {
-  claim result == (old @today() is not none and not (old @draft).lines.is_empty())
-  claim if result { @sent == old @sent + [old @draft] } else { identical(self, old self) }
+// Posts the draft, and puts on the desk any letter that was put aside for the next day. Returns the
+// sentences that it comes back without, or none if the sheet is empty or the week is over.
+pub fn Game.post(edit self) -> List<Sentence>? {
+  spec was_posted = result is not none
+  claim was_posted == (old @today() is not none and not (old @draft).lines.is_empty())
+  claim if was_posted { @sent == old @sent + [old @draft] } else { identical(self, old self) }
 
   // The new draft is what was put aside for its day, but for any sentence that has been posted
   // since.
-  claim if result {
-    spec waiting = if @today() is some(day) { (old @aside).get(day) } else { none }
-    if waiting is some(letter) {
-      @draft.lines == letter.lines.filter(line => not heard_in(@sent).has(line.sentence))
-    } else {
-      @draft.lines.is_empty()
-    }
-  }
+  claim if result is some(missing) { brings_back(old self, self, missing) }
 
   // That letter is no longer put aside, and the others still are.
   claim every day: Day {
@@ -191,12 +184,12 @@ pub fn Game.post(edit self) -> Bool {
   }
 
   // What you were shown before posting is what happens, and then any mishap.
-  claim if result {
+  claim if was_posted {
     @outing() == in_spite_of(mishap_on(@week, @today()), old @forecast())
   }
 
-  claim if result { @outing().family == (old @forecast()).family }
-  claim if result {
+  claim if was_posted { @outing().family == (old @forecast()).family }
+  claim if was_posted {
     spec struck = if mishap_on(@week, @today()) is none { none } else { @outing().losses.last() }
     every topic: Topic {
       spec is_reopened = struck is some(loss) and loss.order().topic() == topic
@@ -206,34 +199,27 @@ pub fn Game.post(edit self) -> Bool {
   }
 
   // Saturday is just as Friday's desk showed it, and so has the same stars.
-  claim if old @today() == :friday and result { @outing() == old @forecast() }
+  claim if old @today() == :friday and was_posted { @outing() == old @forecast() }
 
   // What is lost stays lost, and only a mishap that was due adds to it.
   claim every loss in (old @outing()).losses { @outing().losses.has(loss) }
-  claim if result {
+  claim if was_posted {
     spec mishaps = if mishap_on(@week, @today()) is none { 0 } else { 1 }
     @outing().losses.size == (old @outing()).losses.size + mishaps
   }
 
   // The family hears every sentence, whether or not Winnie understands a thing.
-  claim if result {
+  claim if was_posted {
     @outing().family.heard == (old @outing()).family.heard + (old @draft).visible()
   }
 
-  if @today() is none or @draft.lines.is_empty() { return false }
+  if @today() is none or @draft.lines.is_empty() { return none }
   @sent.push(replace(edit @draft, Letter()))
-  if day_after(@sent.size) is some(day) and @aside.swap_remove(day) is some(waiting) {
-    @draft = waiting.except_for(heard_in(@sent))
-  }
-
-  true
-}
-
-// What the player has written for a day, whether it is posted, on the desk or put aside.
-pub spec fn writing_for(game: Game, day: Day) -> [Line] {
-  if Int(day) < game.sent.size { return game.sent[Int(day)].lines }
-  if Int(day) == game.sent.size { return game.draft.lines }
-  if game.aside.get(day) is some(letter) { letter.lines } else { [] }
+  next_day = day_after(@sent.size) else return []
+  returning = @aside.swap_remove(next_day) else return []
+  used = heard_in(@sent)
+  @draft = returning.except_for(used)
+  returning.visible().filter(sentence => used.has(sentence))
 }
 
 // The last letter becomes the draft again, and the draft is put aside for its own day.

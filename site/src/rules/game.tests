@@ -6,7 +6,7 @@ import ./valley { Site }
 fn after_monday() -> Game {
   var game = Game()
   write_in(edit game, written([(:meet_beast, "meet"), (:bridge, "bridge")]))
-  expect game.post()
+  expect game.post() is not none
   game
 }
 
@@ -48,7 +48,7 @@ test "every site can be dug for four stars, with sentences that are on offer" {
     for next in perfect_week(site) {
       expect next.visible().all(sentence => game.offered().has(sentence))
       write_in(edit game, next)
-      expect game.post()
+      expect game.post() is not none
     }
 
     outing = game.outing()
@@ -112,7 +112,7 @@ test "going back puts aside a letter for each day, and posting brings each back 
   for _ in 0..5 { game.take_back() }
   expect Day.all.map(day => copy game.aside.get(day)) == [none, week[1], week[2], week[3], week[4]]
   for day, letter in week {
-    expect game.draft == letter and game.aside.size == 4 - day and game.post()
+    expect game.draft == letter and game.aside.size == 4 - day and game.post() is not none
   }
 
   expect game == played(week)
@@ -130,7 +130,8 @@ test "a letter comes back without the sentences that were posted while it was pu
   // Writing a sentence and striking it out again costs nothing.
   game.add(:mill)
   if not is_posted { game.remove(:mill) }
-  expect game.post() and game.draft == written(left) and game.aside.is_empty()
+  expect game.post() == if is_posted { some([Sentence.mill]) } else { some([]) }
+  expect game.draft == written(left) and game.aside.is_empty()
 }
 
 test "a letter whose every sentence has been posted comes back as an empty sheet" {
@@ -138,7 +139,7 @@ test "a letter whose every sentence has been posted comes back as an empty sheet
   write_in(edit game, written([(:wait, "wait")]))
   game.take_back()
   game.add(:wait)
-  expect game.post() and game.draft == Letter() and game.aside.is_empty()
+  expect game.post() == some([:wait]) and game.draft == Letter() and game.aside.is_empty()
 }
 
 test "a saved letter loads only if it could have been put aside" {

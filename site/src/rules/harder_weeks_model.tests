@@ -143,7 +143,7 @@ test "random weeks agree with the model, in the forecast and in her reply" {
       is_accepted = model.post(game.draft)
       expect (game.reading() is :refused(_)) == not is_accepted
       expect_agreement(game.forecast(), model)
-      expect game.post()
+      expect game.post() is not none
       model.suffer()
       expect_agreement(game.outing(), model)
       if not is_accepted { refusals += 1 }

@@ -35,7 +35,7 @@ test "the forecast doesn't give a mishap away, and no earlier answer returns aft
   var game = played(usual_week()[..2], week: :wet)
   write_in(edit game, written([(:meet_author, "meet"), (:mill, "mill")]))
   expect game.forecast().plan.meeting == :mill and game.forecast().losses == []
-  expect game.post()
+  expect game.post() is not none
   expect game.outing().plan.meeting is none and game.outing().losses == [:flooded(:mill)]
   game.take_back()
   expect game.outing().plan.meeting == :bridge and game.outing().losses == []

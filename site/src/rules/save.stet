@@ -2,9 +2,13 @@
 // shows. A step that posts or destroys a letter is therefore told what the player saw.
 import json { Json }
 import ./cabinet { Cabinet }
-import ./game { Game, writing_for }
+import ./game { Game }
 import ./sentences { Day, Sentence }
 import ./weeks { Week }
+import ./writing {
+  costs_what_was_at_stake, follow_the_sentences, is_posted, names_what_is_gone, spares_other_days,
+  writing_for,
+}
 
 pub type Saved {
   pub readonly game: Game = Game(),
@@ -59,21 +63,6 @@ spec fn holds_find_of(cabinet: Cabinet, game: Game) -> Bool {
     and kept >= saturday.stars()
     and cabinet.by_week.get(game.week) is some(best)
     and best >= saturday.stars()
-}
-
-// Whether a day's letter has a sentence that it can still post.
-spec fn can_post(game: Game, day: Day, sentence: Sentence) -> Bool {
-  is_written(game, day, sentence) and not is_posted(game, sentence)
-}
-
-spec fn is_posted(game: Game, sentence: Sentence) -> Bool {
-  any letter in game.sent {
-    any line in letter.lines { line.sentence == sentence }
-  }
-}
-
-spec fn is_written(game: Game, day: Day, sentence: Sentence) -> Bool {
-  any line in writing_for(game, day) { line.sentence == sentence }
 }
 
 pub Saved is Json
@@ -134,71 +123,18 @@ pub fn Saved.choose(edit self, week: Week) -> Bool {
 pub fn Saved.post(edit self, seen: Game) -> Bool {
   claim result == (old @game == seen and not seen.draft.lines.is_empty())
   claim if result { @game.sent == seen.sent + [seen.draft] } else { identical(self, old self) }
+  claim spares_other_days(old @game, @game)
+  claim if result { costs_what_was_at_stake(seen, @game) }
+  claim if result { names_what_is_gone(seen, @game, @missing) }
 
-  // Only the letter that comes back to the desk can lose anything.
-  claim every day: Day {
-    @game.today() == day or writing_for(@game, day) == writing_for(old @game, day)
-  }
-
-  // Posting costs another day's letter the sentences that the desk warned of, and no others.
-  claim every day: Day {
-    every sentence: Sentence {
-      spec is_lost = can_post(seen, day, sentence) and not can_post(@game, day, sentence)
-      if result {
-        seen.at_stake(day).has(sentence) == (is_lost and seen.today() != day)
-      }
-    }
-  }
-
-  // The next desk names just the sentences that were written for it and aren't on its sheet.
-  claim every sentence: Sentence {
-    spec is_gone = @game.today() is some(day)
-      and is_written(seen, day, sentence)
-      and not is_written(@game, day, sentence)
-    if result { @missing.has(sentence) == is_gone }
-  }
-
-  // The reason that it gives is true.
+  // The reason that the desk gives for a missing sentence is true.
   claim if result {
     every sentence in @missing { is_posted(@game, sentence) }
   }
 
-  if @game != seen or not @game.post() { return false }
-
-  // Posting uses up just the draft's sentences, and the next draft loses those that are used up.
-  prove every sentence: Sentence {
-    is_posted(@game, sentence) == (is_posted(seen, sentence) or seen.draft.visible().has(sentence))
-  }
-
-  prove every day: Day {
-    if seen.today() == day { seen.at_stake(day).is_empty() }
-  }
-
-  prove every sentence in seen.draft.visible() { not is_posted(seen, sentence) }
-  prove every day: Day {
-    every sentence: Sentence {
-      if Int(day) > seen.sent.size {
-        is_written(seen, day, sentence)
-          == (seen.aside.get(day) is some(letter) and letter.visible().has(sentence))
-      }
-    }
-  }
-
-  prove every day: Day {
-    every sentence: Sentence {
-      if @game.today() == day {
-        is_written(@game, day, sentence)
-          == (is_written(seen, day, sentence) and not is_posted(@game, sentence))
-      }
-    }
-  }
-
-  @missing = if @game.today() is some(day) and seen.aside.get(day) is some(waiting) {
-    waiting.visible().filter(sentence => @game.has_posted(sentence))
-  } else {
-    []
-  }
-
+  if @game != seen { return false }
+  @missing = @game.post() else return false
+  proof follow_the_sentences(seen, @game, @missing)
   @is_reading = true
   true
 }
