@@ -237,7 +237,8 @@ pub fn Game.take_back(edit self) {
     @aside.get(day) == if is_put_aside { some(old @draft) } else { (old @aside).get(day) }
   }
 
-  // No writing is thrown away, or moved to another day.
+  // No writing is thrown away, or moved to another day. Saved claims this of its steps too, but the
+  // proof of take_back_and_post_again needs it here.
   claim every day: Day { writing_for(self, day) == writing_for(old self, day) }
 
   today = @today()

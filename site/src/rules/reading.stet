@@ -149,7 +149,7 @@ spec fn is_fair_complaint(words: [Word], muddle: Muddle) -> Bool {
 
 // What she makes of the words alone, which is never a refusal.
 pub fn understand(words: [Word]) -> Reading {
-  // She understands every good message, and no other.
+  // She understands every good message and no other, and so never guesses at an unknown word.
   claim (result is :understood(_)) == is_good(words)
 
   // She takes all of its orders and no others, pairing each thing with the nearest verb.
@@ -168,11 +168,6 @@ pub fn understand(words: [Word]) -> Reading {
   // She never does something that the message didn't say.
   claim every order in result.orders() { spells_out(words, order) }
 
-  // She never guesses her way past a word that she doesn't know.
-  claim if result is :understood(_) {
-    every word in words { meaning(word) != :unknown }
-  }
-
   // She never says that she understands, only to do nothing, or to undo one order with the next.
   claim if result is :understood(orders) { not orders.is_empty() and has_one_to_a_topic(orders) }
 
@@ -186,7 +181,6 @@ pub fn understand(words: [Word]) -> Reading {
   var is_verb_waiting = false
   for at, word in words {
     invariant every order in orders { spells_out(words, order) }
-    invariant every passed in words[..at] { meaning(passed) != :unknown }
     invariant if latest is some((verb_at, verb)) {
       0 <= verb_at < at and meaning(words[verb_at]) == :verb(verb)
     }

@@ -149,8 +149,6 @@ pub fn Saved.take_back(edit self) -> Bool {
     identical(self, old self)
   }
 
-  claim every day: Day { writing_for(@game, day) == writing_for(old @game, day) }
-
   if @game.sent.is_empty() { return false }
   @keep_find()
   @game.take_back()
