@@ -57,7 +57,15 @@ body { background: #1d3833 }
 
 #screen { display: grid; grid-template-columns: minmax(0, 1fr) clamp(19rem, 27vw, 24rem); align-items: start; gap: 1.5rem; outline: 0 }
 
-/* Here and in the views' sheets, a window is measured in em, since a larger font leaves less room. */
+/*
+ * Here and in the views' sheets, a window is measured in em, since a larger font leaves less room.
+ * A media query can't use a variable, so these sizes are written out wherever they are needed:
+ *
+ *   65.625em  1050 px at the usual 16 px font. Any narrower, and the notebook goes below the screen.
+ *   45em      720 px, or a phone. The desk has one column.
+ *   19em      the short side of a phone with a large font. It is 456 px at a 24 px font, but only
+ *             304 px at the usual one, which is narrower than any phone.
+ */
 @media (max-width: 65.625em) {
   #screen { grid-template-columns: minmax(0, 1fr) }
 }

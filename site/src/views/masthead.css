@@ -12,6 +12,7 @@ li[aria-current="step"] { border-color: var(--desk); background: var(--brass); c
 .lamp { border-color: #a98bff; background: #3b1d8a; color: #f0e9ff }
 .lamp[aria-pressed="true"] { background: #e3d6ff; box-shadow: 0 0 30px 10px #9160ff; color: #2b1466 }
 
+/* On an upright phone with a large font, the days need two rows. */
 @media (max-width: 19em) {
   ol { display: grid; grid-template-columns: repeat(3, auto) }
 }

@@ -26,6 +26,7 @@ h3 small { font-size: 0.85rem; font-style: italic; font-weight: 400; letter-spac
 .loss { margin: -0.7rem 0 0.7rem; color: var(--alarm); line-height: 1.35 }
 .loss::before { content: "×"; display: inline-block; width: 1.2rem; font-weight: 700 }
 
+/* On an upright phone with a large font, each relative's promises need a line. */
 @media (max-width: 19em) {
   .promises { grid-template-columns: 1fr }
 }

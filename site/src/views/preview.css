@@ -1,6 +1,6 @@
-/* With no box of its own, the preview lets its top half follow the window up the whole desk. */
-.preview { --inset: 1.1rem; display: contents; color: #e6ddff }
-.glance { --faint-ink: #a898dc; --secret: #ffe08a; position: sticky; top: var(--preview-top); bottom: 0; z-index: 1 }
+/* desk.css has the preview follow the window. That leaves it no box, so each part paints its own. */
+.preview { --inset: 1.1rem; color: #e6ddff }
+.glance { --faint-ink: #a898dc; --secret: #ffe08a }
 .gist, .glance .stars, .remarks { padding: 0.6rem var(--inset); border: 1px solid #8f6bff66; background: #1a0e3d }
 .gist {
   display: flex;
@@ -21,15 +21,12 @@ p { margin: 0 }
 .verdict { color: #ffb9a8; font-size: 0.9rem; font-weight: 700 }
 .understood .verdict { color: var(--glow) }
 
-/* A long message scrolls, so as not to bury the words that would shorten it. */
 .message {
   flex: 1 0 100%;
   min-width: 0;
   min-height: 1lh;
-  max-height: 20dvh;
   margin: 0 calc(-1 * var(--inset));
   padding: 0 var(--inset);
-  overflow-y: auto;
   color: var(--glow);
   font-size: 1.6rem;
   letter-spacing: 0.06em;
@@ -51,12 +48,7 @@ p { margin: 0 }
   .message { font-size: 1.15rem }
 }
 
+/* On an upright phone with a large font, the stars need a line each. */
 @media (max-width: 19em) {
   .glance .stars { grid-template-columns: auto }
-}
-
-/* With very little room, her verdict and the message follow the window without the stars. */
-@media (max-height: 19em), (max-width: 19em) and (max-height: 30em) {
-  .glance { display: contents }
-  .gist { position: sticky; top: var(--preview-top); bottom: 0; z-index: 1 }
 }

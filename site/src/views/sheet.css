@@ -43,6 +43,7 @@ footer { display: flex; flex-wrap: wrap-reverse; column-gap: 0.8rem; align-items
 footer .greeting { margin-inline-start: auto }
 footer small { color: var(--faint-ink) }
 
+/* On an upright phone with a large font, the words need the paper's margins. */
 @media (max-width: 19em) {
   .sheet { padding-inline: 0.3rem }
 }
