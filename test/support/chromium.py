@@ -1,5 +1,4 @@
 """Plays the built site in Chromium, with the settings that a page test has no way to change."""
-import base64
 import contextlib
 import functools
 import http.server
@@ -11,13 +10,6 @@ import subprocess
 import sys
 import tempfile
 import threading
-
-# A letter is a list of sentences, each with the words to mark in it, or "*" for them all.
-USUAL_START = [
-    [("wait", "wait"), ("bridge", "bridge")],
-    [("dig_tables", "dig"), ("quarry", "quarry")],
-    [("pack", "pack"), ("hammer", "hammer")],
-]
 
 
 class QuietFiles(http.server.SimpleHTTPRequestHandler):
@@ -128,11 +120,6 @@ class Tab:
 
     def picture(self, **options):
         return self.call("Page.captureScreenshot", **options)["data"]
-
-    def screenshot(self, name, **options):
-        os.makedirs("tmp/screenshots", exist_ok=True)
-        with open(f"tmp/screenshots/{name}.png", "wb") as file:
-            file.write(base64.b64decode(self.picture(**options)))
 
 
 def finish(faults):

@@ -1,7 +1,6 @@
 """A tour of every screen, with each thing that it can show."""
-from .chromium import USUAL_START
+from .letters import BORROWED_FROM_THURSDAY, LONG_WEDNESDAY, USUAL_START, WET_FRIDAY, WET_THURSDAY
 
-THURSDAY = [("meet_author", "meet"), ("mill", "mill"), ("start", "start"), ("dark", "dark")]
 TAKE_BACK = [".desk .actions .quiet", ".mail .actions .quiet"]
 SEAL = ".actions .seal"
 
@@ -17,7 +16,7 @@ def tour(tab):
     tab.press("header .quiet:has(+ .lamp)")
     yield "the codebook"
 
-    tab.begin("wet", USUAL_START + [THURSDAY], [("help_hunt", "help him")])
+    tab.begin("wet", USUAL_START + [WET_THURSDAY], WET_FRIDAY)
     tab.press(SEAL)
     yield "her Saturday letter"
     for scene in ["the meeting", "the dig", "the homecoming"]:
@@ -30,7 +29,7 @@ def tour(tab):
     tab.press("header .lamp")
     yield "a full desk under the lamp"
     tab.press("header .lamp", *TAKE_BACK, ".offers summary")
-    tab.write([("meet_author", "*"), ("mill", "*")])
+    tab.write(BORROWED_FROM_THURSDAY)
     yield "a desk that warns of a later letter"
     tab.press(SEAL)
     yield "her letter about the flood"
@@ -38,7 +37,7 @@ def tour(tab):
     yield "a letter that has come back short"
 
     tab.begin("worst", USUAL_START[:2])
-    tab.write([("meet_beast", "*"), ("lock", "*"), ("cave", "*"), ("pick", "*")])
+    tab.write(LONG_WEDNESDAY)
     yield "a very long message"
     tab.ask("localStorage.setItem", "letters-under-the-lamp", "[1]")
     tab.call("Page.navigate", url=tab.address)

@@ -3,13 +3,13 @@
 import sys
 
 sys.dont_write_bytecode = True
-from support.chromium import USUAL_START, finish, open_tab
-from support.screens import THURSDAY
+from support.chromium import finish, open_tab
+from support.letters import USUAL_START, WET_THURSDAY
 
 faults = []
 with open_tab() as tab:
     tab.set_window(1280, 1200)
-    tab.begin("wet", USUAL_START, THURSDAY)
+    tab.begin("wet", USUAL_START, WET_THURSDAY)
     for theme in ["light", "dark"]:
         tab.set_colors(forced=theme)
         picture = tab.picture()

@@ -3,12 +3,8 @@
 import sys
 
 sys.dont_write_bytecode = True
-from support.chromium import USUAL_START, finish, open_tab
-
-SEVEN_WORDS = [
-    ("meet_author", "meet"), ("mill", "beside the mill"), ("start", "start at"), ("dark", "dark"),
-]
-EVERY_WORD = [("meet_beast", "*"), ("lock", "*"), ("meet_author", "*"), ("bridge", "*")]
+from support.chromium import finish, open_tab
+from support.letters import LONG_MONDAY, SEVEN_WORDS, USUAL_START
 
 
 def click(tab, selector, index=0):
@@ -38,7 +34,7 @@ def try_seven_words(tab):
 
 
 def try_every_word(tab):
-    tab.begin("first", draft=EVERY_WORD)
+    tab.begin("first", draft=LONG_MONDAY)
     for left in range(54, 0, -1):
         assert tab.ask("count", ".word[aria-pressed=true]") == left
         click(tab, ".word[aria-pressed=true]")
