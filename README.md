@@ -1,83 +1,159 @@
 # Letters Under the Lamp
 
-A comedy in five letters. You and Winnie are planning a rock-collecting expedition for Saturday, but
-all her post is read aloud at breakfast. So you write something innocent, and mark the words that
-will glow under her ultraviolet lamp. She acts on those. Her family acts on the letter.
+This is a comedy in five letters, played on a web page. You and Winnie are planning a rock-collecting
+expedition for Saturday, but all her post is read aloud at breakfast. So you write something innocent,
+and mark the words that will glow under her ultraviolet lamp. She acts on those words, her family acts
+on the letter, and on Saturday the two plots collide.
 
-    stet run --watch    # serves the page at http://127.0.0.1:8080
-    stet test           # runs the tests, and with --scripts those in test/ too
-    stet prove          # proves the claims
+To play, run this and open http://127.0.0.1:8080. It needs Stet, and node 22.15 or later.
 
-It is written in Stet, whose pages are experimental, and has only been tried in Chromium.
+    stet run --watch
 
-## How to play
+## Your first letter
 
-1. Read Winnie's question. Switch on the **Lamp** to see the hint in her postscript.
-2. Choose up to four sentences, drag them into order, and touch the words that should glow. She
-   needs a verb and then a thing, as in MEET BRIDGE. The **Codebook** has her words.
-3. Check what she will make of it, and watch the map. Every sentence grows one relative's scheme,
-   which spreads over the places where you might meet or dig.
-4. On Saturday the plots collide. There is a star each for a clean getaway, an undisturbed dig, the
-   right tool, and getting a relative's whole crowd to dig for you.
+1. Winnie asks, "Where shall we meet?" Press **Write back**.
+2. Choose "I can hardly wait to taste Granny's damson jam again."
+3. Choose "I have always longed for Aunt Honoria to teach me bridge."
+4. On the sheet, touch **wait** and **bridge**. The preview, "Under her lamp", shows WAIT BRIDGE and
+   says, "Right! We meet at the bridge."
+5. Press **Post the letter**.
 
-Unused sentences stay on offer, so a later letter can change the plan, and a posted letter can be
-taken back. The browser saves the week, any letters that are put aside, your best find of each of the
-four minerals, and your best stars in each of the five weeks.
+Her reply says, "We meet at the bridge. I have hidden two buns under the second arch." But the family
+has heard the rest. Granny "will just do a pan or two of jam on Saturday", and Aunt Honoria has sent
+for the cards: "There is to be a small card party on Saturday." Both schemes are now circles on the
+map. Now switch on the **Lamp**, and her postscript gives you a hint: "spread your promises thinly".
 
-## Taking a letter back
+## The rules
 
-Taking a letter back asks nothing, and puts the draft aside for its own day, unless the sheet is
-empty. The row of days flags each day that has such a letter. When posting brings that day round
-again, the letter is the draft once more, marks and all, and is no longer put aside. Until then it
-counts for nothing with Winnie, her family or the forecast, and only you ever post it.
+### Letters
 
-These letters outlast a reload and a change of week, so taking them all back keeps them for another
-week. The list of weeks says so once a letter is posted. An older save has none. Starting over burns
-them, and is offered whenever a letter is posted or put aside. "Begin another week", at the homecoming,
-does the same. Both ask first, and say what will be burned and how to keep it.
+You post one letter a day, from Monday to Friday. It has one to four sentences, which you can drag
+into order or strike out. Each day offers new sentences, and the unused ones stay on offer, so a later
+letter can change the plan. No sentence is posted twice. The hidden message is exactly the marked
+words, in their written order.
 
-No sentence is used twice, and that outranks "marks and all". A letter that is put aside doesn't
-reserve its sentences, so an earlier letter may use one. While the draft does, the desk warns of it
-just above the button that posts, and names the day and the sentence. If that has been posted when
-the later letter's day comes, the later one comes back without it, and taking the earlier letter back
-then doesn't restore it. Its desk says which sentences are missing and why, in every tab, until a
-letter is posted or taken back, or you start over.
+### Winnie
 
-## The harder weeks
+Each day she asks one question about the plan, and hides a hint in her postscript. She knows just the
+words in the **Codebook**, whatever their capitals, stops or possessives. She understands a message
+just when she knows all its words, it has a verb, every verb is followed by a thing, every thing suits
+the nearest verb before it, and no two orders disagree. Unless a mishap has ruled one out, she then
+takes all of its orders and no others. On each question she follows the latest.
 
-Newcomers begin in the first week. Any week can be chosen while no letter is posted, which keeps the
-draft, and starting over keeps the choice. The list shows each week's best stars, recorded whenever a
-find is kept. The cabinet is shared. A save from before there were five weeks opens in the first,
-whose best is that cabinet's best.
+You can still post any other message. She does none of it, and her reply repeats her complaint and
+says that she has done nothing.
 
-| Week | Starts at stage 2, with no promises | Mishap, and the day of her letter |
+### The family
+
+The family responds only to the visible letter. Each sentence is matched by hand to a relative and a
+reaction, and grows that relative's scheme by one stage, up to the fifth. A scheme spreads over the
+places where you might meet or dig, and stops while its owner rests.
+
+### The preview and her warnings
+
+Before you post, the desk gives her verdict on the message, and her words open with "Right!" just when
+she will act. It also forecasts the plan, the schemes and the stars. Posting brings about just that,
+apart from any mishap, so Saturday gives the stars that Friday's desk showed.
+
+Since she knows both plots, she warns of every star that will be lost, unless that is because the plan
+has no dig, no meeting place, no tool or nobody to join. Her warnings come true, unless a later letter
+or a mishap changes things. On Friday she first warns of nowhere to dig, nowhere to meet and no tool,
+in that order and each with its cost, and says once that a leftover sentence may do. Her Saturday
+letter repeats those that still apply, without the hint. A missing hour or disguise gets no warning.
+
+### Saturday
+
+There is a star each for a clean getaway, an undisturbed dig, the right tool, and getting a relative's
+whole crowd to dig for you. You are held up at the meeting place, or interrupted at the dig, by just
+those whose schemes cover it and who aren't resting, unless you avoid them, or join them at the dig.
+The path between the two is safe. Joining or avoiding never moves a scheme, and the relatives react to
+whoever they see without learning of the message.
+
+The day has three scenes, which a reload starts again. The last is the homecoming, at night, with
+breakfast cleared away. With no dig there are no stars, and the find is gravel.
+
+### The cabinet
+
+The cabinet has your best find of each of the four minerals, from any week, and the list of weeks
+shows each week's best stars. Both are recorded when a find is kept, and play never worsens either.
+A find is kept at the homecoming, or sooner if you start over or take Friday's letter back after
+setting out. Before setting out there is none to keep, and gravel is never kept.
+
+### The five weeks
+
+Newcomers begin in the first week. You can choose any week while no letter is posted, which opens its
+first letter and keeps your draft. After that the list stays in sight, but is switched off. Every week
+can be played for four stars, and in the first so can every site.
+
+| Harder week | Starts at stage 2, with no promises | Mishap, and the day of her letter |
 |-|-|-|
 | Wet | Granny | A flood takes the meeting place (Thursday) |
 | Bull | the Colonel | A bull takes the dig (Wednesday) |
 | Well | Cedric | The tool falls down the well (Thursday) |
 | Worst | Aunt Honoria | The bull (Wednesday), then the flood (Thursday) |
 
-These four have three more rules.
+Only these four have the next three rules, and only their desks count promises.
 
-1. **Mishaps.** Once she has acted on the previous day's letter, the mishap rules out the plan's
-   answer for the rest of the week, or the bridge, the quarry or the hammer if there was none. No
-   earlier answer returns, and she asks again. She refuses the whole of a later message that orders
-   the lost thing, though any other complaint comes first. The preview doesn't give a mishap away,
-   and taking back the letter before it undoes it.
-2. **The family writes back.** On Tuesday and Thursday, the relative whose scheme is at the lowest
-   stage asks a question. Ties go to Aunt Honoria, then the Colonel, Granny, Cedric. Any sentence that
-   they take to heart in that day's letter answers it. Otherwise they take silence for yes, which
-   grows their scheme two stages, up to the fifth, and is one promise.
-3. **Promises bind.** Each posted sentence is one promise to its relative. One who holds three or
-   more waits up for you, and no longer rests at their hour. Joining and avoiding work as before.
+**Mishaps.** Once she has acted on the previous day's letter, the mishap rules out the plan's answer
+for the rest of the week, or the bridge, the quarry or the hammer if there was none. No earlier answer
+returns, and she asks again. The preview doesn't give a mishap away, and taking back the letter before
+it undoes it. If a later message makes sense but orders a lost thing, the verdict is "She will refuse".
+She then does none of it, and names the thing, or of two the one that was lost first.
 
-In every week, the desk shows the stars that the plan would earn with the draft posted, and Saturday
-gives just those that Friday's desk showed. Every week can be played for four stars.
+**Silence is yes.** On Tuesday and Thursday, the relative whose scheme is at the lowest stage asks a
+question. Ties go to Aunt Honoria, then the Colonel, Granny and Cedric. Any sentence for them in that
+day's letter answers it. Otherwise their scheme grows two stages, up to the fifth, and Winnie tells of
+each stage that it gains.
 
-## Large text, small windows and forced colors
+**Promises bind.** Each posted sentence is one promise to its relative, and so is each silence. One
+who holds three or more waits up for you instead of resting, but can still be joined or avoided. Her
+warnings and Saturday's scenes only mention it if you come at that relative's hour.
+
+### Taking a letter back
+
+You can take back the last letter that you posted, without being asked, and it becomes the draft again
+as it was. The draft that was on the desk is put aside for its own day, unless it was empty, and the
+row of days flags it. It counts for nothing until posting brings that day round again. Then it is the
+draft once more, marks and all, and only you ever post it. These letters outlast a change of week, so
+taking them all back keeps them for another, as the list of weeks says once a letter is posted.
+
+### Missing sentences
+
+A letter that is put aside doesn't reserve its sentences. While your draft uses one of them, the desk
+warns of it just above the button that posts, and names the day and the sentence. If it has been
+posted when that day comes, the letter comes back without it, and taking the earlier letter back then
+doesn't restore it. Its desk says which sentences are missing and why, in every tab, until you post a
+letter, take one back or start over.
+
+### Starting over
+
+"Start over" is offered whenever a letter is posted or put aside, and "Begin another week" does the
+same at the homecoming. Both burn all the letters, and keep your choice of week. They ask first, and
+say what will be burned and how to keep it.
+
+### Saves and tabs
+
+The browser saves the week, all its letters, the cabinet and each week's best, and every tab shares
+them. Posting and starting over do nothing unless the saved week is the one that the tab showed,
+including the letters that are put aside. The page then says that another tab has changed the week.
+Taking a letter back and editing the draft act on the newest save.
+
+An old save still opens, with no letters put aside. One from before there were five weeks opens in the
+first, whose best is that cabinet's best.
+
+A damaged save loses only its damaged parts, and a notice says so until it is dismissed.
+
+- Letters that couldn't have been played give way to a fresh Monday, of the same week if that can be
+  read.
+- A find, a week's best or a letter put aside that can't be read is dropped, and the others stay, even
+  if the week gives way. The cabinet is only checked for real sites and weeks and for 0 to 4 stars,
+  since the letters that filled it are gone.
+- A mark that is on no word is ignored, and text that isn't JSON loses everything.
+
+### Large text, small windows and forced colors
 
 At font sizes up to 24 px, on desktops and on phones either way up, everything on the sheet is in
-reach whatever is marked, and no screen scrolls sideways. "Under her lamp" follows the window, so her
+reach whatever is marked, and no screen scrolls sideways. The preview follows the window, so her
 verdict stays in sight while you mark words. A message that needs more than a fifth of the window's
 height scrolls inside it. With very little room, the stars stay behind, below the sheet. The sheet
 itself only follows you down the tray in a window that is tall enough for a full one.
@@ -87,162 +163,76 @@ ones. Whatever is chosen, marked or glowing has the theme's highlight, and a but
 off has a dashed edge. The map and the pictures keep their colors, and a square beside each scheme is
 the key to the map.
 
-All of this is only tested. A page test can't change the browser's font or force its colors, so the
-Python scripts in test/ drive Chromium themselves, over every screen. They use its emulation of the
-two themes, which hasn't been compared with Windows.
-
-## Its rules
-
-Each rule below says what is proved of it. Three things are only tested, for all of them:
-
-- **The page:** that a click or a drag takes the right step, and that the page shows and saves what
-  the rules work out.
-- **The wording** of her replies, complaints and warnings, of the notices and of Saturday's story.
-- **The game's facts,** which the proofs take on trust: how a sentence splits into words, and who takes
-  it to heart; what each word means, which verbs suit which things, and whom "him" or "her" means; the
-  places that a scheme covers at each stage, and its hour of rest; the tool that each site needs; and
-  each harder week's head start and mishaps.
-
-The tests drag by mouse, finger and keyboard, play long sessions in two tabs beside a plain model, and
-press the buttons of a tab that has fallen behind the saved week. Another plain model, of the harder
-weeks' rules, is compared with 400 random games of each week.
-
-**The hidden message is exactly the marked words, in their written order.** This is proved. So is
-what each edit does to a letter: marking changes that one word and leaves the visible letter alone, a
-moved sentence lands where it was put with its marks, and adding or striking out a sentence disturbs
-no other.
-
-**The family responds only to the visible letter.** It is proved that they hear every sentence that
-is posted, and that each grows its listener's scheme by one stage, up to the fifth. Nothing else grows
-a scheme but a head start or a silence. Marking the same sentences differently changes no stage,
-promise or question.
-
-**Silence is yes, and promises bind.** It is proved that the family asks just on a harder week's
-Tuesday and Thursday, and that the relative with the lowest scheme asks, with ties in the order above.
-The question counts as two stages and one promise just when that day's letter has no sentence for
-them. A relative's promises are their sentences and silences, and they wait up just when they hold
-three or more in a harder week.
-
-**What a mishap has ruled out never gets back into the plan,** or into the desk's forecast. This is
-proved. So is that a mishap takes the plan's answer, or else the bridge, the quarry or the hammer, and
-reopens only that question. The forecast never gives a mishap away, and the first week has none.
-
-**Winnie knows both.** It is proved that she understands a message just when she knows all its words,
-it has a verb, every verb is followed by a thing, every thing suits the nearest verb before it, and
-no two orders disagree. If it orders a lost thing, she refuses it all and names the thing. Otherwise
-she takes all of its orders and no others. On each question she follows the latest order, until a
-mishap takes it. From a message that she doesn't understand she takes no order, and the fault that she
-complains of is really there, in the words that she names.
-
-**Before sending, you see how she will understand it, or that she won't.** It is proved that her
-words in the preview open with "Right!" just when she will act. Otherwise her reply repeats the
-complaint, and says that she has done nothing. The forecast takes up every order that she accepts, and
-keeps the plan's other answers. Posting gives the plan and the schemes that were forecast, apart from
-what a mishap then takes. Saturday is just as Friday's forecast had it, and so has the same stars.
-
-**A tab never posts or throws away a letter that it didn't show.** It is proved that posting and
-starting over do nothing unless the saved week is the one that the tab says it showed, including the
-letters that are put aside. The page then says that another tab has changed the week. Taking a letter
-back and editing the draft have no such check, and act on the newest save.
-
-**No letter is burned without your being asked.** It is proved that the page only takes the step that
-burns a week after a yes, whichever button was pressed, though that rests on Stet's experimental model
-of a page. No other step changes what is written for any day, but for editing or posting the draft.
-
-**Taking a letter back throws none of your writing away.** It is proved that every day keeps what was
-written for it, marks and all, and that the draft is put aside just when it isn't empty. Choosing a
-week or editing the draft leaves those letters alone. Posting makes the next day's letter the draft,
-less only the sentences that have been posted since. Taking back any number of letters, and posting
-them again untouched in the same week, leaves every letter as it was.
-
-**Posting never costs another day's letter a sentence that the desk didn't warn of,** and the desk
-warns of no other. This is proved. So is that the sentences named as missing are just those that the
-letter came back without, that each has been posted, and that only posting, taking a letter back or
-starting over changes that list.
-
-**A letter that is put aside counts for nothing.** It is proved that the plan, the schemes, the
-family's question, her reading of the draft, the forecast and the sentences on offer are the same
-whatever is put aside. No step but posting sends a letter, and it sends only the draft.
-
-**Her warnings come true,** unless a later letter or a mishap changes things. It is proved that the
-relatives who hold you up or interrupt you in Saturday's scenes are just those that she named, and
-that each warning costs its star. She warns of every star that will be lost, unless it is lost because
-the plan has no dig, no meeting place, no tool or nobody to join.
-
-**On Friday she says what is still missing.** Before her other warnings, Friday's preview warns of
-nowhere to dig, nowhere to meet and no tool, in that order and each with its cost, and says once that
-a leftover sentence may do. Her Saturday letter repeats those that still apply, without that hint. A
-missing hour or disguise gets no warning. It is proved that she finds just those gaps, and only with
-the fifth letter. On Friday, every star that she warns of is really lost, and only the crowd's can be
-lost without a warning. The order of the warnings is only tested.
-
-**Winnie knows a word just when the Codebook lists it.** This is proved for any word at all. That
-capitals, stops and a possessive make no difference is only tested.
-
-**Saturday is fair.** It is proved that you are held up or interrupted by just those whose schemes
-cover the place and aren't resting, unless you avoid them, or join them at the dig. So it is never by
-a relative whom you didn't write about, unless they had a head start or you left them unanswered. What
-earns each star is proved too. That each site can be dug for four stars in the first week, and that
-every week can be played for four, are only tested.
-
-**The cabinet has your best finds.** It is proved that keeping a find records Saturday's stars for
-that site and that week, where they are better, and changes nothing else. No step of play loses or
-worsens a find that has been kept, or a week's best. Once you have set out, no step leaves that
-Saturday without its find being kept, and until then none keeps anything. That the homecoming keeps
-the find before you leave it, and how an old save is read, are only tested.
-
-**A game keeps to the rules of play.** It has at most five posted letters, none of them empty, and at
-most four sentences to a sheet. No sentence is used twice or before its day, or written on Saturday. A
-letter is only put aside for a day that is still to come, and until then another letter may have the
-same sentence. It is proved that play keeps to this, that every sentence which these rules allow is on
-offer, and that taking a letter back makes it the draft again as it was. It is also proved that a week
-can be chosen just while no letter is posted, that choosing keeps the draft, and that starting over
-keeps the choice. A saved game is checked against the same rules whenever it is read. A saved cabinet
-is only checked for real sites and weeks and 0 to 4 stars, since the letters that filled it are gone.
-
-## Where the brief was silent
-
-- A message that she won't understand can still be posted. She does none of it, and the family
-  carries on regardless.
-- Only the meeting place and the dig can be overrun, and not the path between them.
-- Joining or avoiding a relative changes what the collectors do, and never where a scheme is. On
-  Saturday the relatives react to whoever they see there, without learning of the message.
-- Sentences are matched with their reactions by hand, so the family doesn't parse anything.
-- A damaged save loses only its damaged parts, and a notice says so until it is dismissed. A week that
-  breaks the rules of play gives way to a fresh Monday, of the same week if that can be read. A find, a
-  week's best or a letter put aside that can't be read is dropped, and the others stay even if the week
-  gives way. Text that isn't JSON loses everything. This is only tested. A saved mark that is on no
-  word is ignored.
-- Starting over or taking Friday's letter back during Saturday's scenes keeps that day's find, even
-  at the meeting. Before setting out there is none to keep.
-- A reload on Saturday starts that day's three scenes again.
-- The homecoming is at night, with breakfast cleared away. With no dig, the find is a heap of gravel.
-  That isn't kept, so it doesn't count as a week's best.
-- Choosing a week opens its first letter. The list stays in sight once a letter is posted, but is
-  switched off.
-- The preview's verdict on a message that orders a lost thing is "She will refuse". If it orders two,
-  she names the one that was lost first.
-- A silence that takes a scheme from the fourth stage has only the fifth for her to tell of.
-- Her warnings and Saturday's scenes mention that a relative has waited up only when the collectors
-  come at that relative's hour. The first week's desk doesn't count promises, since none binds.
-
 ## Limits
 
+- Stet's pages are experimental, and this one has only been tried in Chromium. Its emulation of forced
+  colors hasn't been compared with Windows.
 - A browser that is killed may lose its last minute or so. Closing or reloading the tab loses nothing,
   unless the page has said that it couldn't save.
 - An earlier build of the page doesn't know of letters that are put aside, and drops them if it saves.
 - Two tabs that save in the same instant may lose one of the two changes, as the browser has no lock.
 
+## What is proved, and what is only tested
+
+Three things are only tested, for every rule:
+
+- **The page:** that a click or a drag takes the right step, and that the page shows and saves what
+  the rules work out.
+- **The wording** of her replies, complaints and warnings, of the notices and of Saturday's story.
+- **The game's facts,** which the proofs take on trust: each sentence's words and listener, what each
+  word means, which verbs suit which things, whom "him" or "her" means, each scheme's places and hour
+  of rest, each site's tool, and each week's head start and mishaps.
+
+| Rules | Proved | Also only tested |
+|-|-|-|
+| Letters | Play keeps to their limits, and offers every sentence that those allow. The message is the marked words. An edit changes only the word or the sentence that it is made to. | |
+| Winnie | Which words she knows, when she understands and which orders she follows. The fault that she complains of is really there, and her reply repeats it. | Capitals, stops and possessives |
+| The family | They hear every sentence, and marks make no difference. Only a sentence, a silence or a head start grows a scheme. | |
+| The preview | The forecast takes up her orders and comes true, and "Right!" means that she will act. | |
+| Her warnings | Which she gives, that each costs its star, and that she names just those who hinder you in the scenes. On Friday, only the crowd's star can be lost with no warning. | Their order |
+| Saturday | What earns each star, and who hinders you. That is never a relative with no sentence, silence or head start. | |
+| The cabinet | What keeping a find records, and that no step worsens one. No step leaves Saturday without its find once you have set out, or keeps one before. | That the homecoming keeps it before you leave |
+| The five weeks | When a week can be chosen, and that the draft stays. The first has none of the three harder rules. | That four stars can be won |
+| Mishaps | What one takes, that it stays out of the plan and isn't given away, and which messages she refuses. | Which of two losses she names |
+| Silence and promises | Who asks and when, what a silence costs, and who waits up. | |
+| Taking a letter back | It loses no writing, and what is put aside counts for nothing. Posting it all again, untouched and in the same week, leaves every letter as it was. | |
+| Missing sentences | The desk warns of just those that posting costs, and then names just those until you post, take back or start over. Each has been posted. | |
+| Starting over | No other step burns a letter, and the choice of week stays. It only follows a yes, which rests on Stet's experimental model of a page. | |
+| Saves and tabs | Only posting sends a letter, and a tab never posts or burns one that it didn't show. A save is checked against the rules of play whenever it is read. | Reading an old or damaged save |
+| Large text and forced colors | | All of it |
+
+    stet prove           # proves the claims
+    stet test            # runs the tests
+    stet test --scripts  # also runs the scripts in test/
+
+The tests need node and Chromium, which is found on PATH or by CHROME_PATH. The scripts also need
+Python 3.10 or later, with no packages. They drive Chromium themselves, since a page test can't change
+the browser's font or force its colors.
+
 ## The code
 
-In site/src, rules/ has the game and its claims, story/ the prose and the claims on its scenes,
-art/ the SVG and views/ the screens. rules/save.stet says what is saved and how it may change,
-and week.stet keeps that in the browser.
+| In site/src | What it has |
+|-|-|
+| app.stet, state.stet | The page, and its state, which is kept in the browser |
+| rules/game.stet, plots.stet | The steps of play, and how both plots are worked out from the letters |
+| rules/save.stet, loading.stet | What is saved and how it may change, and how an old or damaged save is read |
+| rules/game_proofs.stet, writing.stet | Claims and definitions that are only there for the prover |
+| The rest of rules/ | One part of the game each, such as reading.stet for Winnie and outing.stet for Saturday |
+| story/, art/, views/ | The prose, the SVG and the screens |
+| play/ | Page tests of the rules that span screens, one file to a rule |
 
-The page uses Stet's look, icons, dialog, toasts, tooltips and extra/sortable. It leaves out
-extra/data_table, since the codebook is a six-entry glossary with nothing to sort; extra/zoomable,
-since the whole map has to stay in sight; extra/undo, since the list of posted letters is already the
-history; and tabs and menus for the list of weeks, since a choice changes the saved game rather than
-the view, and the best stars should show without opening anything. The notice of a damaged save isn't
-a toast, since it has to outlast a reload. Nor is that of missing sentences, which has to wait for
-however long her reply takes to read.
+Every other test lies beside the file that it tests. The page tests take a player's actions from
+play/player.tests, read the screen by play/screen.tests, and find their letters in rules/drafts.tests.
+Two plain models are compared with random play: play/desk_model.tests in two tabs, and
+rules/harder_weeks_model.tests in 400 games of each week. The scripts in test/ check the layout and
+the forced colors, with the help of test/support.
+
+The page uses Stet's look, icons, dialog, toasts, tooltips and extra/sortable. It leaves these out:
+
+- extra/data_table, since the codebook is a six-entry glossary with nothing to sort.
+- extra/zoomable, since the whole map has to stay in sight.
+- extra/undo, since the list of posted letters is already the history.
+- Tabs and menus for the list of weeks, since a choice changes the saved game rather than the view, and
+  the best stars should show without opening anything.
+- Toasts for the notices of a damaged save and of missing sentences, since one has to outlast a reload,
+  and the other however long her reply takes to read.

@@ -1,8 +1,31 @@
 // The page as a whole. Each view's tests lie beside it, and those that span screens are in play/.
 import test_tabs { css, open_tab }
 import ./play/player { open_desk, write }
+import ./play/screen { message, stages }
 
 with test_tabs
+
+test "the first letter in README.md plays as it is shown" {
+  tab = open_tab("/")
+  expect tab.is_visible("Where shall we meet?")
+  tab.click("Write back")
+  tab.click(css(".wording", text: "I can hardly wait to taste Granny's damson jam again."))
+  tab.click(css(".wording", text: "I have always longed for Aunt Honoria to teach me bridge."))
+  for word in ["wait", "bridge."] { tab.click(word) }
+  expect message(tab) == "wait bridge" and tab.is_visible("“Right! We meet at the bridge.”")
+  tab.click("Post the letter")
+  for words in [
+    "We meet at the bridge. I have hidden two buns under the second arch.",
+    "will just do a pan or two of jam on Saturday",
+    "sent for the cards. There is to be a small card party on Saturday.",
+  ] {
+    expect tab.has_text(css(".reply"), words)
+  }
+
+  expect stages(tab) == [1, 0, 1, 0]
+  tab.click("Lamp")
+  expect tab.texts(css("mark")).join(" ") == "spread your promises thinly"
+}
 
 test "her letter and the desk fit a phone" {
   tab = open_tab("/")
